@@ -1,0 +1,144 @@
+// Why a run succeeded, and whether those reasons would still hold under some faults.
+
+// A crashed machine stays down, from the start of the given step.
+pub type Fault = lose(Text) | crash(Text, Int)
+
+Fault is Shown {
+  fn text(self) -> Text {
+    match self {
+      :lose(message) => "lose {message}"
+      :crash(machine, step) => "crash {machine} at step {step}"
+    }
+  }
+}
+
+// Something that was true in a run. Use it only with the Lineage that it came from.
+pub type Fact { internal index: Size }
+
+// A `derived` node holds if at least that many of the nodes at those indexes do.
+internal type Node = message(Text) | machine(Text, Int) | derived(Size, List<Size>)
+
+// The facts of one run, and what supported each. Routes to a fact are never listed one by one,
+// since a few dozen facts can have billions of them.
+pub type Lineage { internal readonly nodes: List<Node>, indexes: Map<Node, Size> }
+  claim is_ordered(@nodes)
+  claim every node, index in @indexes { index < @nodes.size and @nodes[index] == node }
+
+pub fn Lineage.new() -> Lineage {
+  claim result.nodes.is_empty()
+
+  Lineage { nodes: [], indexes: Map() }
+}
+
+// The fact that a message arrived. Its name has to mean the same message in every run, and a retry
+// needs a name of its own. This says nothing of the sender or the receiver.
+pub fn Lineage.message(edit self, name: Str) -> Fact { Fact { index: @add(:message(name)) } }
+
+// The fact that a machine was still up during a step.
+pub fn Lineage.machine(edit self, name: Str, step: Int = 0) -> Fact {
+  Fact { index: @add(:machine(name, step)) }
+}
+
+// A fact that needed every one of these.
+pub fn Lineage.all_of(edit self, facts: [Fact]) -> Fact { @at_least(facts.size, facts) }
+
+// A fact for which any one of these would have been enough.
+pub fn Lineage.any_of(edit self, facts: [Fact]) -> Fact { @at_least(1, facts) }
+
+// A fact that needed a quorum of these. One that's listed twice counts twice.
+pub fn Lineage.at_least(edit self, needed: Size, facts: [Fact]) -> Fact {
+  if not facts.all(fact => @has(fact)) { panic("a Fact belongs to another Lineage") }
+  Fact { index: @add(:derived(needed, facts.map(fact => fact.index))) }
+}
+
+// Whether some route to the fact is untouched by the faults.
+pub fn Lineage.survives(self, fact: Fact, faults: [Fault]) -> Bool {
+  require @has(fact)
+  claim result == holds(@nodes, fact.index, faults)
+
+  @standing(faults)[fact.index]
+}
+
+internal fn Lineage.has(self, fact: Fact) -> Bool { fact.index < @nodes.size }
+
+// Returns the node's index. Equal nodes are only stored once.
+internal fn Lineage.add(edit self, take node: Node) -> Size {
+  proved require rests_below(node, @nodes.size)
+  claim (old @nodes).is_prefix_of(@nodes)
+  claim result < @nodes.size and @nodes[result] == old node
+
+  if @indexes.get(node) is some(index) { return index }
+  index = @nodes.size
+  @indexes[node] = index
+  @nodes.push(node)
+  index
+}
+
+// Says for each node whether it holds under the faults.
+internal fn Lineage.standing(self, faults: [Fault]) -> List<Bool> {
+  claim result.size == @nodes.size
+  claim every index, stands in result { stands == holds(@nodes, index, faults) }
+
+  var standing = List<Bool>()
+  for at, node in @nodes {
+    invariant standing.size == at
+    invariant every index, stands in standing { stands == holds(@nodes, index, faults) }
+
+    standing.push(match node {
+      :derived(needed, parts) => parts.count(part => standing[part]) >= needed
+      else => not faults.any(fault => removes(fault, node))
+    })
+  }
+
+  standing
+}
+
+fn removes(fault: Fault, node: Node) -> Bool {
+  match fault {
+    :lose(lost) => node is :message(name) and name == lost
+    :crash(crashed, from) => node is :machine(name, step) and name == crashed and from <= step
+  }
+}
+
+// What a lineage means. The claims are written in these terms, which are never compiled.
+
+internal spec fn holds(nodes: [Node], index: Int, faults: [Fault]) -> Bool {
+  decreases (index + 1, 0)
+
+  if not 0 <= index < nodes.size { return false }
+  match nodes[index] {
+    :message(name) => every fault in faults { not (fault is :lose(lost) and lost == name) }
+    :machine(name, step) => every fault in faults {
+      if fault is :crash(crashed, from) and crashed == name { step < from }
+    }
+    :derived(needed, parts) => count_holding(nodes, index, parts, faults) >= needed
+  }
+}
+
+// How many of the parts hold, among the nodes that come before `end`.
+internal spec fn count_holding(nodes: [Node], end: Int, parts: [Size], faults: [Fault]) -> Int {
+  decreases (max(end, 0), parts.size + 1)
+
+  last = parts.last() else return 0
+  count_holding(nodes, end, parts[..parts.size - 1], faults)
+    + Int(0 <= last < end and holds(nodes, last, faults))
+}
+
+proof fn counts_holding_parts(nodes: [Node], end: Int, parts: [Size], faults: [Fault]) {
+  about count_holding(nodes, end, parts, faults)
+  claim count_holding(nodes, end, parts, faults)
+    == parts.count(part => part < end and holds(nodes, part, faults))
+}
+
+internal spec fn rests_below(node: Node, index: Int) -> Bool {
+  if node is :derived(_, parts) {
+    every part in parts { part < index }
+  } else {
+    true
+  }
+}
+
+// A fact only rests on earlier ones, so none can support itself.
+internal spec fn is_ordered(nodes: [Node]) -> Bool {
+  every index, node in nodes { rests_below(node, index) }
+}
