@@ -93,6 +93,21 @@ internal fn Lineage.standing(self, faults: [Fault]) -> List<Bool> {
   standing
 }
 
+// Says for each node whether it's one of the roots, or one of them rests on it.
+internal fn Lineage.supporting(self, roots: [Size]) -> List<Bool> {
+  claim result.size == @nodes.size
+
+  var is_reached = List.filled(@nodes.size, false)
+  for root in roots { is_reached[root] = true }
+  for index, node in reverse @nodes {
+    if is_reached[index] and node is :derived(_, parts) {
+      for part in parts { is_reached[part] = true }
+    }
+  }
+
+  is_reached
+}
+
 fn removes(fault: Fault, node: Node) -> Bool {
   match fault {
     :lose(lost) => node is :message(name) and name == lost

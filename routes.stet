@@ -1,0 +1,100 @@
+// All the known routes to success, and the rule for which sets of faults cut them.
+
+part proofs/routes
+
+import ./lineage { Fact, Fault, Lineage, Node, count_holding, holds }
+
+// The lineages of all successful runs, in one graph, and the node of each run's outcome. Runs only
+// share a node if they reached it in the same way, so no route is made up from parts of two runs.
+pub type Routes { pub readonly graph: Lineage, pub readonly outcomes: List<Size> }
+  claim every outcome in @outcomes { outcome < @graph.nodes.size }
+
+pub fn Routes.new() -> Routes {
+  claim every faults: List<Fault> { result.are_cut_by(faults) }
+
+  Routes { graph: Lineage(), outcomes: [] }
+}
+
+// Adds the routes to a run's outcome, and ignores the facts that played no part in it.
+pub fn Routes.learn(edit self, run: Lineage, outcome: Fact) {
+  require run.has(outcome)
+
+  // No route is forgotten, and none is invented.
+  claim every faults: List<Fault> {
+    @are_cut_by(faults)
+      == ((old self).are_cut_by(faults) and not holds(run.nodes, outcome.index, faults))
+  }
+
+  index = copy_fact(run, outcome, edit @graph)
+  @outcomes.push_unique(index)
+}
+
+// Whether the faults cut every route, and each of them is needed for that.
+pub fn Routes.is_minimal_cut(self, faults: [Fault]) -> Bool {
+  claim result == (@are_cut_by(faults) and @need_each_of(faults))
+
+  if not @is_cut(faults) { return false }
+  for at in 0..faults.size {
+    var others = copy faults
+    _ = others.remove(at)
+    if @is_cut(others) { return false }
+  }
+
+  true
+}
+
+fn Routes.is_cut(self, faults: [Fault]) -> Bool {
+  claim result == @are_cut_by(faults)
+
+  standing = @graph.standing(faults)
+  not @outcomes.any(outcome => standing[outcome])
+}
+
+// Copies a fact and all that supports it, and returns the index of the copy.
+fn copy_fact(source: Lineage, fact: Fact, edit target: Lineage) -> Size {
+  require source.has(fact)
+  claim result < target.nodes.size and (old target.nodes).size <= target.nodes.size
+  claim mean_the_same(source.nodes, fact.index, target.nodes, result)
+  claim every index in 0..(old target.nodes).size {
+    mean_the_same(old target.nodes, index, target.nodes, index)
+  }
+
+  is_relevant = source.supporting([fact.index])
+  var copies = Map<Size, Size>()
+  for index, node in source.nodes {
+    invariant (old target.nodes).is_prefix_of(target.nodes)
+    invariant every original, copied in copies {
+      copied < target.nodes.size and mean_the_same(source.nodes, original, target.nodes, copied)
+    }
+
+    if not is_relevant[index] { continue }
+    renumbered: Node = match node {
+      :derived(needed, parts) => :derived(needed, parts.map(part => copies[part]))
+      else => node
+    }
+
+    spec before = target.nodes
+    added = target.add(renumbered)
+    proof growth_keeps_meaning(before, target.nodes)
+    proof copy_keeps_meaning(source.nodes, index, target.nodes, added)
+    copies[index] = added
+  }
+
+  proof growth_keeps_meaning(old target.nodes, target.nodes)
+  copies[fact.index]
+}
+
+pub spec fn Routes.are_cut_by(self, faults: [Fault]) -> Bool {
+  every outcome in @outcomes { not holds(@graph.nodes, outcome, faults) }
+}
+
+// Leaving out any one of the faults would let a route through.
+pub spec fn Routes.need_each_of(self, faults: [Fault]) -> Bool {
+  every at in 0..faults.size { not @are_cut_by(faults.without(at)) }
+}
+
+spec fn mean_the_same(left: [Node], left_index: Int, right: [Node], right_index: Int) -> Bool {
+  every faults: List<Fault> {
+    holds(left, left_index, faults) == holds(right, right_index, faults)
+  }
+}
