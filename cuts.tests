@@ -1,0 +1,55 @@
+import random
+import ./lineage { Lineage }
+import ./model { Formula, Route }
+
+fn Routes.learn_formula(edit self, formula: Formula) {
+  var run = Lineage()
+  outcome = model.record(formula, edit run)
+  @learn(run, outcome)
+}
+
+fn Cuts.drain(edit self, routes: Routes) -> List<List<Fault>> {
+  var found = List<List<Fault>>()
+  while @next(routes) is some(cut) { found.push(cut) }
+  found
+}
+
+fn cuts_of(formula: Formula, limit: Size) -> List<List<Fault>> {
+  var routes = Routes(), cuts = Cuts(limit)
+  routes.learn_formula(formula)
+  cuts.drain(routes)
+}
+
+test "with no routes, breaking nothing is the only cut" {
+  var cuts = Cuts(3)
+  expect cuts.drain(Routes()) == [[]]
+}
+
+test "a machine can crash at any known step up to the last one that's needed" {
+  early_and_late: Formula = :at_least(2, [:machine("a", 1), :machine("a", 3)])
+  expect cuts_of(early_and_late, 1) == [[:crash("a", 1)], [:crash("a", 3)]]
+  expect cuts_of(:at_least(1, [:machine("a", 3), :machine("a", 1)]), 1) == [[:crash("a", 1)]]
+}
+
+test "a route that needs nothing can't be cut, however high the limit" {
+  expect cuts_of(:at_least(1, [:message("p"), :at_least(0, [])]), 1 << 56).is_empty()
+}
+
+test "every minimal cut is found, whenever the routes are learned" (seed: u64) {
+  var rng = random.new(seed)
+  limit = rng.below(6)
+  var routes = Routes(), listed = List<Route>(), cuts = Cuts(limit), found = List<List<Fault>>()
+  for _ in 0..1 + rng.below(3) {
+    for _ in 0..rng.below(4) {
+      if cuts.next(routes) is some(cut) { found.push(cut) }
+    }
+
+    formula = model.random_formula(edit rng, 2)
+    routes.learn_formula(formula)
+    listed.append(model.routes_of(formula))
+  }
+
+  last_found = cuts.drain(routes)
+  for cut in last_found { expect cut.size <= limit and model.cuts_all(cut, listed) }
+  for cut in model.minimal_cuts(listed, limit) { expect model.includes(found + last_found, cut) }
+}
