@@ -2,8 +2,132 @@
 
 pub module
 
-import ./lineage
+import ./cuts { Cuts }
+import ./fault_sets { are_same_set, is_normal, normalize, one_list_for_each_set }
+import ./lineage { holds }
+import ./routes { Routes }
 
 pub type Fault = lineage.Fault
 pub type Fact = lineage.Fact
 pub type Lineage = lineage.Lineage
+
+// How a run went. A success gives its lineage, and the fact in it that counts as success. A run is
+// inconclusive if it shows nothing either way, as when the faults couldn't be injected.
+pub type Outcome = succeeded(Lineage, Fact) | failed | inconclusive
+
+// What has been reported of a proposal.
+pub type Status = pending | succeeded | failed | inconclusive
+
+pub type BadReport = not_proposed | already_reported | foreign_fact | impossible_lineage
+
+BadReport is Shown {
+  fn text(self) -> Text {
+    match self {
+      :not_proposed => "those faults were never proposed"
+      :already_reported => "a run with those faults has already been reported"
+      :foreign_fact => "the Fact belongs to another Lineage"
+      :impossible_lineage => "the run succeeded, but its faults cut every route in its lineage"
+    }
+  }
+}
+
+// Proposes sets of faults to try, and learns from each run. `trials` has every proposal, in order.
+pub type Search {
+  pub readonly limit: Size,
+  pub readonly trials: Map<List<Fault>, Status>,
+  routes: Routes,
+  cuts: Cuts,
+}
+  claim every faults, _ in @trials { faults.size <= @limit and is_normal(faults) }
+
+// The limit is the most faults in any one run.
+pub fn Search.new(limit: Size) -> Search {
+  claim result.limit == limit and result.trials.is_empty()
+  claim every faults: List<Fault> { result.routes.are_cut_by(faults) }
+
+  Search { limit, trials: Map(), routes: Routes(), cuts: Cuts(limit) }
+}
+
+// Returns the next faults to try. The first proposal is empty, since no route is known yet. Several
+// proposals may be pending at once, and reporting one may lead to more after this has returned
+// none.
+pub fn Search.propose(edit self) -> List<Fault>? {
+  claim @limit == old @limit and identical(@routes, old @routes)
+  claim if result is some(faults) {
+    @routes.are_cut_by(faults) and @routes.need_each_of(faults) and faults.size <= @limit
+  }
+
+  claim if result is some(faults) {
+    every earlier, _ in old @trials { not are_same_set(earlier, faults) }
+  }
+
+  claim every faults: List<Fault> {
+    @trials.get(faults) == if result == faults { Status.pending } else { (old @trials).get(faults) }
+  }
+
+  // Cuts only suggests. What's promised of a proposal rests on the tests here.
+  while @cuts.next(@routes) is some(cut) {
+    faults = normalize(cut)
+    if faults.size <= @limit and not @trials.has(faults) and @routes.is_minimal_cut(faults) {
+      prove every earlier, _ in @trials { not are_same_set(earlier, faults) } by {
+        one_list_for_each_set(earlier, faults)
+      }
+
+      @trials[faults] = :pending
+      return faults
+    }
+  }
+
+  none
+}
+
+// Records how a run with a proposal's faults went. They may be given in any order.
+pub fn Search.report(edit self, faults: [Fault], outcome: Outcome) fails BadReport {
+  spec proposal = normalize(faults)
+
+  claim succeeds == ((old @trials).get(proposal) == :pending and outcome.is_possible_with(proposal))
+  claim if fails { identical(self, old self) }
+  claim @limit == old @limit
+  claim if succeeds {
+    every other: List<Fault> {
+      @trials.get(other)
+        == if other == proposal { outcome.status() } else { (old @trials).get(other) }
+    }
+  }
+
+  // From now on a cut also has to cut this run's routes, and nothing else changes.
+  claim if succeeds {
+    every cut: List<Fault> {
+      @routes.are_cut_by(cut) == ((old @routes).are_cut_by(cut) and not outcome.has_route_past(cut))
+    }
+  }
+
+  tried = normalize(faults)
+  status = @trials.get(tried) else fail :not_proposed
+  if status is not :pending { fail :already_reported }
+  if outcome is :succeeded(run, fact) {
+    if not run.has(fact) { fail :foreign_fact }
+    if not run.survives(fact, tried) { fail :impossible_lineage }
+    @routes.learn(run, fact)
+  }
+
+  @trials[tried] = outcome.status()
+}
+
+fn Outcome.status(self) -> Status {
+  claim (result is :failed) == (self is :failed) and result is not :pending
+
+  match self {
+    :succeeded(_, _) => :succeeded
+    :failed => :failed
+    :inconclusive => :inconclusive
+  }
+}
+
+spec fn Outcome.has_route_past(self, faults: [Fault]) -> Bool {
+  self is :succeeded(run, fact) and holds(run.nodes, fact.index, faults)
+}
+
+spec fn Outcome.is_possible_with(self, faults: [Fault]) -> Bool {
+  self is not :succeeded(_, _) or @has_route_past(faults)
+}

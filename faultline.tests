@@ -1,0 +1,65 @@
+// A success that needed all of these messages.
+fn delivered_by(messages: [Str]) -> Outcome {
+  var run = Lineage(), facts = List<Fact>()
+  for message in messages { facts.push(run.message(message)) }
+  delivered = run.all_of(facts)
+  :succeeded(run, delivered)
+}
+
+fn Search.expect_proposal(edit self, faults: [Fault], outcome: Outcome) {
+  expect @propose() == copy faults
+  @report(faults, outcome)
+}
+
+test "each fallback that's found has to be cut as well" {
+  var search = Search(2)
+  search.expect_proposal([], delivered_by(["send"]))
+  search.expect_proposal([:lose("send")], delivered_by(["retry"]))
+  search.expect_proposal([:lose("retry"), :lose("send")], :failed)
+  expect search.propose() is none
+  expect search.trials.values() == [:succeeded, :succeeded, :failed]
+}
+
+test "a fault that the fallback shares is tried alone" {
+  var search = Search(2)
+  search.expect_proposal([], delivered_by(["send", "ack"]))
+  search.expect_proposal([:lose("send")], delivered_by(["retry", "ack"]))
+  search.expect_proposal([:lose("ack")], :failed)
+}
+
+test "with a limit of zero, only the run without faults is proposed" {
+  var search = Search(0)
+  search.expect_proposal([], delivered_by(["send"]))
+  expect search.propose() is none
+}
+
+test "proposals can be pending together, and a late report leads to more" {
+  var search = Search(2)
+  search.expect_proposal([], delivered_by(["a", "b"]))
+  expect search.propose() == [:lose("a")] and search.propose() == [:lose("b")]
+  expect search.propose() is none
+  search.report([:lose("b")], delivered_by(["c"]))
+  search.report([:lose("a")], delivered_by(["c"]))
+  expect search.propose() == [:lose("a"), :lose("c")]
+  search.report([:lose("c"), :lose("a")], :inconclusive)
+  search.expect_proposal([:lose("b"), :lose("c")], :failed)
+  expect search.propose() is none
+}
+
+test "only a pending proposal can be reported" {
+  var search = Search(1)
+  expect search.report([], :failed) fails :not_proposed
+  search.expect_proposal([], delivered_by(["send"]))
+  expect search.report([], :failed) fails :already_reported
+  expect search.report([:lose("send")], :failed) fails :not_proposed
+}
+
+test "a lineage that can't be the run's is refused, and the run can be reported again" {
+  var search = Search(1), other = Lineage()
+  search.expect_proposal([], delivered_by(["send"]))
+  lost = search.propose() else panic("there's a cut")
+  expect search.report(lost, delivered_by(["send"])) fails :impossible_lineage
+  expect search.report(lost, :succeeded(Lineage(), other.message("retry"))) fails :foreign_fact
+  search.report(lost, delivered_by(["retry"]))
+  expect search.propose() is none
+}
