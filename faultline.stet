@@ -18,6 +18,16 @@ pub type Outcome = succeeded(Lineage, Fact) | failed | inconclusive
 // What has been reported of a proposal.
 pub type Status = pending | succeeded | failed | inconclusive
 
+pub type Verdict =
+  // A run with these faults failed.
+  | weakness(List<Fault>)
+  // No candidate within the limit is left, and every run succeeded.
+  | survived
+  // No candidate is left and no run failed, but the runs with these faults showed nothing.
+  | inconclusive(List<List<Fault>>)
+  // There may be more to propose, or a proposal is still pending.
+  | unfinished
+
 pub type BadReport = not_proposed | already_reported | foreign_fact | impossible_lineage
 
 BadReport is Shown {
@@ -37,6 +47,8 @@ pub type Search {
   pub readonly trials: Map<List<Fault>, Status>,
   routes: Routes,
   cuts: Cuts,
+  // Whether `propose` has run out of candidates since a route was last learned.
+  is_exhausted: Bool = false,
 }
   claim every faults, _ in @trials { faults.size <= @limit and is_normal(faults) }
 
@@ -78,6 +90,7 @@ pub fn Search.propose(edit self) -> List<Fault>? {
     }
   }
 
+  @is_exhausted = true
   none
 }
 
@@ -109,9 +122,36 @@ pub fn Search.report(edit self, faults: [Fault], outcome: Outcome) fails BadRepo
     if not run.has(fact) { fail :foreign_fact }
     if not run.survives(fact, tried) { fail :impossible_lineage }
     @routes.learn(run, fact)
+    @is_exhausted = false
   }
 
   @trials[tried] = outcome.status()
+}
+
+// The faults of every run that failed, in the order that they were proposed.
+pub fn Search.weaknesses(self) -> List<List<Fault>> {
+  claim every faults: List<Fault> { result.has(faults) == (@trials.get(faults) == :failed) }
+
+  @trials_with(:failed)
+}
+
+// Says what the search has shown so far. Of several weaknesses, it gives the first.
+pub fn Search.verdict(self) -> Verdict {
+  claim (result is :weakness(_)) == any _, status in @trials { status is :failed }
+  claim if result is :weakness(faults) { @trials.get(faults) == :failed }
+  claim (result is :survived)
+    == (@is_exhausted and every _, status in @trials { status is :succeeded })
+
+  if @weaknesses().first() is some(faults) { return :weakness(faults) }
+  if not @is_exhausted or not @trials_with(:pending).is_empty() { return :unfinished }
+  unknown = @trials_with(:inconclusive)
+  if unknown.is_empty() { :survived } else { :inconclusive(unknown) }
+}
+
+fn Search.trials_with(self, wanted: Status) -> List<List<Fault>> {
+  claim every faults: List<Fault> { result.has(faults) == (@trials.get(faults) == wanted) }
+
+  @trials.filter_map((faults, status) => if status == wanted { copy faults } else { none })
 }
 
 fn Outcome.status(self) -> Status {

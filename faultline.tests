@@ -63,3 +63,38 @@ test "a lineage that can't be the run's is refused, and the run can be reported 
   search.report(lost, delivered_by(["retry"]))
   expect search.propose() is none
 }
+
+test "a weakness is only reported once its run has failed" {
+  var search = Search(1)
+  search.expect_proposal([], delivered_by(["a", "b"]))
+  expect search.propose() == [:lose("a")] and search.propose() == [:lose("b")]
+  expect search.verdict() == :unfinished and search.weaknesses().is_empty()
+  search.report([:lose("b")], :failed)
+  expect search.verdict() == :weakness([:lose("b")])
+  search.report([:lose("a")], :failed)
+  expect search.weaknesses() == [[:lose("a")], [:lose("b")]]
+}
+
+test "a system that fails by itself has the empty weakness" {
+  var search = Search(3)
+  search.expect_proposal([], :failed)
+  expect search.propose() is none and search.verdict() == :weakness([])
+}
+
+test "a system has only survived when nothing is pending or left to propose" {
+  var search = Search(1)
+  expect search.verdict() == :unfinished
+  search.expect_proposal([], delivered_by(["send"]))
+  expect search.propose() == [:lose("send")] and search.propose() is none
+  expect search.verdict() == :unfinished
+  search.report([:lose("send")], delivered_by(["retry"]))
+  expect search.verdict() == :unfinished
+  expect search.propose() is none and search.verdict() == :survived
+}
+
+test "an inconclusive run isn't a weakness, and isn't survival" {
+  var search = Search(2)
+  search.expect_proposal([], delivered_by(["send"]))
+  search.expect_proposal([:lose("send")], :inconclusive)
+  expect search.propose() is none and search.verdict() == :inconclusive([[:lose("send")]])
+}

@@ -1,0 +1,67 @@
+// Searches random systems whose fallbacks are hidden, and judges each step by the slow model.
+
+import random
+import ./faultline { Fault, Lineage, Outcome, Search }
+import ./model { Formula, Route }
+
+// It tries its plans in order, and only reveals the first that works.
+type System { plans: List<Formula> }
+
+fn System.random(edit rng: random.Rng) -> System {
+  var plans = List<Formula>()
+  for _ in 0..1 + rng.below(4) { plans.push(model.random_formula(edit rng, 1 + rng.below(2))) }
+  System { plans }
+}
+
+fn System.working_plan(self, faults: [Fault]) -> Formula? {
+  copy @plans.first_where(plan => not model.cuts_all(faults, model.routes_of(plan)))
+}
+
+// Also adds the routes that the run reveals to `known`.
+fn System.run(self, faults: [Fault], edit known: List<Route>) -> Outcome {
+  plan = @working_plan(faults) else return :failed
+  known.append(model.routes_of(plan))
+  var lineage = Lineage()
+  outcome = model.record(plan, edit lineage)
+  :succeeded(lineage, outcome)
+}
+
+// Keeps up to `workers` runs going at once, and has them finish in a random order.
+fn System.explore(self, limit: Size, workers: Size, edit rng: random.Rng) -> Search {
+  var search = Search(limit), known = List<Route>()
+  var proposed = List<List<Fault>>(), running = List<List<Fault>>()
+  loop {
+    while running.size < workers and search.propose() is some(faults) {
+      expect faults.size <= limit and model.is_minimal(faults, known)
+      expect not model.includes(proposed, faults)
+      proposed.push(faults)
+      running.push(faults)
+    }
+
+    if running.is_empty() { break }
+    expect search.verdict() is :unfinished | :weakness(_)
+    var finished = running.remove(rng.below(running.size))
+    rng.shuffle(edit finished)
+    search.report(finished, @run(finished, edit known))
+  }
+
+  for cut in model.minimal_cuts(known, limit) { expect model.includes(proposed, cut) }
+  search
+}
+
+test "a system is said to survive just when no faults within the limit break it" (seed: u64) {
+  var rng = random.new(seed)
+  system = System.random(edit rng)
+  limit = rng.below(6)
+  search = system.explore(limit, 1 + rng.below(4), edit rng)
+
+  // Some of these crashes are at steps that no lineage mentions.
+  var possible: List<Fault> = ["p", "q", "r", "s", "a"].map(name => Fault.lose(name))
+  for step in [-2, -1, 1, 2, 4] { possible.extend([:crash("a", step), :crash("b", step)]) }
+  routes = system.plans.flat_map(plan => model.routes_of(plan))
+  can_break = model.subsets(possible, limit).any(faults => model.cuts_all(faults, routes))
+
+  expect (search.verdict() == :survived) == not can_break
+  expect (search.verdict() is :weakness(_)) == can_break
+  for faults in search.weaknesses() { expect system.working_plan(faults) is none }
+}
