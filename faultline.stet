@@ -41,6 +41,34 @@ BadReport is Shown {
   }
 }
 
+// Calls `run` with one proposal after another, until a run fails or no candidate is left.
+pub fn find_weakness<E>(limit: Size, run: fn([Fault]) -> Outcome fails E) -> Verdict
+    fails E | BadReport {
+  claim before try_faults(faults, _) { faults.size <= limit }
+  claim if succeeds and result is :weakness(faults) {
+    last try_faults(tried, _) returned :failed and are_same_set(tried, faults)
+  }
+
+  claim if succeeds and try_faults returned :failed { result is :weakness(_) }
+
+  var search = Search(limit)
+  while search.propose() is some(faults) {
+    invariant every _, status in search.trials { status is not :failed }
+
+    outcome = try_faults(faults, run)
+    proof one_list_for_each_set(faults, normalize(faults))
+    search.report(faults, outcome)
+    if outcome is :failed { break }
+  }
+
+  search.verdict()
+}
+
+// A claim can't name the calls of a closure, but it can name this one's.
+fn try_faults<E>(faults: [Fault], run: fn([Fault]) -> Outcome fails E) -> Outcome fails E {
+  run(faults)
+}
+
 // Proposes sets of faults to try, and learns from each run. `trials` has every proposal, in order.
 pub type Search {
   pub readonly limit: Size,

@@ -98,3 +98,32 @@ test "an inconclusive run isn't a weakness, and isn't survival" {
   search.expect_proposal([:lose("send")], :inconclusive)
   expect search.propose() is none and search.verdict() == :inconclusive([[:lose("send")]])
 }
+
+// Sends a message up to three times.
+fn send_with_retries(faults: [Fault]) -> Outcome {
+  arrived = ["first", "second", "third"].first_where(name => not faults.has(:lose(name)))
+  if arrived is some(name) { delivered_by([name]) } else { :failed }
+}
+
+test "three tries survive two losses, but not three" {
+  all_tries: List<Fault> = [:lose("first"), :lose("second"), :lose("third")]
+  expect find_weakness(2, send_with_retries) == :survived
+  expect find_weakness(each(3, 1 << 56), send_with_retries) == :weakness(all_tries)
+}
+
+test "the search stops at the first run that fails" {
+  var runs = 0
+  verdict = find_weakness(1, faults => {
+    runs += 1
+    if faults.is_empty() { delivered_by(["a", "b"]) } else { :failed }
+  })
+
+  expect verdict == :weakness([:lose("a")]) and runs == 2
+}
+
+type HarnessBroke {}
+
+test "a failure of the caller's own, or a bad lineage, ends the search with no verdict" {
+  expect find_weakness(1, _ => fail HarnessBroke {}) fails HarnessBroke
+  expect find_weakness(1, _ => delivered_by(["a"])) fails BadReport.impossible_lineage
+}
