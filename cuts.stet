@@ -7,6 +7,7 @@
 //
 // Here a fault is the index of a leaf: losing that message, or crashing that machine at that step.
 
+import ./bounds
 import ./lineage { Fault, Node }
 import ./routes { Routes }
 
@@ -68,12 +69,15 @@ fn Cuts.visit(edit self, routes: Routes) -> List<Fault>? {
     return none
   }
 
-  options = ways_to_cut_a_route(routes, standing, @allowed_faults(routes.graph.nodes, faults))
-  if not options.is_empty() {
-    @path.push(Choice { options })
-    @progress = :arrived
+  is_allowed = @allowed_faults(routes.graph.nodes, faults)
+  fewest = bounds.by_shared_cost(routes, standing, is_allowed) else return none
+  if chosen.size + fewest > @size {
+    @needs_more_faults = true
+    return none
   }
 
+  @path.push(Choice { options: ways_to_cut_a_route(routes, standing, is_allowed) })
+  @progress = :arrived
   none
 }
 

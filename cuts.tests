@@ -53,3 +53,8 @@ test "every minimal cut is found, whenever the routes are learned" (seed: u64) {
   for cut in last_found { expect cut.size <= limit and model.cuts_all(cut, listed) }
   for cut in model.minimal_cuts(listed, limit) { expect model.includes(found + last_found, cut) }
 }
+
+test "a large quorum isn't searched below the size that could cut it" {
+  majority: Formula = :at_least(51, List.filled_by(101, voter => Formula.machine("{voter}", 0)))
+  expect cuts_of(majority, 50).is_empty()
+}

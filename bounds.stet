@@ -1,0 +1,78 @@
+// Lower bounds on how many more faults a cut needs, so that hopeless choices can be dropped early.
+// `standing` says which nodes still hold, and `is_allowed` says which leaves may be chosen as
+// faults.
+
+import ./lineage { Node }
+import ./routes { Routes }
+
+// Prices each fault at one, and splits the price of each node among its uses, so that nothing is
+// paid for twice. This is exact if no fact is used twice, as in a plain quorum. It returns none if
+// no cut is possible.
+pub fn by_shared_cost(routes: Routes, standing: [Bool], is_allowed: [Bool]) -> Int? {
+  nodes = routes.graph.nodes
+  uses = count_uses(routes, standing)
+
+  // One crash cuts many steps, so they all share its price.
+  var machine_uses = Map<Text, Int>()
+  for index, node in nodes {
+    if node is :machine(name, _) { machine_uses.get_or_insert(name, 0) += uses[index] }
+  }
+
+  first_crashes = earliest_crashes(nodes, is_allowed)
+  var shares = List.filled(nodes.size, F64.infinity()), part_shares = List<F64>()
+  for index, node in nodes {
+    if uses[index] == 0 { continue }
+    match node {
+      :message(_) => if is_allowed[index] { shares[index] = 1.0 / F64(uses[index]) }
+      :machine(name, step) => if first_crashes.get(name) is some(first) and first <= step {
+        shares[index] = 1.0 / F64(machine_uses[name])
+      }
+      :derived(needed, parts) => if needed > 0 {
+        part_shares.clear()
+        for part in parts {
+          if standing[part] { part_shares.push(shares[part]) }
+        }
+
+        to_cut = part_shares.size - needed + 1
+        shares[index] = sum_of_least(edit part_shares, to_cut) / F64(uses[index])
+      }
+    }
+  }
+
+  cost = routes.outcomes.sum(outcome => if standing[outcome] { shares[outcome] } else { 0.0 })
+
+  // Rounding errors mustn't lift the cost past a whole number.
+  (cost * 0.999999).ceil().to_int()
+}
+
+// Counts how often each standing node is used on the way to a standing outcome.
+fn count_uses(routes: Routes, standing: [Bool]) -> List<Int> {
+  var uses = List.filled(standing.size, 0)
+  for outcome in routes.outcomes { uses[outcome] = Int(standing[outcome]) }
+  for index, node in reverse routes.graph.nodes {
+    if uses[index] > 0 and node is :derived(_, parts) {
+      for part in parts { uses[part] += Int(standing[part]) }
+    }
+  }
+
+  uses
+}
+
+// The earliest step of each machine, among the leaves that are marked.
+fn earliest_crashes(nodes: [Node], is_marked: [Bool]) -> Map<Text, Int> {
+  var earliest = Map<Text, Int>()
+  for index, node in nodes {
+    if is_marked[index] and node is :machine(name, step) {
+      earliest[name] = min(earliest.get(name) else step, step)
+    }
+  }
+
+  earliest
+}
+
+// Nearly every node needs one of its parts or all of them, and then there's no need to sort.
+fn sum_of_least(edit values: List<F64>, count: Int) -> F64 {
+  if count == 1 and values.min() is some(least) { return least }
+  if count < values.size { values.sort_by(value => value) }
+  values[..count].sum()
+}

@@ -1,0 +1,39 @@
+import random
+import ./lineage { Lineage }
+import ./model { Formula }
+
+fn routes_from(formulas: [Formula]) -> Routes {
+  var routes = Routes()
+  for formula in formulas {
+    var run = Lineage()
+    outcome = model.record(formula, edit run)
+    routes.learn(run, outcome)
+  }
+
+  routes
+}
+
+fn Routes.shared_cost(self) -> Int? {
+  by_shared_cost(self, @graph.standing([]), @graph.nodes.map(node => node is not :derived(_, _)))
+}
+
+test "a majority of 101 takes 51 faults to cut" {
+  voters = List.filled_by(101, voter => Formula.machine("{voter}", 0))
+  expect routes_from([:at_least(51, voters)]).shared_cost() == 51
+}
+
+test "a machine that many routes use is only paid for once" {
+  expect routes_from(List.filled_by(49, step => Formula.machine("a", step))).shared_cost() == 1
+}
+
+test "a route that needs nothing has no price" {
+  expect routes_from([:message("p"), :at_least(0, [:message("q")])]).shared_cost() is none
+}
+
+test "no cut has fewer faults than the bound" (seed: u64) {
+  var rng = random.new(seed), formulas = List<Formula>()
+  for _ in 0..1 + rng.below(3) { formulas.push(model.random_formula(edit rng, 2)) }
+  fewest = routes_from(formulas).shared_cost() else panic("every route has a leaf")
+  listed = formulas.flat_map(formula => model.routes_of(formula))
+  expect fewest >= 1 and model.minimal_cuts(listed, fewest - 1).is_empty()
+}
