@@ -3,6 +3,7 @@
 // faults.
 
 import ./lineage { Node }
+import ./narrow_routes { ways_to_cut_a_route }
 import ./routes { Routes }
 
 // Prices each fault at one, and splits the price of each node among its uses, so that nothing is
@@ -43,6 +44,42 @@ pub fn by_shared_cost(routes: Routes, standing: [Bool], is_allowed: [Bool]) -> I
 
   // Rounding errors mustn't lift the cost past a whole number.
   (cost * 0.999999).ceil().to_int()
+}
+
+// Whether it finds more than `count` routes of which no fault cuts two, so that each needs its own.
+// This suits routes that cross often, as in gossip, where a shared price is spread too thin.
+pub fn has_more_separate_routes(
+  routes: Routes,
+  standing: [Bool],
+  is_allowed: [Bool],
+  count: Int,
+) -> Bool {
+  var untouched = copy standing
+  for _ in 0..count {
+    knock_out(
+      routes.graph.nodes,
+      ways_to_cut_a_route(routes, untouched, is_allowed),
+      edit untouched,
+    )
+    if not routes.outcomes.any(outcome => untouched[outcome]) { return false }
+  }
+
+  true
+}
+
+// Applies all of these leaves as faults.
+fn knock_out(nodes: [Node], leaves: [Size], edit standing: List<Bool>) {
+  var is_fault = List.filled(nodes.size, false)
+  for leaf in leaves { is_fault[leaf] = true }
+  crashes = earliest_crashes(nodes, is_fault)
+  for index, node in nodes {
+    if not standing[index] { continue }
+    standing[index] = match node {
+      :message(_) => not is_fault[index]
+      :machine(name, step) => not (crashes.get(name) is some(first) and first <= step)
+      :derived(needed, parts) => parts.count(part => standing[part]) >= needed
+    }
+  }
 }
 
 // Counts how often each standing node is used on the way to a standing outcome.

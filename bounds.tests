@@ -13,8 +13,11 @@ fn routes_from(formulas: [Formula]) -> Routes {
   routes
 }
 
-fn Routes.shared_cost(self) -> Int? {
-  by_shared_cost(self, @graph.standing([]), @graph.nodes.map(node => node is not :derived(_, _)))
+fn Routes.leaves(self) -> List<Bool> { @graph.nodes.map(node => node is not :derived(_, _)) }
+fn Routes.shared_cost(self) -> Int? { by_shared_cost(self, @graph.standing([]), @leaves()) }
+
+fn Routes.has_more_than(self, count: Int) -> Bool {
+  has_more_separate_routes(self, @graph.standing([]), @leaves(), count)
 }
 
 test "a majority of 101 takes 51 faults to cut" {
@@ -30,10 +33,17 @@ test "a route that needs nothing has no price" {
   expect routes_from([:message("p"), :at_least(0, [:message("q")])]).shared_cost() is none
 }
 
-test "no cut has fewer faults than the bound" (seed: u64) {
+test "routes aren't separate if one crash cuts both" {
+  routes = routes_from([:machine("a", 1), :message("p"), :machine("a", 2), :machine("b", 2)])
+  expect routes.has_more_than(2) and not routes.has_more_than(3)
+}
+
+test "no cut has fewer faults than either bound" (seed: u64) {
   var rng = random.new(seed), formulas = List<Formula>()
   for _ in 0..1 + rng.below(3) { formulas.push(model.random_formula(edit rng, 2)) }
-  fewest = routes_from(formulas).shared_cost() else panic("every route has a leaf")
-  listed = formulas.flat_map(formula => model.routes_of(formula))
-  expect fewest >= 1 and model.minimal_cuts(listed, fewest - 1).is_empty()
+  routes = routes_from(formulas)
+  cuts = model.minimal_cuts(formulas.flat_map(formula => model.routes_of(formula)), 10)
+  smallest = cuts.map(cut => cut.size).min() else panic("every route has a leaf")
+  expect routes.shared_cost() is some(fewest) and 1 <= fewest <= smallest
+  expect not routes.has_more_than(smallest)
 }

@@ -9,6 +9,7 @@
 
 import ./bounds
 import ./lineage { Fault, Node }
+import ./narrow_routes { ways_to_cut_a_route }
 import ./routes { Routes }
 
 pub type Cuts {
@@ -71,7 +72,8 @@ fn Cuts.visit(edit self, routes: Routes) -> List<Fault>? {
 
   is_allowed = @allowed_faults(routes.graph.nodes, faults)
   fewest = bounds.by_shared_cost(routes, standing, is_allowed) else return none
-  if chosen.size + fewest > @size {
+  spare = @size - chosen.size
+  if fewest > spare or bounds.has_more_separate_routes(routes, standing, is_allowed, spare) {
     @needs_more_faults = true
     return none
   }
@@ -109,66 +111,6 @@ fn Cuts.allowed_faults(self, nodes: [Node], chosen: [Fault]) -> List<Bool> {
   }
 
   is_allowed
-}
-
-// Picks a standing route that has few ways to be cut, and returns the allowed faults that cut it.
-fn ways_to_cut_a_route(routes: Routes, standing: [Bool], is_allowed: [Bool]) -> List<Size> {
-  nodes = routes.graph.nodes
-  widths = route_widths(nodes, standing, is_allowed)
-  outcome = routes.outcomes.min_by(outcome => widths[outcome]) else panic("no route is standing")
-
-  var is_on_route = List.filled(nodes.size, false), last_needed = Map<Text, Int>()
-  is_on_route[outcome] = true
-  for index, node in reverse nodes {
-    if not is_on_route[index] { continue }
-    match node {
-      :message(_) => {}
-      :machine(name, step) => last_needed[name] = max(last_needed.get(name) else step, step)
-      :derived(needed, parts) => for part in narrowest(parts, needed, widths) {
-        is_on_route[part] = true
-      }
-    }
-  }
-
-  var options = List<Size>()
-  for index, node in nodes {
-    if not is_allowed[index] { continue }
-    cuts_route = if node is :machine(name, step) {
-      last_needed.get(name) is some(last) and step <= last
-    } else {
-      is_on_route[index]
-    }
-
-    if cuts_route { options.push(index) }
-  }
-
-  options
-}
-
-// Estimates for each node how many allowed faults its narrowest route has. A node that doesn't
-// stand is infinitely wide. A shared fact counts once for each use, so a width can be astronomical,
-// and is capped to keep it apart from those.
-fn route_widths(nodes: [Node], standing: [Bool], is_allowed: [Bool]) -> List<F64> {
-  var widths = List<F64>()
-  for index, node in nodes {
-    widths.push(
-      if not standing[index] {
-        F64.infinity()
-      } else if node is :derived(needed, parts) {
-        min(narrowest(parts, needed, widths).sum(part => widths[part]), F64.max_value())
-      } else {
-        F64(Int(is_allowed[index]))
-      }
-    )
-  }
-
-  widths
-}
-
-fn narrowest(parts: [Size], count: Size, widths: [F64]) -> List<Size> {
-  var best = parts.sorted_by(part => widths[part])
-  best.truncate(count)
-  best
 }
 
 fn fault_at(leaf: Node) -> Fault {
