@@ -30,6 +30,18 @@ pub fn random_formula(edit rng: random.Rng, depth: Size) -> Formula {
   :at_least(1 + rng.below(parts.size), parts)
 }
 
+// Its two halves rest on one derived fact, which `random_formula` seldom makes.
+pub fn random_diamond(edit rng: random.Rng) -> Formula {
+  base = random_formula(edit rng, 1)
+  var halves = List<Formula>()
+  for _ in 0..2 {
+    parts: List<Formula> = [base, random_formula(edit rng, 0), random_formula(edit rng, 0)]
+    halves.push(:at_least(1 + rng.below(3), parts))
+  }
+
+  :at_least(1 + rng.below(2), halves)
+}
+
 pub fn record(formula: Formula, edit lineage: Lineage) -> Fact {
   match formula {
     :message(name) => lineage.message(name)

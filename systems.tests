@@ -10,11 +10,23 @@ type System { plans: List<Formula> }
 fn System.random(edit rng: random.Rng) -> System {
   var plans = List<Formula>()
   for _ in 0..1 + rng.below(4) { plans.push(model.random_formula(edit rng, 1 + rng.below(2))) }
+  if rng.below(2) == 0 {
+    plans.insert(rng.below(plans.size), model.random_diamond(edit rng))
+  }
+
   System { plans }
 }
 
 fn System.working_plan(self, faults: [Fault]) -> Formula? {
   copy @plans.first_where(plan => not model.cuts_all(faults, model.routes_of(plan)))
+}
+
+// Tries every set of faults. Some of the crashes are at steps that no lineage mentions.
+fn System.can_break(self, limit: Size) -> Bool {
+  var possible: List<Fault> = ["p", "q", "r", "s", "a"].map(name => Fault.lose(name))
+  for step in [-2, -1, 1, 2, 4] { possible.extend([:crash("a", step), :crash("b", step)]) }
+  routes = @plans.flat_map(plan => model.routes_of(plan))
+  model.subsets(possible, limit).any(faults => model.cuts_all(faults, routes))
 }
 
 // Also adds the routes that the run reveals to `known`.
@@ -55,13 +67,17 @@ test "a system is said to survive just when no faults within the limit break it"
   limit = rng.below(6)
   search = system.explore(limit, 1 + rng.below(4), edit rng)
 
-  // Some of these crashes are at steps that no lineage mentions.
-  var possible: List<Fault> = ["p", "q", "r", "s", "a"].map(name => Fault.lose(name))
-  for step in [-2, -1, 1, 2, 4] { possible.extend([:crash("a", step), :crash("b", step)]) }
-  routes = system.plans.flat_map(plan => model.routes_of(plan))
-  can_break = model.subsets(possible, limit).any(faults => model.cuts_all(faults, routes))
-
+  can_break = system.can_break(limit)
   expect (search.verdict() == :survived) == not can_break
   expect (search.verdict() is :weakness(_)) == can_break
   for faults in search.weaknesses() { expect system.working_plan(faults) is none }
+}
+
+test "with one run at a time, no fewer faults than the first weakness would do" (seed: u64) {
+  var rng = random.new(seed), known = List<Route>()
+  system = System.random(edit rng)
+  verdict = faultline.find_weakness(1 << 56, faults => system.run(faults, edit known))
+  :weakness(faults) = verdict else panic("every plan can be cut")
+  expect system.working_plan(faults) is none
+  expect Size.of(faults.size - 1) is some(fewer) and not system.can_break(fewer)
 }
