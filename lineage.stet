@@ -32,21 +32,42 @@ pub fn Lineage.new() -> Lineage {
 
 // The fact that a message arrived. Its name has to mean the same message in every run, and a retry
 // needs a name of its own. This says nothing of the sender or the receiver.
-pub fn Lineage.message(edit self, name: Str) -> Fact { Fact { index: @add(:message(name)) } }
+pub fn Lineage.message(edit self, name: Str) -> Fact {
+  claim (old @nodes).is_prefix_of(@nodes) and @has(result)
+  claim @nodes[result.index] == :message(name)
+
+  Fact { index: @add(:message(name)) }
+}
 
 // The fact that a machine was still up during a step.
 pub fn Lineage.machine(edit self, name: Str, step: Int = 0) -> Fact {
+  claim (old @nodes).is_prefix_of(@nodes) and @has(result)
+  claim @nodes[result.index] == :machine(name, step)
+
   Fact { index: @add(:machine(name, step)) }
 }
 
 // A fact that needed every one of these.
-pub fn Lineage.all_of(edit self, facts: [Fact]) -> Fact { @at_least(facts.size, facts) }
+pub fn Lineage.all_of(edit self, facts: [Fact]) -> Fact {
+  claim (old @nodes).is_prefix_of(@nodes) and @has(result)
+  claim @needs(result, facts.size, facts)
+
+  @at_least(facts.size, facts)
+}
 
 // A fact for which any one of these would have been enough.
-pub fn Lineage.any_of(edit self, facts: [Fact]) -> Fact { @at_least(1, facts) }
+pub fn Lineage.any_of(edit self, facts: [Fact]) -> Fact {
+  claim (old @nodes).is_prefix_of(@nodes) and @has(result)
+  claim @needs(result, 1, facts)
+
+  @at_least(1, facts)
+}
 
 // A fact that needed a quorum of these. One that's listed twice counts twice.
 pub fn Lineage.at_least(edit self, needed: Size, facts: [Fact]) -> Fact {
+  claim (old @nodes).is_prefix_of(@nodes) and @has(result)
+  claim @needs(result, needed, facts)
+
   if not facts.all(fact => @has(fact)) { panic("a Fact belongs to another Lineage") }
   Fact { index: @add(:derived(needed, facts.map(fact => fact.index))) }
 }
@@ -127,6 +148,14 @@ internal spec fn holds(nodes: [Node], index: Int, faults: [Fault]) -> Bool {
       if fault is :crash(crashed, from) and crashed == name { step < from }
     }
     :derived(needed, parts) => count_holding(nodes, index, parts, faults) >= needed
+  }
+}
+
+// Whatever the faults, the fact holds just when that many of the parts do.
+spec fn Lineage.needs(self, fact: Fact, needed: Int, parts: [Fact]) -> Bool {
+  every faults: List<Fault> {
+    holds(@nodes, fact.index, faults)
+      == (parts.count(part => holds(@nodes, part.index, faults)) >= needed)
   }
 }
 
