@@ -101,10 +101,7 @@ internal fn Lineage.standing(self, faults: [Fault]) -> List<Bool> {
   claim every index, stands in result { stands == holds(@nodes, index, faults) }
 
   var standing = List<Bool>()
-  for at, node in @nodes {
-    invariant standing.size == at
-    invariant every index, stands in standing { stands == holds(@nodes, index, faults) }
-
+  for node in @nodes {
     standing.push(match node {
       :derived(needed, parts) => parts.count(part => standing[part]) >= needed
       else => not faults.any(fault => removes(fault, node))

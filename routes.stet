@@ -62,7 +62,6 @@ fn copy_fact(source: Lineage, fact: Fact, edit target: Lineage) -> Size {
   is_relevant = source.supporting([fact.index])
   var copies = Map<Size, Size>()
   for index, node in source.nodes {
-    invariant (old target.nodes).is_prefix_of(target.nodes)
     invariant every original, copied in copies {
       copied < target.nodes.size and mean_the_same(source.nodes, original, target.nodes, copied)
     }
@@ -80,7 +79,6 @@ fn copy_fact(source: Lineage, fact: Fact, edit target: Lineage) -> Size {
     copies[index] = added
   }
 
-  proof growth_keeps_meaning(old target.nodes, target.nodes)
   copies[fact.index]
 }
 

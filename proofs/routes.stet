@@ -25,8 +25,6 @@ proof fn growth_keeps_node(nodes: [Node], longer: [Node], index: Int, faults: [F
     } by {
       if part < index { growth_keeps_node(nodes, longer, part, faults) }
     }
-
-    counts_match(nodes, index, parts, longer, index, parts, faults)
   }
 }
 
@@ -44,37 +42,4 @@ proof fn copy_keeps_meaning(source: [Node], original: Int, target: [Node], copie
   }
 
   claim mean_the_same(source, original, target, copied)
-
-  if source[original] is :derived(_, parts) and target[copied] is :derived(_, copies) {
-    prove every faults: List<Fault> {
-      count_holding(source, original, parts, faults)
-        == count_holding(target, copied, copies, faults)
-    } by {
-      counts_match(source, original, parts, target, copied, copies, faults)
-    }
-  }
-}
-
-proof fn counts_match(
-  source: [Node],
-  original: Int,
-  parts: [Size],
-  target: [Node],
-  copied: Int,
-  copies: [Size],
-  faults: [Fault],
-) {
-  require parts.size == copies.size
-  require every at, part in parts {
-    (part < original and holds(source, part, faults))
-      == (copies[at] < copied and holds(target, copies[at], faults))
-  }
-
-  claim count_holding(source, original, parts, faults)
-    == count_holding(target, copied, copies, faults)
-
-  if not parts.is_empty() {
-    last = parts.size - 1
-    counts_match(source, original, parts[..last], target, copied, copies[..last], faults)
-  }
 }
