@@ -19,4 +19,4 @@
 - A crash is only proposed at a step that some lineage mentions for that machine. Crashes of one machine at two steps are different faults.
 - A proposal lists lost messages first and then crashes, each by name.
 - While a failed or inconclusive set still cuts every route, no set that contains it is proposed.
-- A Fact only means something in the Lineage that made it. One from another Lineage is only noticed if its position is past the end: `report` then refuses it, and Lineage's methods panic.
+- A Fact only means something in the Lineage that made it. One from another Lineage is accepted only if this one has the same fact in the same position, as a copy of a Lineage does.

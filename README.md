@@ -64,6 +64,11 @@ A name has to mean the same thing in every run, so give each retry its own. A ru
 `:succeeded(lineage, fact)`, `:failed` or `:inconclusive`. The verdict is `:weakness(faults)`,
 `:survived`, `:inconclusive(sets)` or, while a `Search` is under way, `:unfinished`.
 
+**Use one `Lineage` for a whole run,** and pass it to each part with `edit`. A `Fact` only means
+something in the Lineage that made it. If you give it to another, that method panics, and if you
+report it with another, that fails with `:foreign_fact`. The check compares 64-bit fingerprints, so it
+catches mistakes, but not a collision that someone has made on purpose.
+
 **`:survived` is only as good as your lineages.** It assumes that a route, once reported, works in any
 run that doesn't cut it. So a weakness can be missed if a lineage leaves out something that it needed,
 or if one fault can stop the system from using a route that's intact. If a run only "succeeds" because

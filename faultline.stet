@@ -197,5 +197,5 @@ spec fn Outcome.has_route_past(self, faults: [Fault]) -> Bool {
 }
 
 spec fn Outcome.is_possible_with(self, faults: [Fault]) -> Bool {
-  self is not :succeeded(_, _) or @has_route_past(faults)
+  if self is :succeeded(run, fact) { run.has(fact) and @has_route_past(faults) } else { true }
 }

@@ -1,3 +1,6 @@
+import sim
+import tasks
+
 // A success that needed all of these messages.
 fn delivered_by(messages: [Str]) -> Outcome {
   var run = Lineage(), facts = List<Fact>()
@@ -126,4 +129,25 @@ type HarnessBroke {}
 test "a failure of the caller's own, or a bad lineage, ends the search with no verdict" {
   expect find_weakness(1, _ => fail HarnessBroke {}) fails HarnessBroke
   expect find_weakness(1, _ => delivered_by(["a"])) fails BadReport.impossible_lineage
+}
+
+// Mixes two Lineages. Both facts come first in theirs, so their positions can't tell them apart.
+fn ask_with_foreign_fact(faults: [Fault]) -> Outcome {
+  var storage = Lineage(), front = Lineage()
+  saved = storage.machine("database")
+  sent = front.message(if faults.has(:lose("ask")) { "retry" } else { "ask" })
+  answered = front.all_of([sent, saved])
+  :succeeded(front, answered)
+}
+
+test "a run that builds on another Lineage's fact panics, and isn't said to survive" {
+  sim.allow_panics(1)
+  expect tasks.isolated(() => find_weakness(1, ask_with_foreign_fact)) fails tasks.StopReport
+}
+
+test "another Lineage's fact is refused as an outcome, even at a position that's in use" {
+  var storage = Lineage(), front = Lineage()
+  saved = storage.machine("database")
+  _ = front.message("ask")
+  expect find_weakness(1, _ => :succeeded(front, saved)) fails BadReport.foreign_fact
 }

@@ -1,5 +1,8 @@
 // Why a run succeeded, and whether those reasons would still hold under some faults.
 
+import fnv
+import splitmix
+
 // A crashed machine stays down, from the start of the given step.
 pub type Fault = lose(Text) | crash(Text, Int)
 
@@ -12,22 +15,34 @@ Fault is Shown {
   }
 }
 
-// Something that was true in a run. Use it only with the Lineage that it came from.
-pub type Fact { internal index: Size }
+// Something that was true in a run. Use it only with the Lineage that it came from. A Lineage
+// is a value with no identity, so it knows its own facts by a fingerprint of what each one means.
+pub type Fact { internal index: Size, fingerprint: u64 }
 
 // A `derived` node holds if at least that many of the nodes at those indexes do.
 internal type Node = message(Text) | machine(Text, Int) | derived(Size, List<Size>)
 
 // The facts of one run, and what supported each. Routes to a fact are never listed one by one,
 // since a few dozen facts can have billions of them.
-pub type Lineage { internal readonly nodes: List<Node>, indexes: Map<Node, Size> }
+pub type Lineage {
+  internal readonly nodes: List<Node>,
+  indexes: Map<Node, Size>,
+  fingerprints: List<u64>,
+}
   claim is_ordered(@nodes)
   claim every node, index in @indexes { index < @nodes.size and @nodes[index] == node }
+  claim @fingerprints.size == @nodes.size
+  // A Lineage goes on accepting the facts that it has made.
+  claim every method {
+    every fact: Fact {
+      if (old self).has(fact) { @has(fact) }
+    }
+  }
 
 pub fn Lineage.new() -> Lineage {
   claim result.nodes.is_empty()
 
-  Lineage { nodes: [], indexes: Map() }
+  Lineage { nodes: [], indexes: Map(), fingerprints: [] }
 }
 
 // The fact that a message arrived. Its name has to mean the same message in every run, and a retry
@@ -36,7 +51,7 @@ pub fn Lineage.message(edit self, name: Str) -> Fact {
   claim (old @nodes).is_prefix_of(@nodes) and @has(result)
   claim @nodes[result.index] == :message(name)
 
-  Fact { index: @add(:message(name)) }
+  @add_fact(:message(name))
 }
 
 // The fact that a machine was still up during a step.
@@ -44,7 +59,7 @@ pub fn Lineage.machine(edit self, name: Str, step: Int = 0) -> Fact {
   claim (old @nodes).is_prefix_of(@nodes) and @has(result)
   claim @nodes[result.index] == :machine(name, step)
 
-  Fact { index: @add(:machine(name, step)) }
+  @add_fact(:machine(name, step))
 }
 
 // A fact that needed every one of these.
@@ -67,9 +82,10 @@ pub fn Lineage.any_of(edit self, facts: [Fact]) -> Fact {
 pub fn Lineage.at_least(edit self, needed: Size, facts: [Fact]) -> Fact {
   claim (old @nodes).is_prefix_of(@nodes) and @has(result)
   claim @needs(result, needed, facts)
+  claim every fact in facts { (old self).has(fact) }
 
   if not facts.all(fact => @has(fact)) { panic("a Fact belongs to another Lineage") }
-  Fact { index: @add(:derived(needed, facts.map(fact => fact.index))) }
+  @add_fact(:derived(needed, facts.map(fact => fact.index)))
 }
 
 // Whether some route to the fact is untouched by the faults.
@@ -80,7 +96,17 @@ pub fn Lineage.survives(self, fact: Fact, faults: [Fault]) -> Bool {
   @standing(faults)[fact.index]
 }
 
-internal fn Lineage.has(self, fact: Fact) -> Bool { fact.index < @nodes.size }
+// A fact from another Lineage only passes if this one has the same fact in the same place.
+internal fn Lineage.has(self, fact: Fact) -> Bool {
+  fact.index < @nodes.size and @fingerprints[fact.index] == fact.fingerprint
+}
+
+fn Lineage.add_fact(edit self, take node: Node) -> Fact {
+  proved require rests_below(node, @nodes.size)
+
+  index = @add(node)
+  Fact { index, fingerprint: @fingerprints[index] }
+}
 
 // Returns the node's index. Equal nodes are only stored once.
 internal fn Lineage.add(edit self, take node: Node) -> Size {
@@ -91,9 +117,25 @@ internal fn Lineage.add(edit self, take node: Node) -> Size {
   if @indexes.get(node) is some(index) { return index }
   index = @nodes.size
   @indexes[node] = index
+  @fingerprints.push(fingerprint_of(node, @fingerprints))
   @nodes.push(node)
   index
 }
+
+// It covers all that the node rests on, since equal indexes mean other things in another Lineage.
+fn fingerprint_of(node: Node, earlier: [u64]) -> u64 {
+  match node {
+    :message(name) => mix_in(1, fnv.hash_64(name))
+    :machine(name, step) => mix_in(mix_in(2, fnv.hash_64(name)), u64.wrap(step))
+    :derived(needed, parts) => {
+      var fingerprint = mix_in(3, u64(needed))
+      for part in parts { fingerprint = mix_in(fingerprint, earlier[part]) }
+      fingerprint
+    }
+  }
+}
+
+fn mix_in(fingerprint: u64, value: u64) -> u64 { splitmix.mix(fingerprint) +% value }
 
 // Says for each node whether it holds under the faults.
 internal fn Lineage.standing(self, faults: [Fault]) -> List<Bool> {

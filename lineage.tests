@@ -1,3 +1,6 @@
+import sim
+import tasks
+
 test "a message is only cut by its own loss" {
   var lineage = Lineage()
   ping = lineage.message("ping")
@@ -37,6 +40,52 @@ test "a fact that's stated twice is stored once" {
   first = lineage.all_of([lineage.message("a"), lineage.machine("b")])
   second = lineage.all_of([lineage.message("a"), lineage.machine("b")])
   expect first == second and lineage.nodes.size == 3
+}
+
+// Each is the third fact of its Lineage, and no two mean the same.
+fn third_fact(edit lineage: Lineage, kind: Size) -> Fact {
+  first = lineage.message(if kind == 0 { "other" } else { "a" })
+  second = lineage.message("b")
+  match kind {
+    0 | 1 => lineage.all_of([first, second])
+    2 => lineage.any_of([first, second])
+    3 => lineage.at_least(2, [first, first])
+    4 => lineage.any_of([first])
+    5 => lineage.message("c")
+    6 => lineage.message("d")
+    7 => lineage.machine("c", 0)
+    8 => lineage.machine("c", 1)
+    else => lineage.machine("d", 0)
+  }
+}
+
+test "a fact from another Lineage is only accepted if it means the same" {
+  var ours = Lineage(), theirs = Lineage()
+  (our_kind, their_kind) = (each(0..10), each(0..10))
+  own = third_fact(edit ours, our_kind)
+  foreign = third_fact(edit theirs, their_kind)
+  expect own.index == foreign.index and ours.has(own)
+  expect ours.has(foreign) == (our_kind == their_kind)
+}
+
+test "a copy of a Lineage shares the facts from before it was made, and no later ones" {
+  var original = Lineage()
+  before = original.message("a")
+  var fork = copy original
+  (ours, theirs) = (original.message("b"), fork.message("c"))
+  expect original.has(before) and fork.has(before)
+  expect not original.has(theirs) and not fork.has(ours)
+}
+
+test "a foreign fact can't be built on or asked about" {
+  var ours = Lineage(), theirs = Lineage()
+  (own, foreign) = (ours.message("a"), theirs.message("b"))
+  sim.allow_panics(2)
+  expect tasks.isolated(() => ours.survives(foreign, [])) fails tasks.StopReport
+  expect tasks.isolated(() => {
+    var lineage = copy ours
+    lineage.any_of([own, foreign])
+  }) fails tasks.StopReport
 }
 
 test "faults are shown in words" {
