@@ -151,3 +151,31 @@ test "another Lineage's fact is refused as an outcome, even at a position that's
   _ = front.message("ask")
   expect find_weakness(1, _ => :succeeded(front, saved)) fails BadReport.foreign_fact
 }
+
+// Each level uses the one below twice, so the message counts 2^1100 times toward a route's width.
+fn doubled_often(message: Str, edit run: Lineage) -> Fact {
+  var fact = run.message(message)
+  for _ in 0..1100 { fact = run.all_of([fact, fact]) }
+  fact
+}
+
+test "a route of astronomical width isn't mistaken for an alternative that's already cut" {
+  needed = each(1, 2)
+  verdict = find_weakness(3, faults => {
+    var run = Lineage()
+    ways = [run.message("a"), doubled_often("b", edit run), doubled_often("c", edit run)]
+    outcome = run.at_least(needed, ways)
+    if run.survives(outcome, faults) { :succeeded(run, outcome) } else { :failed }
+  })
+
+  all_lost: List<Fault> = [:lose("a"), :lose("b"), :lose("c")]
+  expect verdict == :weakness(copy all_lost[..4 - needed])
+}
+
+test "a route of astronomical width isn't mistaken for an earlier run's that's already cut" {
+  var search = Search(2), fallback = Lineage()
+  wide = doubled_often("retry", edit fallback)
+  search.expect_proposal([], delivered_by(["send"]))
+  search.expect_proposal([:lose("send")], :succeeded(fallback, wide))
+  expect search.propose() == [:lose("retry"), :lose("send")]
+}
