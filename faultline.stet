@@ -51,9 +51,37 @@ pub fn find_weakness<E>(limit: Size, run: fn([Fault]) -> Outcome fails E) -> Ver
 
   claim if succeeds and try_faults returned :failed { result is :weakness(_) }
 
+  // Only a failed run ends the search early.
+  claim if succeeds { result is not :unfinished }
+  claim if succeeds and result is :survived {
+    every try_faults(_, _) returned outcome { outcome is :succeeded(_, _) }
+  }
+
+  // The sets are those of the inconclusive runs, and there was at least one.
+  claim if succeeds and result is :inconclusive(sets) {
+    not sets.is_empty() and every faults: List<Fault> {
+      sets.has(faults) == any try_faults(tried, _) returned outcome {
+        tried == faults and outcome is :inconclusive
+      }
+    }
+  }
+
+  claim before try_faults(faults, _) {
+    every try_faults(earlier, _) returned _ { not are_same_set(earlier, faults) }
+  }
+
   var search = Search(limit)
   while search.propose() is some(faults) {
-    invariant every _, status in search.trials { status is not :failed }
+    invariant every _, status in search.trials { status is :succeeded | :inconclusive }
+    invariant every try_faults(tried, _) returned outcome {
+      search.trials.get(tried) == outcome.status()
+    }
+
+    invariant every tried, status in search.trials {
+      if status is :inconclusive {
+        any try_faults(given, _) returned outcome { given == tried and outcome is :inconclusive }
+      }
+    }
 
     outcome = try_faults(faults, run)
     proof one_list_for_each_set(faults, normalize(faults))
@@ -97,6 +125,7 @@ pub fn Search.propose(edit self) -> List<Fault>? {
     @routes.are_cut_by(faults) and @routes.need_each_of(faults) and faults.size <= @limit
   }
 
+  claim if result is none { @is_exhausted }
   claim if result is some(faults) {
     every earlier, _ in old @trials { not are_same_set(earlier, faults) }
   }
@@ -170,6 +199,18 @@ pub fn Search.verdict(self) -> Verdict {
   claim (result is :survived)
     == (@is_exhausted and every _, status in @trials { status is :succeeded })
 
+  claim if result is :unfinished {
+    not @is_exhausted or any _, status in @trials { status is :pending }
+  }
+
+  claim if result is :inconclusive(sets) {
+    @is_exhausted and not sets.is_empty() and every _, status in @trials { status is not :pending }
+  }
+
+  claim if result is :inconclusive(sets) {
+    every faults: List<Fault> { sets.has(faults) == (@trials.get(faults) == :inconclusive) }
+  }
+
   if @weaknesses().first() is some(faults) { return :weakness(faults) }
   if not @is_exhausted or not @trials_with(:pending).is_empty() { return :unfinished }
   unknown = @trials_with(:inconclusive)
@@ -184,6 +225,7 @@ fn Search.trials_with(self, wanted: Status) -> List<List<Fault>> {
 
 fn Outcome.status(self) -> Status {
   claim (result is :failed) == (self is :failed) and result is not :pending
+  claim (result is :inconclusive) == (self is :inconclusive)
 
   match self {
     :succeeded(_, _) => :succeeded

@@ -124,6 +124,27 @@ test "the search stops at the first run that fails" {
   expect verdict == :weakness([:lose("a")]) and runs == 2
 }
 
+test "the search goes on past an inconclusive run, to a weakness or to its end" {
+  (second, third, expected) = each(
+    (Outcome.inconclusive, Outcome.failed, Verdict.weakness([:lose("c")])),
+    (Outcome.inconclusive, delivered_by(["d"]), Verdict.inconclusive([[:lose("a")], [:lose("b")]])),
+    (delivered_by(["c"]), delivered_by(["d"]), Verdict.inconclusive([[:lose("a")]])),
+  )
+
+  outcomes = [delivered_by(["a", "b", "c"]), :inconclusive, second, third]
+  var tried = List<List<Fault>>()
+  verdict = find_weakness(1, faults => {
+    tried.push(copy faults)
+    outcomes[tried.size - 1]
+  })
+
+  expect verdict == expected and tried == [[], [:lose("a")], [:lose("b")], [:lose("c")]]
+}
+
+test "if the run without faults is inconclusive, there's nothing more to try" {
+  expect find_weakness(3, _ => :inconclusive) == :inconclusive([[]])
+}
+
 type HarnessBroke {}
 
 test "a failure of the caller's own, or a bad lineage, ends the search with no verdict" {

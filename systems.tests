@@ -81,3 +81,35 @@ test "with one run at a time, no fewer faults than the first weakness would do" 
   expect system.working_plan(faults) is none
   expect Size.of(faults.size - 1) is some(fewer) and not system.can_break(fewer)
 }
+
+test "inconclusive runs are all listed, and don't stop the search" (seed: u64) {
+  var rng = random.new(seed), known = List<Route>()
+  system = System.random(edit rng)
+  limit = rng.below(6)
+  var tried = List<List<Fault>>(), unknown = List<List<Fault>>(), failed = List<List<Fault>>()
+  verdict = faultline.find_weakness(limit, faults => {
+    expect failed.is_empty() and not model.includes(tried, faults)
+    expect faults.size <= limit and model.is_minimal(faults, known)
+    tried.push(copy faults)
+    if not faults.is_empty() and rng.below(2) == 0 {
+      unknown.push(copy faults)
+      return :inconclusive
+    }
+
+    outcome = system.run(faults, edit known)
+    if outcome is :failed { failed.push(copy faults) }
+    outcome
+  })
+
+  if failed.first() is some(faults) {
+    expect verdict == :weakness(faults)
+    return
+  }
+
+  for cut in model.minimal_cuts(known, limit) { expect model.includes(tried, cut) }
+  if unknown.is_empty() {
+    expect verdict == :survived and not system.can_break(limit)
+  } else {
+    expect verdict == :inconclusive(unknown)
+  }
+}
