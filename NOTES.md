@@ -16,7 +16,7 @@
 
 ## Other rules
 - A proposal is minimal for the routes known when it's made. Later reports don't withdraw one that's pending.
-- A crash is only proposed at a step that some lineage mentions for that machine. Crashes of one machine at two steps are different faults.
+- A crash is only proposed at a step that some reported route mentions for that machine. Crashes of one machine at two steps are different faults.
 - A proposal lists lost messages first and then crashes, each by name.
 - While a failed or inconclusive set still cuts every route, no set that contains it is proposed.
 - A Fact only means something in the Lineage that made it. One from another Lineage is accepted only if this one has the same fact in the same position, as a copy of a Lineage does.

@@ -1,0 +1,112 @@
+// Searches random systems that are deep and share many facts. Their routes are too many for
+// model.tests to list, so each is judged by running it with every set of faults.
+
+import random
+import ./faultline { Fact, Fault, Lineage, Outcome, Search }
+import ./model
+
+// A gate's parts are the positions of earlier gates.
+type Gate = message(Text) | machine(Text, Int) | at_least(Size, List<Size>)
+
+// It tries its goals in order, and only reveals the first that it reaches.
+type Circuit { gates: List<Gate>, goals: List<Size> }
+
+// Each new gate rests on one of the two before it, so a goal is eight or more levels deep.
+fn Circuit.random(edit rng: random.Rng) -> Circuit {
+  var gates = List.filled_by(9, name => Gate.message("{name}"))
+  for machine in ["x", "y", "z"] {
+    for step in [0, 2, 4] { gates.push(:machine(machine, step)) }
+  }
+
+  rng.shuffle(edit gates)
+  for _ in 0..20 + rng.below(10) {
+    var parts = List.filled(1, Size(gates.size - 1 - rng.below(2)))
+    for _ in 0..1 + rng.below(4) { parts.push(rng.below(gates.size)) }
+    gates.push(:at_least(1 + rng.below(parts.size), parts))
+  }
+
+  var goals = List<Size>()
+  for _ in 0..1 + rng.below(3) { goals.push(gates.size - 1 - rng.below(4)) }
+  Circuit { gates, goals }
+}
+
+fn Circuit.goal_reached(self, faults: [Fault]) -> Size? {
+  var works = List<Bool>()
+  for gate in @gates {
+    works.push(match gate {
+      :message(name) => not faults.has(:lose(name))
+      :machine(name, step) => not faults.any(fault => {
+        fault is :crash(crashed, when) and crashed == name and not step < when
+      })
+      :at_least(needed, parts) => parts.count(part => works[part]) >= needed
+    })
+  }
+
+  copy @goals.first_where(goal => works[goal])
+}
+
+fn Circuit.run(self, faults: [Fault]) -> Outcome {
+  goal = @goal_reached(faults) else return :failed
+  var lineage = Lineage(), facts = List<Fact>()
+  for gate in @gates {
+    facts.push(match gate {
+      :message(name) => lineage.message(name)
+      :machine(name, step) => lineage.machine(name, step)
+      :at_least(needed, parts) => lineage.at_least(needed, parts.map(part => facts[part]))
+    })
+  }
+
+  :succeeded(lineage, facts[goal])
+}
+
+// A fault for each message and machine step that one of these gates rests on.
+fn Circuit.faults_below(self, goals: [Size]) -> List<Fault> {
+  var reached = Set.of(goals), faults = List<Fault>()
+  for position, gate in reverse @gates {
+    if not reached.has(position) { continue }
+    match gate {
+      :message(name) => faults.push(:lose(name))
+      :machine(name, step) => faults.push(:crash(name, step))
+      :at_least(_, parts) => reached.extend(parts)
+    }
+  }
+
+  faults
+}
+
+// The sets of these faults, within the limit, that break it and have none to spare.
+fn Circuit.weaknesses(self, possible: [Fault], limit: Size) -> List<List<Fault>> {
+  model.subsets(possible, limit).filter(faults => {
+    @goal_reached(faults) is none and faults.all(left_out => {
+      @goal_reached(faults.filter(fault => fault != left_out)) is not none
+    })
+  })
+}
+
+test "a deep system shows a smallest weakness, or survives if it has none" (seed: u64) {
+  var rng = random.new(seed)
+  circuit = Circuit.random(edit rng)
+  limit = rng.below(5)
+  verdict = faultline.find_weakness(limit, faults => circuit.run(faults))
+  weaknesses = circuit.weaknesses(circuit.faults_below(circuit.goals), limit)
+  if weaknesses.map(faults => faults.size).min() is some(fewest) {
+    expect verdict is :weakness(faults) and faults.size == fewest
+    expect verdict is :weakness(faults) and model.includes(weaknesses, faults)
+  } else {
+    expect verdict == :survived
+  }
+}
+
+test "a search that's run to its end finds all of a deep system's weaknesses" (seed: u64) {
+  var rng = random.new(seed)
+  circuit = Circuit.random(edit rng)
+  limit = 2 + rng.below(3)
+  var search = Search(limit)
+  while search.propose() is some(faults) { search.report(faults, circuit.run(faults)) }
+
+  // A crash is only proposed at a step that a revealed route mentions.
+  revealed = search.trials.keys().filter_map(faults => circuit.goal_reached(faults))
+  expected = circuit.weaknesses(circuit.faults_below(revealed), limit)
+  found = search.weaknesses()
+  expect found.size == expected.size and expected.all(faults => model.includes(found, faults))
+}
