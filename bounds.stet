@@ -2,9 +2,13 @@
 // `standing` says which nodes still hold, and `is_allowed` says which leaves may be chosen as
 // faults.
 
-import ./lineage { Node }
+import ./lineage { Fault, Node, is_ordered, removes }
 import ./narrow_routes { ways_to_cut_a_route }
 import ./routes { Routes }
+import ./threats {
+  count_threats, cut_is_a_threat, has_route, is_allowed_cut, is_leaf_of, is_marked, is_supported,
+  is_threat, is_within, threat_is_spent,
+}
 
 // Prices each fault at one, and splits the price of each node among its uses, so that nothing is
 // paid for twice. This is exact if no fact is used twice, as in a plain quorum. It returns none if
@@ -54,14 +58,41 @@ pub fn has_more_separate_routes(
   is_allowed: [Bool],
   count: Int,
 ) -> Bool {
+  proved require has_route(routes, standing)
+  claim every cut: List<Fault> {
+    if result and is_allowed_cut(cut, routes, standing, is_allowed) {
+      count_threats(cut, routes.graph.nodes, standing) > count
+    }
+  }
+
+  nodes = routes.graph.nodes
   var untouched = copy standing
-  for _ in 0..count {
-    knock_out(
-      routes.graph.nodes,
-      ways_to_cut_a_route(routes, untouched, is_allowed),
-      edit untouched,
-    )
+  for found in 0..count {
+    invariant has_route(routes, untouched) and is_within(untouched, standing)
+    invariant every cut: List<Fault> {
+      if is_allowed_cut(cut, routes, standing, is_allowed) {
+        count_threats(cut, nodes, untouched) + found <= count_threats(cut, nodes, standing)
+      }
+    }
+
+    spec before = untouched
+    knock_out(nodes, ways_to_cut_a_route(routes, untouched, is_allowed), edit untouched)
+    prove every cut: List<Fault> {
+      if is_allowed_cut(cut, routes, standing, is_allowed) {
+        count_threats(cut, nodes, untouched) < count_threats(cut, nodes, before)
+      }
+    } by {
+      prove is_allowed_cut(cut, routes, before, is_allowed)
+      threat_is_spent(cut, nodes, before, untouched)
+    }
+
     if not routes.outcomes.any(outcome => untouched[outcome]) { return false }
+  }
+
+  prove every cut: List<Fault> {
+    if routes.are_cut_by(cut) { count_threats(cut, nodes, untouched) > 0 }
+  } by {
+    cut_is_a_threat(cut, routes, untouched)
   }
 
   true
@@ -69,10 +100,32 @@ pub fn has_more_separate_routes(
 
 // Applies all of these leaves as faults.
 fn knock_out(nodes: [Node], leaves: [Size], edit standing: List<Bool>) {
+  proved require is_ordered(nodes)
+    and nodes.all_distinct(node => node)
+    and standing.size == nodes.size
+  claim is_supported(nodes, standing) and is_within(standing, old standing)
+  claim every fault: Fault {
+    every leaf in leaves {
+      if is_leaf_of(fault, nodes, leaf) { not is_threat(fault, nodes, standing) }
+    }
+  }
+
   var is_fault = List.filled(nodes.size, false)
   for leaf in leaves { is_fault[leaf] = true }
+  prove every leaf in leaves { is_marked(is_fault, leaf) }
   crashes = earliest_crashes(nodes, is_fault)
   for index, node in nodes {
+    invariant is_within(standing, old standing)
+    invariant every at in 0..index {
+      if standing[at] {
+        match nodes[at] {
+          :message(_) => not is_fault[at]
+          :machine(name, step) => not (crashes.get(name) is some(first) and first <= step)
+          :derived(needed, parts) => parts.count(part => is_marked(standing, part)) >= needed
+        }
+      }
+    }
+
     if not standing[index] { continue }
     standing[index] = match node {
       :message(_) => not is_fault[index]
@@ -96,10 +149,16 @@ fn count_uses(routes: Routes, standing: [Bool]) -> List<Int> {
 }
 
 // The earliest step of each machine, among the leaves that are marked.
-fn earliest_crashes(nodes: [Node], is_marked: [Bool]) -> Map<Text, Int> {
+fn earliest_crashes(nodes: [Node], marks: [Bool]) -> Map<Text, Int> {
+  claim every index, node in nodes {
+    if is_marked(marks, index) and node is :machine(name, step) {
+      result.get(name) is some(first) and first <= step
+    }
+  }
+
   var earliest = Map<Text, Int>()
   for index, node in nodes {
-    if is_marked[index] and node is :machine(name, step) {
+    if marks[index] and node is :machine(name, step) {
       earliest[name] = min(earliest.get(name) else step, step)
     }
   }

@@ -31,6 +31,7 @@ pub type Lineage {
 }
   claim is_ordered(@nodes)
   claim every node, index in @indexes { index < @nodes.size and @nodes[index] == node }
+  claim every index, node in @nodes { @indexes.get(node) == index }
   claim @fingerprints.size == @nodes.size
   // A Lineage goes on accepting the facts that it has made.
   claim every method {
@@ -168,7 +169,7 @@ internal fn Lineage.supporting(self, roots: [Size]) -> List<Bool> {
   is_reached
 }
 
-fn removes(fault: Fault, node: Node) -> Bool {
+internal fn removes(fault: Fault, node: Node) -> Bool {
   match fault {
     :lose(lost) => node is :message(name) and name == lost
     :crash(crashed, from) => node is :machine(name, step) and name == crashed and from <= step
