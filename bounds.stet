@@ -10,44 +10,76 @@ import ./threats {
   is_threat, is_within, threat_is_spent,
 }
 
-// Prices each fault at one, and splits the price of each node among its uses, so that nothing is
+// Prices are whole numbers, and every split rounds down, so rounding can only lower the bound. No
+// total is more than the price of all the leaves, which fits since there are fewer than 2^32.
+type Price = Int where it >= 0
+
+const fault_price = 1 << 30
+
+// Gives each fault one price, and splits the price of each node among its uses, so that nothing is
 // paid for twice. This is exact if no fact is used twice, as in a plain quorum. It returns none if
 // no cut is possible.
 pub fn by_shared_cost(routes: Routes, standing: [Bool], is_allowed: [Bool]) -> Int? {
   nodes = routes.graph.nodes
   uses = count_uses(routes, standing)
+  var shares = leaf_shares(nodes, is_allowed, uses)
+  add_derived_shares(nodes, standing, uses, edit shares)
 
-  // One crash cuts many steps, so they all share its price.
-  var machine_uses = Map<Text, Int>()
-  for index, node in nodes {
-    if node is :machine(name, _) { machine_uses.get_or_insert(name, 0) += uses[index] }
+  var cost = 0
+  for outcome in routes.outcomes {
+    if standing[outcome] { cost += try shares[outcome] }
   }
 
+  cost.ceil_div(fault_price)
+}
+
+// What one use of each leaf pays for cutting it. It's none if no allowed fault would.
+fn leaf_shares(nodes: [Node], is_allowed: [Bool], uses: [Int]) -> List<Price?> {
+  machine_uses = count_machine_uses(nodes, uses)
   first_crashes = earliest_crashes(nodes, is_allowed)
-  var shares = List.filled(nodes.size, F64.infinity()), part_shares = List<F64>()
+  var shares = List<Price?>.filled(nodes.size, none)
   for index, node in nodes {
     if uses[index] == 0 { continue }
     match node {
-      :message(_) => if is_allowed[index] { shares[index] = 1.0 / F64(uses[index]) }
+      :message(_) => if is_allowed[index] { shares[index] = fault_price / uses[index] }
+      // One crash cuts many steps, so they all share its price.
       :machine(name, step) => if first_crashes.get(name) is some(first) and first <= step {
-        shares[index] = 1.0 / F64(machine_uses[name])
+        shares[index] = fault_price / machine_uses[name]
       }
-      :derived(needed, parts) => if needed > 0 {
-        part_shares.clear()
-        for part in parts {
-          if standing[part] { part_shares.push(shares[part]) }
-        }
-
-        to_cut = part_shares.size - needed + 1
-        shares[index] = sum_of_least(edit part_shares, to_cut) / F64(uses[index])
-      }
+      :derived(_, _) => {}
     }
   }
 
-  cost = routes.outcomes.sum(outcome => if standing[outcome] { shares[outcome] } else { 0.0 })
+  shares
+}
 
-  // Rounding errors mustn't lift the cost past a whole number.
-  (cost * 0.999999).ceil().to_int()
+// Prices each derived node at the cheapest of its parts that would be enough to cut it.
+fn add_derived_shares(nodes: [Node], standing: [Bool], uses: [Int], edit shares: List<Price?>) {
+  var scratch = List<Price>()
+  for index, node in nodes {
+    if uses[index] > 0 and node is :derived(needed, parts) {
+      to_cut = parts.count(part => standing[part]) - needed + 1
+      if price_of_cheapest(parts, to_cut, shares, edit scratch) is some(price) {
+        shares[index] = price / uses[index]
+      }
+    }
+  }
+}
+
+// It's none if fewer than `count` of the parts can be cut.
+fn price_of_cheapest(
+  parts: [Size],
+  count: Int,
+  shares: [Price?],
+  edit scratch: List<Price>,
+) -> Price? {
+  scratch.clear()
+  for part in parts {
+    if shares[part] is some(share) { scratch.push(share) }
+  }
+
+  if scratch.size < count { return none }
+  sum_of_least(edit scratch, count)
 }
 
 // Whether it finds more than `count` routes of which no fault cuts two, so that each needs its own.
@@ -138,14 +170,25 @@ fn knock_out(nodes: [Node], leaves: [Size], edit standing: List<Bool>) {
 // Counts how often each standing node is used on the way to a standing outcome.
 fn count_uses(routes: Routes, standing: [Bool]) -> List<Int> {
   var uses = List.filled(standing.size, 0)
-  for outcome in routes.outcomes { uses[outcome] = Int(standing[outcome]) }
+  add_uses(routes.outcomes, standing, edit uses)
   for index, node in reverse routes.graph.nodes {
-    if uses[index] > 0 and node is :derived(_, parts) {
-      for part in parts { uses[part] += Int(standing[part]) }
-    }
+    if uses[index] > 0 and node is :derived(_, parts) { add_uses(parts, standing, edit uses) }
   }
 
   uses
+}
+
+fn add_uses(used: [Size], standing: [Bool], edit uses: List<Int>) {
+  for index in used { uses[index] += Int(standing[index]) }
+}
+
+fn count_machine_uses(nodes: [Node], uses: [Int]) -> Map<Text, Int> {
+  var machine_uses = Map<Text, Int>()
+  for index, node in nodes {
+    if node is :machine(name, _) { machine_uses.get_or_insert(name, 0) += uses[index] }
+  }
+
+  machine_uses
 }
 
 // The earliest step of each machine, among the leaves that are marked.
@@ -167,8 +210,8 @@ fn earliest_crashes(nodes: [Node], marks: [Bool]) -> Map<Text, Int> {
 }
 
 // Nearly every node needs one of its parts or all of them, and then there's no need to sort.
-fn sum_of_least(edit values: List<F64>, count: Int) -> F64 {
+fn sum_of_least(edit values: List<Price>, count: Int) -> Price {
   if count == 1 and values.min() is some(least) { return least }
-  if count < values.size { values.sort_by(value => value) }
+  if count < values.size { values.sort() }
   values[..count].sum()
 }

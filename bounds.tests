@@ -29,6 +29,12 @@ test "a machine that many routes use is only paid for once" {
   expect routes_from(List.filled_by(49, step => Formula.machine("a", step))).shared_cost() == 1
 }
 
+test "a price that doesn't split evenly still adds up to a whole fault" {
+  uses = each(3, 7, 1000)
+  repeated = ["p", "q"].map(name => Formula.at_least(1, List.filled(uses, Formula.message(name))))
+  expect routes_from(repeated).shared_cost() == 2
+}
+
 test "a route that needs nothing has no price" {
   expect routes_from([:message("p"), :at_least(0, [:message("q")])]).shared_cost() is none
 }
