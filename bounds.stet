@@ -2,7 +2,9 @@
 // `standing` says which nodes still hold, and `is_allowed` says which leaves may be chosen as
 // faults.
 
-import ./lineage { Fault, Node, is_ordered, removes }
+part proofs/shared_cost
+
+import ./lineage { Fault, Node, holds, is_ordered, removes }
 import ./narrow_routes { ways_to_cut_a_route }
 import ./routes { Routes }
 import ./threats {
@@ -20,13 +22,35 @@ const fault_price = 1 << 30
 // paid for twice. This is exact if no fact is used twice, as in a plain quorum. It returns none if
 // no cut is possible.
 pub fn by_shared_cost(routes: Routes, standing: [Bool], is_allowed: [Bool]) -> Int? {
+  proved require has_route(routes, standing)
+  claim every cut: List<Fault> {
+    if is_allowed_cut(cut, routes, standing, is_allowed) {
+      result is some(fewest) and fewest <= count_threats(cut, routes.graph.nodes, standing)
+    }
+  }
+
   nodes = routes.graph.nodes
   uses = count_uses(routes, standing)
   var shares = leaf_shares(nodes, is_allowed, uses)
   add_derived_shares(nodes, standing, uses, edit shares)
 
+  prove is_priced(routes, standing, is_allowed, uses, shares)
+  prove every cut: List<Fault> {
+    if is_allowed_cut(cut, routes, standing, is_allowed) {
+      (every outcome in routes.outcomes {
+        if is_marked(standing, outcome) { has_share(shares, outcome) }
+      })
+        and routes.outcomes.sum(outcome => share_at(shares, outcome))
+          <= fault_price * count_threats(cut, nodes, standing)
+    }
+  } by {
+    cut_pays_for_outcomes(routes, standing, is_allowed, uses, shares, cut)
+  }
+
   var cost = 0
-  for outcome in routes.outcomes {
+  for at, outcome in routes.outcomes {
+    invariant cost == routes.outcomes[..at].sum(done => share_at(shares, done))
+
     if standing[outcome] { cost += try shares[outcome] }
   }
 
@@ -35,16 +59,37 @@ pub fn by_shared_cost(routes: Routes, standing: [Bool], is_allowed: [Bool]) -> I
 
 // What one use of each leaf pays for cutting it. It's none if no allowed fault would.
 fn leaf_shares(nodes: [Node], is_allowed: [Bool], uses: [Int]) -> List<Price?> {
+  proved require nodes.all_distinct(node => node) and every count in uses { count >= 0 }
+  claim result.size == nodes.size
+  claim every index in 0..nodes.size { is_priced_leaf(nodes, is_allowed, uses, result, index) }
+  claim every index in 0..nodes.size {
+    if has_share(result, index) {
+      uses_at(uses, index) > 0 and nodes[index] is not :derived(_, _)
+    }
+  }
+
   machine_uses = count_machine_uses(nodes, uses)
   first_crashes = earliest_crashes(nodes, is_allowed)
   var shares = List<Price?>.filled(nodes.size, none)
   for index, node in nodes {
+    invariant shares.size == nodes.size
+    invariant every at in 0..index { is_priced_leaf(nodes, is_allowed, uses, shares, at) }
+    invariant every at in 0..nodes.size {
+      if has_share(shares, at) {
+        at < index and uses_at(uses, at) > 0 and nodes[at] is not :derived(_, _)
+      }
+    }
+
     if uses[index] == 0 { continue }
     match node {
-      :message(_) => if is_allowed[index] { shares[index] = fault_price / uses[index] }
+      :message(_) => if is_allowed[index] {
+        proof message_share_is_fair(nodes, uses, index)
+        shares[index] = fault_price / uses[index]
+      }
       // One crash cuts many steps, so they all share its price.
       :machine(name, step) => if first_crashes.get(name) is some(first) and first <= step {
         shares[index] = fault_price / machine_uses[name]
+        proof machine_share_is_fair(nodes, uses, index, name, machine_uses[name])
       }
       :derived(_, _) => {}
     }
@@ -55,8 +100,35 @@ fn leaf_shares(nodes: [Node], is_allowed: [Bool], uses: [Int]) -> List<Price?> {
 
 // Prices each derived node at the cheapest of its parts that would be enough to cut it.
 fn add_derived_shares(nodes: [Node], standing: [Bool], uses: [Int], edit shares: List<Price?>) {
+  proved require is_ordered(nodes) and is_supported(nodes, standing) and shares.size == nodes.size
+  proved require every index in 0..nodes.size {
+    if uses_at(uses, index) > 0 { standing[index] }
+  }
+
+  proved require every index, node in nodes {
+    if node is :derived(_, _) { shares[index] is none }
+  }
+
+  claim shares.size == nodes.size
+  claim every index, node in nodes {
+    if not (uses_at(uses, index) > 0 and node is :derived(_, _)) {
+      shares[index] == (old shares)[index]
+    }
+  }
+
+  claim every index in 0..nodes.size { is_priced_derived(nodes, standing, uses, shares, index) }
+
   var scratch = List<Price>()
   for index, node in nodes {
+    invariant shares.size == nodes.size
+    invariant every at in 0..nodes.size {
+      if not (at < index and uses_at(uses, at) > 0 and nodes[at] is :derived(_, _)) {
+        shares[at] == (old shares)[at]
+      }
+    }
+
+    invariant every at in 0..index { is_priced_derived(nodes, standing, uses, shares, at) }
+
     if uses[index] > 0 and node is :derived(needed, parts) {
       to_cut = parts.count(part => standing[part]) - needed + 1
       if price_of_cheapest(parts, to_cut, shares, edit scratch) is some(price) {
@@ -73,8 +145,18 @@ fn price_of_cheapest(
   shares: [Price?],
   edit scratch: List<Price>,
 ) -> Price? {
+  proved require count >= 1
+  claim (result is none) == (parts.count(part => has_share(shares, part)) < count)
+  claim if result is some(price) { is_cheapest(parts, count, shares, price) }
+
   scratch.clear()
-  for part in parts {
+  for at, part in parts {
+    invariant scratch.size == parts[..at].count(done => has_share(shares, done))
+    invariant every cutoff: Price {
+      scratch.sum(value => max(cutoff - value, 0))
+        == parts[..at].sum(done => shortfall(shares, done, cutoff))
+    }
+
     if shares[part] is some(share) { scratch.push(share) }
   }
 
@@ -169,22 +251,89 @@ fn knock_out(nodes: [Node], leaves: [Size], edit standing: List<Bool>) {
 
 // Counts how often each standing node is used on the way to a standing outcome.
 fn count_uses(routes: Routes, standing: [Bool]) -> List<Int> {
+  proved require standing.size == routes.graph.nodes.size
+  claim are_uses_from(routes, standing, result, 0)
+  claim every weights: Weights {
+    if is_zero_unless(weights, standing) { uses_add_up(routes, result, 0, weights) }
+  }
+
   var uses = List.filled(standing.size, 0)
   add_uses(routes.outcomes, standing, edit uses)
   for index, node in reverse routes.graph.nodes {
+    invariant are_uses_from(routes, standing, uses, index)
+    invariant every weights: Weights {
+      if is_zero_unless(weights, standing) { uses_add_up(routes, uses, index, weights) }
+    }
+
+    spec before = uses
     if uses[index] > 0 and node is :derived(_, parts) { add_uses(parts, standing, edit uses) }
+    prove every weights: Weights {
+      if is_zero_unless(weights, standing) { uses_add_up(routes, uses, index, weights) }
+    } by {
+      one_more_node(routes, before, uses, index, weights)
+    }
   }
 
   uses
 }
 
 fn add_uses(used: [Size], standing: [Bool], edit uses: List<Int>) {
-  for index in used { uses[index] += Int(standing[index]) }
+  claim uses.size == (old uses).size
+  claim every index, count in uses {
+    if is_marked(standing, index) and used.has(index) {
+      count > (old uses)[index]
+    } else {
+      count == (old uses)[index]
+    }
+  }
+
+  claim every weights: Weights {
+    if is_zero_unless(weights, standing) {
+      weight_of_uses(uses, weights)
+        == weight_of_uses(old uses, weights) + used.sum(index => weights.at(index))
+    }
+  }
+
+  for at, index in used {
+    invariant uses.size == (old uses).size
+    invariant every other, count in uses {
+      if is_marked(standing, other) and used[..at].has(other) {
+        count > (old uses)[other]
+      } else {
+        count == (old uses)[other]
+      }
+    }
+
+    invariant every weights: Weights {
+      if is_zero_unless(weights, standing) {
+        weight_of_uses(uses, weights)
+          == weight_of_uses(old uses, weights) + used[..at].sum(done => weights.at(done))
+      }
+    }
+
+    spec before = uses
+    uses[index] += Int(standing[index])
+    prove every weights: Weights {
+      if is_zero_unless(weights, standing) {
+        weight_of_uses(uses, weights) == weight_of_uses(before, weights) + weights.at(index)
+      }
+    } by {
+      one_more_use(before, uses, index, weights)
+    }
+  }
 }
 
 fn count_machine_uses(nodes: [Node], uses: [Int]) -> Map<Text, Int> {
+  claim every name: Text {
+    (result.get(name) else 0) == uses_of_machine(nodes, uses, name, nodes.size)
+  }
+
   var machine_uses = Map<Text, Int>()
   for index, node in nodes {
+    invariant every name: Text {
+      (machine_uses.get(name) else 0) == uses_of_machine(nodes, uses, name, index)
+    }
+
     if node is :machine(name, _) { machine_uses.get_or_insert(name, 0) += uses[index] }
   }
 
@@ -211,7 +360,19 @@ fn earliest_crashes(nodes: [Node], marks: [Bool]) -> Map<Text, Int> {
 
 // Nearly every node needs one of its parts or all of them, and then there's no need to sort.
 fn sum_of_least(edit values: List<Price>, count: Int) -> Price {
-  if count == 1 and values.min() is some(least) { return least }
+  proved require 1 <= count <= values.size
+  claim any cutoff: Price {
+    result + (old values).sum(value => max(cutoff - value, 0)) <= count * cutoff
+  }
+
+  if count == 1 and values.min() is some(least) {
+    prove values.sum(value => max(least - value, 0)) == 0
+    return least
+  }
+
   if count < values.size { values.sort() }
+  spec cutoff: Price = if count < values.size { values[count - 1] } else { Int.max_value() }
+  proof if count < values.size { least_values(values, count) } else { all_values(values, cutoff) }
+  prove values[..count].sum() + (old values).sum(value => max(cutoff - value, 0)) <= count * cutoff
   values[..count].sum()
 }

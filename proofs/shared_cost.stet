@@ -1,0 +1,558 @@
+// Why no cut has fewer faults than the shared cost.
+//
+// Take any cut, and call a node's share its weight if the cut takes it down, and 0 otherwise. Each
+// derived node weighs no more, over all its uses, than its parts do. So the outcomes weigh no more
+// than all the uses of leaves, and those that any one fault removes weigh at most its price.
+
+part of bounds
+
+// A number for each node.
+spec data Weights { of: List<Int> }
+
+spec fn Weights.at(self, index: Int) -> Int { @of.get(index) else 0 }
+
+spec fn uses_at(uses: [Int], index: Int) -> Int { uses.get(index) else 0 }
+
+spec fn has_share(shares: [Price?], index: Int) -> Bool {
+  0 <= index < shares.size and shares[index] is not none
+}
+
+spec fn share_at(shares: [Price?], index: Int) -> Int {
+  claim result >= 0
+
+  if 0 <= index < shares.size and shares[index] is some(share) { share } else { 0 }
+}
+
+spec fn is_zero_unless(weights: Weights, marks: [Bool]) -> Bool {
+  every index in 0..marks.size { marks[index] or weights.at(index) == 0 }
+}
+
+spec fn weight_of_uses(uses: [Int], weights: Weights) -> Int {
+  range_list(0, uses.size).sum(index => uses_at(uses, index) * weights.at(index))
+}
+
+spec fn weight_of_parts(nodes: [Node], uses: [Int], weights: Weights, index: Int) -> Int {
+  if uses_at(uses, index) > 0 and nodes.get(index) is some(:derived(_, parts)) {
+    parts.sum(part => weights.at(part))
+  } else {
+    0
+  }
+}
+
+// Each use of a node is as an outcome, or as a part of a node from `start` on that's used itself.
+spec fn are_uses_from(routes: Routes, standing: [Bool], uses: [Int], start: Int) -> Bool {
+  uses.size == standing.size
+    and (every index, count in uses { count >= 0 and (standing[index] or count == 0) })
+    and (every outcome in routes.outcomes {
+      if is_marked(standing, outcome) { uses_at(uses, outcome) > 0 }
+    })
+    and (every index in start..uses.size {
+      if uses_at(uses, index) > 0 and routes.graph.nodes.get(index) is some(:derived(_, parts)) {
+        every part in parts {
+          if is_marked(standing, part) { uses_at(uses, part) > 0 }
+        }
+      }
+    })
+}
+
+spec fn uses_add_up(routes: Routes, uses: [Int], start: Int, weights: Weights) -> Bool {
+  weight_of_uses(uses, weights)
+    == routes.outcomes.sum(outcome => weights.at(outcome)) + range_list(start, uses.size)
+      .sum(index => weight_of_parts(routes.graph.nodes, uses, weights, index))
+}
+
+proof fn one_more_use(uses: [Int], more: [Int], used: Int, weights: Weights) {
+  require more.size == uses.size, 0 <= used < uses.size
+  require every index in 0..uses.size { index == used or more[index] == uses[index] }
+  claim weight_of_uses(more, weights)
+    == weight_of_uses(uses, weights) + (more[used] - uses[used]) * weights.at(used)
+
+  sum_differs_at(
+    range_list(0, uses.size),
+    used,
+    index => uses_at(uses, index) * weights.at(index),
+    index => uses_at(more, index) * weights.at(index),
+  )
+}
+
+// Leaves
+
+spec fn is_removed(nodes: [Node], index: Int, fault: Fault) -> Bool {
+  0 <= index < nodes.size and removes(fault, nodes[index])
+}
+
+spec fn uses_removed(nodes: [Node], uses: [Int], fault: Fault) -> Int {
+  range_list(0, nodes.size)
+    .sum(index => if is_removed(nodes, index, fault) { uses_at(uses, index) } else { 0 })
+}
+
+spec fn uses_of_machine(nodes: [Node], uses: [Int], machine: Text, end: Int) -> Int {
+  range_list(0, end)
+    .sum(index => if nodes.get(index) is some(:machine(name, _)) and name == machine {
+      uses_at(uses, index)
+    } else {
+      0
+    })
+}
+
+// All the uses that a fault removes could pay this leaf's share, out of that fault's price.
+spec fn is_fair_share(nodes: [Node], uses: [Int], index: Int, share: Int) -> Bool {
+  every fault: Fault {
+    if is_removed(nodes, index, fault) { share * uses_removed(nodes, uses, fault) <= fault_price }
+  }
+}
+
+spec fn is_priced_leaf(
+  nodes: [Node],
+  is_allowed: [Bool],
+  uses: [Int],
+  shares: [Price?],
+  index: Int,
+) -> Bool {
+  is_fair_share(nodes, uses, index, share_at(shares, index)) and every fault: Fault {
+    if uses_at(uses, index) > 0
+        and is_removed(nodes, index, fault)
+        and (any leaf in 0..is_allowed.size {
+          is_allowed[leaf] and is_leaf_of(fault, nodes, leaf)
+        }) {
+      has_share(shares, index)
+    }
+  }
+}
+
+proof fn message_share_is_fair(nodes: [Node], uses: [Int], index: Int) {
+  require nodes.all_distinct(node => node),
+    nodes.get(index) is some(:message(_)),
+    uses_at(uses, index) > 0
+  claim is_fair_share(nodes, uses, index, fault_price / uses_at(uses, index))
+
+  prove every fault: Fault {
+    if is_removed(nodes, index, fault) { uses_removed(nodes, uses, fault) == uses_at(uses, index) }
+  } by {
+    sum_differs_at(
+      range_list(0, nodes.size),
+      index,
+      at => if is_removed(nodes, at, fault) { uses_at(uses, at) } else { 0 },
+      _ => 0,
+    )
+  }
+}
+
+proof fn machine_share_is_fair(nodes: [Node], uses: [Int], index: Int, machine: Text, total: Int) {
+  require nodes.get(index) is some(:machine(name, _)) and name == machine,
+    every count in uses { count >= 0 }
+  require total == uses_of_machine(nodes, uses, machine, nodes.size), total > 0
+  claim is_fair_share(nodes, uses, index, fault_price / total)
+
+  prove every fault: Fault {
+    if is_removed(nodes, index, fault) { uses_removed(nodes, uses, fault) <= total }
+  }
+}
+
+// Derived nodes
+
+spec fn shortfall(shares: [Price?], index: Int, cutoff: Int) -> Int {
+  if has_share(shares, index) { max(cutoff - share_at(shares, index), 0) } else { 0 }
+}
+
+// If `count` of the parts cost `cutoff` each, less what any part falls short of that, they'd still
+// cost the price. So any `count` of them cost at least as much.
+spec fn is_cheapest(parts: [Size], count: Int, shares: [Price?], price: Int) -> Bool {
+  any cutoff: Price {
+    price + parts.sum(part => shortfall(shares, part, cutoff)) <= count * cutoff
+  }
+}
+
+spec fn is_priced_derived(
+  nodes: [Node],
+  standing: [Bool],
+  uses: [Int],
+  shares: [Price?],
+  index: Int,
+) -> Bool {
+  if uses_at(uses, index) > 0 and nodes.get(index) is some(:derived(needed, parts)) {
+    to_cut = parts.count(part => is_marked(standing, part)) - needed + 1
+    if has_share(shares, index) {
+      is_cheapest(parts, to_cut, shares, share_at(shares, index) * uses_at(uses, index))
+    } else {
+      parts.count(part => has_share(shares, part)) < to_cut
+    }
+  } else {
+    true
+  }
+}
+
+proof fn least_values(values: [Price], count: Int) {
+  require 1 <= count <= values.size
+  require every j in 0..values.size {
+    every i in 0..j { values[i] <= values[j] }
+  }
+
+  claim values[..count].sum() + values.sum(value => max(values[count - 1] - value, 0))
+    == count * values[count - 1]
+
+  cutoff = values[count - 1]
+  sum_join(values[..count], values[count..], value => max(cutoff - value, 0))
+  sum_bounds(values[count..], value => max(cutoff - value, 0), 0, 0)
+  all_values(values[..count], cutoff)
+}
+
+proof fn all_values(values: [Price], cutoff: Int) {
+  require every value in values { value <= cutoff }
+  claim values.sum() + values.sum(value => max(cutoff - value, 0)) == values.size * cutoff
+}
+
+// The whole bound
+
+spec fn is_priced(
+  routes: Routes,
+  standing: [Bool],
+  is_allowed: [Bool],
+  uses: [Int],
+  shares: [Price?],
+) -> Bool {
+  nodes = routes.graph.nodes
+  is_supported(nodes, standing)
+    and are_uses_from(routes, standing, uses, 0)
+    and shares.size == nodes.size
+    and (every index in 0..nodes.size {
+      if has_share(shares, index) { uses_at(uses, index) > 0 }
+    })
+    and (every index in 0..nodes.size { is_priced_derived(nodes, standing, uses, shares, index) })
+    and (every index, node in nodes {
+      if node is not :derived(_, _) { is_priced_leaf(nodes, is_allowed, uses, shares, index) }
+    })
+}
+
+spec fn is_taken_down(nodes: [Node], standing: [Bool], cut: [Fault], index: Int) -> Bool {
+  is_marked(standing, index) and not holds(nodes, index, cut)
+}
+
+proof fn enough_parts_fall(
+  nodes: [Node],
+  standing: [Bool],
+  cut: [Fault],
+  index: Int,
+  needed: Int,
+  parts: [Size],
+) {
+  require is_ordered(nodes), not holds(nodes, index, cut)
+  require nodes.get(index) is some(:derived(count, listed)) and count == needed and listed == parts
+  claim parts.count(part => is_taken_down(nodes, standing, cut, part))
+    >= parts.count(part => is_marked(standing, part)) - needed + 1
+
+  prove parts.count(part => holds(nodes, part, cut)) < needed
+  prove parts.count(part => is_marked(standing, part))
+    <= parts.count(part => is_taken_down(nodes, standing, cut, part))
+      + parts.count(part => holds(nodes, part, cut))
+}
+
+proof fn fallen_node_has_share(
+  routes: Routes,
+  standing: [Bool],
+  is_allowed: [Bool],
+  uses: [Int],
+  shares: [Price?],
+  cut: [Fault],
+  index: Int,
+) {
+  require is_priced(routes, standing, is_allowed, uses, shares),
+    is_allowed_cut(cut, routes, standing, is_allowed)
+  require uses_at(uses, index) > 0, not holds(routes.graph.nodes, index, cut)
+  claim has_share(shares, index)
+  decreases index
+
+  nodes = routes.graph.nodes
+  if nodes[index] is :derived(needed, parts) {
+    prove every part in parts {
+      if is_taken_down(nodes, standing, cut, part) { has_share(shares, part) }
+    } by {
+      fallen_node_has_share(routes, standing, is_allowed, uses, shares, cut, part)
+    }
+
+    enough_parts_fall(nodes, standing, cut, index, needed, parts)
+    prove is_priced_derived(nodes, standing, uses, shares, index)
+    prove parts.count(part => has_share(shares, part))
+      >= parts.count(part => is_taken_down(nodes, standing, cut, part))
+  } else {
+    prove any fault in cut {
+      is_removed(nodes, index, fault) and is_threat(fault, nodes, standing)
+    }
+
+    prove is_priced_leaf(nodes, is_allowed, uses, shares, index)
+  }
+}
+
+// The weights that the comment at the top describes.
+spec fn are_weights_of(
+  cut: [Fault],
+  nodes: [Node],
+  standing: [Bool],
+  shares: [Price?],
+  weights: Weights,
+) -> Bool {
+  weights.of.size == nodes.size and every index in 0..nodes.size {
+    if is_taken_down(nodes, standing, cut, index) {
+      weights.at(index) == share_at(shares, index)
+    } else {
+      weights.at(index) == 0
+    }
+  }
+}
+
+proof fn any_parts_cost_as_much(
+  parts: [Size],
+  count: Int,
+  shares: [Price?],
+  price: Int,
+  weights: Weights,
+  is_paid: fn(Size) -> Bool,
+) {
+  require is_cheapest(parts, count, shares, price), parts.count(is_paid) >= count
+  require every part in parts {
+    weights.at(part) >= 0
+      and (not is_paid(part)
+        or has_share(shares, part) and weights.at(part) == share_at(shares, part))
+  }
+
+  claim price <= parts.sum(part => weights.at(part))
+
+  prove every cutoff: Price {
+    count * cutoff
+      <= parts.sum(part => weights.at(part)) + parts.sum(part => shortfall(shares, part, cutoff))
+  } by {
+    sum_scaled(
+      parts,
+      cutoff,
+      part => Int(is_paid(part)),
+      part => if is_paid(part) { cutoff } else { 0 },
+    )
+    prove parts.sum(part => Int(is_paid(part))) == parts.count(is_paid)
+    sum_le(
+      parts,
+      part => if is_paid(part) { cutoff } else { 0 },
+      part => weights.at(part) + shortfall(shares, part, cutoff),
+    )
+    prove count * cutoff <= parts.count(is_paid) * cutoff
+  }
+}
+
+// What all the uses of a leaf pay, if one of the faults removes it.
+spec fn paid_for_leaf(
+  nodes: [Node],
+  uses: [Int],
+  shares: [Price?],
+  faults: [Fault],
+  index: Int,
+) -> Int {
+  if any fault in faults { is_removed(nodes, index, fault) } {
+    uses_at(uses, index) * share_at(shares, index)
+  } else {
+    0
+  }
+}
+
+spec fn paid_for_leaves(nodes: [Node], uses: [Int], shares: [Price?], faults: [Fault]) -> Int {
+  range_list(0, nodes.size).sum(index => paid_for_leaf(nodes, uses, shares, faults, index))
+}
+
+proof fn node_is_paid_for(
+  routes: Routes,
+  standing: [Bool],
+  is_allowed: [Bool],
+  uses: [Int],
+  shares: [Price?],
+  cut: [Fault],
+  weights: Weights,
+  index: Int,
+) {
+  require is_priced(routes, standing, is_allowed, uses, shares),
+    is_allowed_cut(cut, routes, standing, is_allowed)
+  require are_weights_of(cut, routes.graph.nodes, standing, shares, weights), 0 <= index < uses.size
+  claim uses_at(uses, index) * weights.at(index)
+    <= weight_of_parts(routes.graph.nodes, uses, weights, index)
+      + paid_for_leaf(routes.graph.nodes, uses, shares, cut, index)
+
+  nodes = routes.graph.nodes
+  prove weight_of_parts(nodes, uses, weights, index) >= 0
+  prove paid_for_leaf(nodes, uses, shares, cut, index) >= 0
+  if uses_at(uses, index) > 0 and not holds(nodes, index, cut) {
+    if nodes[index] is :derived(needed, parts) {
+      fallen_node_has_share(routes, standing, is_allowed, uses, shares, cut, index)
+      prove every part in parts {
+        if is_taken_down(nodes, standing, cut, part) { has_share(shares, part) }
+      } by {
+        fallen_node_has_share(routes, standing, is_allowed, uses, shares, cut, part)
+      }
+
+      enough_parts_fall(nodes, standing, cut, index, needed, parts)
+      prove is_priced_derived(nodes, standing, uses, shares, index)
+      to_cut = parts.count(part => is_marked(standing, part)) - needed + 1
+      price = share_at(shares, index) * uses_at(uses, index)
+      any_parts_cost_as_much(
+        parts,
+        to_cut,
+        shares,
+        price,
+        weights,
+        part => is_taken_down(nodes, standing, cut, part),
+      )
+    } else {
+      prove any fault in cut { is_removed(nodes, index, fault) }
+    }
+  }
+}
+
+proof fn one_fault_pays_its_price(nodes: [Node], uses: [Int], shares: [Price?], fault: Fault) {
+  require every count in uses { count >= 0 }
+  require every index in 0..nodes.size {
+    if is_removed(nodes, index, fault) {
+      is_fair_share(nodes, uses, index, share_at(shares, index))
+    }
+  }
+
+  claim paid_for_leaves(nodes, uses, shares, [fault]) <= fault_price
+
+  all = range_list(0, nodes.size)
+  total = uses_removed(nodes, uses, fault)
+  most = if total > 0 { fault_price / total } else { 0 }
+  prove every index in all {
+    if is_removed(nodes, index, fault) { uses_at(uses, index) <= total }
+  }
+
+  prove every index in all {
+    paid_for_leaf(nodes, uses, shares, [fault], index)
+      <= most * if is_removed(nodes, index, fault) { uses_at(uses, index) } else { 0 }
+  } by {
+    if is_removed(nodes, index, fault) and total > 0 {
+      prove share_at(shares, index) * total <= fault_price
+      prove share_at(shares, index) <= most
+    }
+  }
+
+  sum_scaled(
+    all,
+    most,
+    index => if is_removed(nodes, index, fault) { uses_at(uses, index) } else { 0 },
+    index => most * if is_removed(nodes, index, fault) { uses_at(uses, index) } else { 0 },
+  )
+  sum_le(
+    all,
+    index => paid_for_leaf(nodes, uses, shares, [fault], index),
+    index => most * if is_removed(nodes, index, fault) { uses_at(uses, index) } else { 0 },
+  )
+}
+
+proof fn each_threat_pays_its_price(
+  nodes: [Node],
+  standing: [Bool],
+  uses: [Int],
+  shares: [Price?],
+  faults: [Fault],
+) {
+  require every index, count in uses { count >= 0 and (count == 0 or is_marked(standing, index)) }
+  require every index, node in nodes {
+    if node is not :derived(_, _) { is_fair_share(nodes, uses, index, share_at(shares, index)) }
+  }
+
+  claim paid_for_leaves(nodes, uses, shares, faults)
+    <= fault_price * count_threats(faults, nodes, standing)
+  decreases faults.size
+
+  if faults.last() is some(fault) {
+    earlier = faults[..faults.size - 1]
+    each_threat_pays_its_price(nodes, standing, uses, shares, earlier)
+    one_fault_pays_its_price(nodes, uses, shares, fault)
+    prove if not is_threat(fault, nodes, standing) {
+      paid_for_leaves(nodes, uses, shares, [fault]) == 0
+    }
+
+    sum_le(
+      range_list(0, nodes.size),
+      index => paid_for_leaf(nodes, uses, shares, faults, index),
+      index => paid_for_leaf(nodes, uses, shares, earlier, index)
+        + paid_for_leaf(nodes, uses, shares, [fault], index),
+    )
+    prove paid_for_leaves(nodes, uses, shares, faults)
+      <= paid_for_leaves(nodes, uses, shares, earlier)
+        + paid_for_leaves(nodes, uses, shares, [fault])
+  }
+}
+
+proof fn cut_pays_for_outcomes(
+  routes: Routes,
+  standing: [Bool],
+  is_allowed: [Bool],
+  uses: [Int],
+  shares: [Price?],
+  cut: [Fault],
+) {
+  require is_priced(routes, standing, is_allowed, uses, shares),
+    is_allowed_cut(cut, routes, standing, is_allowed)
+  require every weights: Weights {
+    if is_zero_unless(weights, standing) { uses_add_up(routes, uses, 0, weights) }
+  }
+
+  claim every outcome in routes.outcomes {
+    if is_marked(standing, outcome) { has_share(shares, outcome) }
+  }
+
+  claim routes.outcomes.sum(outcome => share_at(shares, outcome))
+    <= fault_price * count_threats(cut, routes.graph.nodes, standing)
+
+  nodes = routes.graph.nodes
+  prove every outcome in routes.outcomes {
+    if is_marked(standing, outcome) { has_share(shares, outcome) }
+  } by {
+    fallen_node_has_share(routes, standing, is_allowed, uses, shares, cut, outcome)
+  }
+
+  all = range_list(0, nodes.size)
+  weights = Weights {
+    of: all.map(index => if is_taken_down(nodes, standing, cut, index) {
+      share_at(shares, index)
+    } else {
+      0
+    }),
+  }
+
+  prove are_weights_of(cut, nodes, standing, shares, weights)
+  prove is_zero_unless(weights, standing)
+  prove uses_add_up(routes, uses, 0, weights)
+  prove every index in all {
+    uses_at(uses, index) * weights.at(index)
+      <= weight_of_parts(nodes, uses, weights, index)
+        + paid_for_leaf(nodes, uses, shares, cut, index)
+  } by {
+    node_is_paid_for(routes, standing, is_allowed, uses, shares, cut, weights, index)
+  }
+
+  sum_le(
+    all,
+    index => uses_at(uses, index) * weights.at(index),
+    index => weight_of_parts(nodes, uses, weights, index)
+      + paid_for_leaf(nodes, uses, shares, cut, index),
+  )
+  prove routes.outcomes.sum(outcome => weights.at(outcome))
+    <= paid_for_leaves(nodes, uses, shares, cut)
+  sum_same(routes.outcomes, outcome => weights.at(outcome), outcome => share_at(shares, outcome))
+  each_threat_pays_its_price(nodes, standing, uses, shares, cut)
+}
+
+// Counting the uses that one node makes leaves those of the later nodes as they were.
+proof fn one_more_node(routes: Routes, uses: [Int], more: [Int], index: Int, weights: Weights) {
+  require more.size == uses.size,
+    0 <= index < uses.size,
+    every at in index..uses.size { more[at] == uses[at] }
+  require uses_add_up(routes, uses, index + 1, weights)
+  require weight_of_uses(more, weights)
+    == weight_of_uses(uses, weights) + weight_of_parts(routes.graph.nodes, uses, weights, index)
+  claim uses_add_up(routes, more, index, weights)
+
+  nodes = routes.graph.nodes
+  sum_same(
+    range_list(index, uses.size),
+    at => weight_of_parts(nodes, uses, weights, at),
+    at => weight_of_parts(nodes, more, weights, at),
+  )
+}
