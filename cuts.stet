@@ -7,35 +7,81 @@
 //
 // Here a fault is the index of a leaf: losing that message, or crashing that machine at that step.
 
+part proofs/cuts
+
 import ./bounds
-import ./lineage { Fault, Node }
+import ./candidates { candidate_crashes_a_machine_once, candidate_has_no_smaller_cut, is_candidate }
+import ./fault_sets { are_same_set }
+import ./lineage { Fault, Node, holds }
 import ./narrow_routes { ways_to_cut_a_route }
 import ./routes { Routes }
+import ./threats {
+  count_threats, cut_is_a_threat, has_route, is_allowed_cut, is_leaf_of, is_threat,
+}
 
 pub type Cuts {
-  limit: Size,
+  pub readonly limit: Size,
   // The most faults that this sweep puts together.
   size: Size = 0,
-  // How many outcomes were known when this sweep began.
-  outcome_count: Size = 0,
+  // The size of the routes when this sweep began.
+  pub readonly routes_size: Size = 0,
   // Whether this sweep gave up anywhere for lack of faults, so that a larger size might find more.
   needs_more_faults: Bool = false,
   path: List<Choice> = [],
   progress: Progress = :arrived,
 }
+  claim chooses_no_leaf_twice(@path)
+  claim @progress is not :swept or @path.is_empty()
 
 // Whether the point that `path` leads to has been looked at, or the whole sweep has.
 type Progress = arrived | visited | swept
 
+// What's at a point of the sweep: a cut, or the reason to go no deeper, or the faults to try next.
+type Finding = cut(List<Fault>) | no_cut | needs_more_faults | options(List<Size>)
+
 // The options before `at` are ruled out further down, so a sweep reaches no set twice.
 type Choice { options: List<Size>, at: Size = 0 }
 
-pub fn Cuts.new(limit: Size) -> Cuts { Cuts { limit } }
+pub fn Cuts.new(limit: Size) -> Cuts {
+  claim result.limit == limit and result.routes_size == 0
+  claim every routes: Routes {
+    every cut: List<Fault> { result.has_ahead(cut, routes) }
+  }
+
+  Cuts { limit }
+}
+
+// Whether the search has yet to come to these faults, if they're a candidate within the limit.
+pub spec fn Cuts.has_ahead(self, cut: [Fault], routes: Routes) -> Bool {
+  routes.size() != @routes_size
+    or (@needs_more_faults and cut.size > @size)
+    or (@progress is :arrived and leads_to(@path, @path.size, cut, routes.graph.nodes))
+    or will_lead_to(@path, cut, routes.graph.nodes)
+}
+
+pub spec fn Cuts.owes(self, cut: [Fault], routes: Routes) -> Bool {
+  is_candidate(cut, routes) and cut.size <= @limit and @has_ahead(cut, routes)
+}
 
 // Returns a cut, which may have a fault to spare or have been returned before. By the time it
 // returns none, it has returned every minimal cut of these routes that's within the limit.
 pub fn Cuts.next(edit self, routes: Routes) -> List<Fault>? {
+  claim @limit == old @limit and (@routes_size == old @routes_size or @routes_size == routes.size())
+
+  // A candidate that was ahead is either returned or still ahead, and none is left at the end.
+  claim every cut: List<Fault> {
+    if (old self).owes(cut, routes) {
+      result is some(found) and (are_same_set(found, cut) or @has_ahead(cut, routes))
+    }
+  }
+
   loop {
+    invariant @limit == old @limit
+      and (@routes_size == old @routes_size or @routes_size == routes.size())
+    invariant every cut: List<Fault> {
+      if (old self).owes(cut, routes) { @owes(cut, routes) }
+    }
+
     match @progress {
       :arrived => if @visit(routes) is some(cut) { return cut }
       :visited => @move_on()
@@ -46,12 +92,17 @@ pub fn Cuts.next(edit self, routes: Routes) -> List<Fault>? {
 
 // Returns false if another sweep would find nothing new.
 fn Cuts.begin_sweep(edit self, routes: Routes) -> Bool {
-  if routes.outcomes.size == @outcome_count {
+  proved require @progress is :swept
+  claim every cut: List<Fault> {
+    if (old self).owes(cut, routes) { result and @has_ahead(cut, routes) }
+  }
+
+  if routes.size() == @routes_size {
     if @size == @limit or not @needs_more_faults { return false }
     @size += 1
   }
 
-  @outcome_count = routes.outcomes.size
+  @routes_size = routes.size()
   @needs_more_faults = false
   @progress = :arrived
   true
@@ -59,31 +110,133 @@ fn Cuts.begin_sweep(edit self, routes: Routes) -> Bool {
 
 // Returns the chosen faults if they're a cut, and otherwise goes a level deeper if it can.
 fn Cuts.visit(edit self, routes: Routes) -> List<Fault>? {
+  claim @limit == old @limit and @routes_size == old @routes_size
+  claim every cut: List<Fault> {
+    if (old self).owes(cut, routes) {
+      (result is some(found) and are_same_set(found, cut)) or @has_ahead(cut, routes)
+    }
+  }
+
   @progress = :visited
-  chosen = @path.map(choice => choice.options[choice.at]).sorted()
-  faults = chosen.map(leaf => fault_at(routes.graph.nodes[leaf]))
-  standing = routes.graph.standing(faults)
-  if not routes.outcomes.any(outcome => standing[outcome]) { return faults }
+  match @look_below(routes) {
+    :cut(faults) => return faults
+    :no_cut => {}
+    :needs_more_faults => @needs_more_faults = true
+    :options(options) => {
+      choice = Choice { options }
+      prove every cut: List<Fault> {
+        if (old self).owes(cut, routes)
+            and (leads_to(@path, @path.size, cut, routes.graph.nodes)
+              or will_lead_to(@path, cut, routes.graph.nodes)) {
+          leads_to(@path + [choice], @path.size + 1, cut, routes.graph.nodes)
+            or will_lead_to(@path + [choice], cut, routes.graph.nodes)
+        }
+      } by {
+        deeper_path_keeps_cut(@path, choice, cut, routes.graph.nodes)
+      }
 
-  if chosen.size == @size {
-    @needs_more_faults = true
-    return none
+      @path.push(choice)
+      @progress = :arrived
+    }
   }
 
-  is_allowed = @allowed_faults(routes.graph.nodes, faults)
-  fewest = bounds.by_shared_cost(routes, standing, is_allowed) else return none
-  spare = @size - chosen.size
-  if fewest > spare or bounds.has_more_separate_routes(routes, standing, is_allowed, spare) {
-    @needs_more_faults = true
-    return none
-  }
-
-  @path.push(Choice { options: ways_to_cut_a_route(routes, standing, is_allowed) })
-  @progress = :arrived
   none
 }
 
+// Says what there is at the point that the path leads to.
+fn Cuts.look_below(self, routes: Routes) -> Finding {
+  claim if result is :options(options) {
+    every option in options {
+      every choice in @path { option != choice.leaf() }
+    }
+  }
+
+  claim every cut: List<Fault> {
+    if @is_above(cut, routes) {
+      match result {
+        :cut(faults) => are_same_set(faults, cut)
+        :no_cut => false
+        :needs_more_faults => cut.size > @size
+        :options(options) => any leaf in options { is_among(cut, routes.graph.nodes, leaf) }
+      }
+    }
+  }
+
+  nodes = routes.graph.nodes
+  faults = @chosen_faults(nodes)
+  prove every cut: List<Fault> {
+    if @is_above(cut, routes) {
+      every fault in faults { cut.has(fault) }
+    }
+  } by {
+    chosen_are_in_cut(@path, nodes, faults, cut)
+  }
+
+  standing = routes.graph.standing(faults)
+  if not routes.outcomes.any(outcome => standing[outcome]) {
+    prove every cut: List<Fault> {
+      if @is_above(cut, routes) { are_same_set(faults, cut) }
+    } by {
+      candidate_has_no_smaller_cut(cut, faults, routes)
+    }
+
+    return :cut(faults)
+  }
+
+  prove has_route(routes, standing)
+  prove every cut: List<Fault> {
+    if @is_above(cut, routes) {
+      1 <= count_threats(cut, nodes, standing) <= cut.size - faults.size
+    }
+  } by {
+    threats_come_on_top(routes, faults, standing, cut)
+  }
+
+  if faults.size == @size { return :needs_more_faults }
+
+  is_allowed = @allowed_faults(nodes, faults)
+  prove every cut: List<Fault> {
+    if @is_above(cut, routes) { is_allowed_cut(cut, routes, standing, is_allowed) }
+  } by {
+    rest_is_allowed(routes, @path, faults, standing, is_allowed, cut)
+  }
+
+  fewest = bounds.by_shared_cost(routes, standing, is_allowed) else return :no_cut
+  spare = @size - faults.size
+  if fewest > spare or bounds.has_more_separate_routes(routes, standing, is_allowed, spare) {
+    return :needs_more_faults
+  }
+
+  :options(ways_to_cut_a_route(routes, standing, is_allowed))
+}
+
+spec fn Cuts.is_above(self, cut: [Fault], routes: Routes) -> Bool {
+  is_candidate(cut, routes) and leads_to(@path, @path.size, cut, routes.graph.nodes)
+}
+
+fn Cuts.chosen_faults(self, nodes: [Node]) -> List<Fault> {
+  proved require nodes.all_distinct(node => node)
+  claim are_chosen(result, @path, nodes)
+
+  leaves = @path.map(choice => choice.options[choice.at])
+  prove every depth, leaf in leaves { leaf == @path[depth].leaf() }
+  prove leaves.all_distinct(leaf => leaf)
+  sorted = leaves.sorted()
+  prove sorted.all_distinct(leaf => leaf)
+  faults = sorted.map(leaf => fault_at(nodes[leaf]))
+  prove every at, fault in faults { is_leaf_of(fault, nodes, sorted[at]) }
+  faults
+}
+
 fn Cuts.move_on(edit self) {
+  proved require @progress is :visited
+  claim @limit == old @limit and @routes_size == old @routes_size
+  claim every routes: Routes {
+    every cut: List<Fault> {
+      if (old self).has_ahead(cut, routes) { @has_ahead(cut, routes) }
+    }
+  }
+
   edit choice = @path.last() else {
     @progress = :swept
     return
@@ -99,6 +252,8 @@ fn Cuts.move_on(edit self) {
 
 // Says for each node whether it's a fault that may still join the chosen ones.
 fn Cuts.allowed_faults(self, nodes: [Node], chosen: [Fault]) -> List<Bool> {
+  claim are_allowed(result, @path, nodes, chosen)
+
   var is_allowed = nodes.map(node => match node {
     :message(_) => true
     // If a machine crashed twice, the later crash could be left out.
@@ -106,8 +261,19 @@ fn Cuts.allowed_faults(self, nodes: [Node], chosen: [Fault]) -> List<Bool> {
     :derived(_, _) => false
   })
 
-  for choice in @path {
-    for leaf in choice.options[..choice.at + 1] { is_allowed[leaf] = false }
+  for depth, choice in @path {
+    invariant are_allowed(is_allowed, @path[..depth], nodes, chosen)
+
+    spec before = is_allowed
+    for at, leaf in choice.options[..choice.at + 1] {
+      invariant is_allowed.size == before.size
+      invariant every other in 0..before.size {
+        is_allowed[other]
+          == (before[other] and every done in 0..at { choice.options[done] != other })
+      }
+
+      is_allowed[leaf] = false
+    }
   }
 
   is_allowed

@@ -25,9 +25,15 @@ pub fn Routes.learn(edit self, run: Lineage, outcome: Fact) {
       == ((old self).are_cut_by(faults) and not holds(run.nodes, outcome.index, faults))
   }
 
+  claim @size() > (old self).size()
+    or (@graph.nodes == old @graph.nodes and @outcomes == old @outcomes)
+
   index = copy_fact(run, outcome, edit @graph)
   @outcomes.push_unique(index)
 }
+
+// This grows whenever anything new is learned.
+pub fn Routes.size(self) -> Size { @graph.nodes.size + @outcomes.size }
 
 // Whether the faults cut every route, and each of them is needed for that.
 pub fn Routes.is_minimal_cut(self, faults: [Fault]) -> Bool {
@@ -53,7 +59,7 @@ fn Routes.is_cut(self, faults: [Fault]) -> Bool {
 // Copies a fact and all that supports it, and returns the index of the copy.
 fn copy_fact(source: Lineage, fact: Fact, edit target: Lineage) -> Size {
   require source.has(fact)
-  claim result < target.nodes.size and (old target.nodes).size <= target.nodes.size
+  claim result < target.nodes.size and (old target.nodes).is_prefix_of(target.nodes)
   claim mean_the_same(source.nodes, fact.index, target.nodes, result)
   claim every index in 0..(old target.nodes).size {
     mean_the_same(old target.nodes, index, target.nodes, index)

@@ -1,0 +1,150 @@
+// Why a sweep passes over no candidate.
+//
+// Each candidate has one path: at each choice, the first of the options that it has. The sweep
+// visits paths in order, so a candidate is ahead of it until it has been there.
+
+part of cuts
+
+spec fn is_among(faults: [Fault], nodes: [Node], leaf: Int) -> Bool {
+  any fault in faults { is_leaf_of(fault, nodes, leaf) }
+}
+
+spec fn Choice.leaf(self) -> Int { @options.get(@at) else -1 }
+
+spec fn Choice.has_none_before(self, end: Int, cut: [Fault], nodes: [Node]) -> Bool {
+  every at, leaf in @options {
+    if at < end { not is_among(cut, nodes, leaf) }
+  }
+}
+
+spec fn Choice.leads_to(self, cut: [Fault], nodes: [Node]) -> Bool {
+  @has_none_before(@at, cut, nodes) and is_among(cut, nodes, @leaf())
+}
+
+spec fn Choice.will_lead_to(self, cut: [Fault], nodes: [Node]) -> Bool {
+  @has_none_before(@at + 1, cut, nodes) and any leaf in @options { is_among(cut, nodes, leaf) }
+}
+
+spec fn leads_to(path: [Choice], end: Int, cut: [Fault], nodes: [Node]) -> Bool {
+  every depth, choice in path {
+    if depth < end { choice.leads_to(cut, nodes) }
+  }
+}
+
+spec fn will_lead_to(path: [Choice], cut: [Fault], nodes: [Node]) -> Bool {
+  any depth, choice in path {
+    leads_to(path, depth, cut, nodes) and choice.will_lead_to(cut, nodes)
+  }
+}
+
+spec fn chooses_no_leaf_twice(path: [Choice]) -> Bool {
+  every depth, choice in path {
+    every earlier in 0..depth {
+      every option in choice.options { option != path[earlier].leaf() }
+    }
+  }
+}
+
+spec fn are_chosen(faults: [Fault], path: [Choice], nodes: [Node]) -> Bool {
+  faults.size == path.size
+    and faults.all_distinct(fault => fault)
+    and (every choice in path { is_among(faults, nodes, choice.leaf()) })
+    and every fault in faults {
+      any choice in path { is_leaf_of(fault, nodes, choice.leaf()) }
+    }
+}
+
+spec fn are_standing(standing: [Bool], nodes: [Node], faults: [Fault]) -> Bool {
+  standing.size == nodes.size
+    and every index, stands in standing { stands == holds(nodes, index, faults) }
+}
+
+spec fn is_ruled_out(path: [Choice], leaf: Int) -> Bool {
+  any choice in path {
+    any at, option in choice.options { at <= choice.at and option == leaf }
+  }
+}
+
+spec fn is_open(node: Node, chosen: [Fault]) -> Bool {
+  match node {
+    :message(_) => true
+    :machine(name, _) => every fault in chosen {
+      not (fault is :crash(crashed, _) and crashed == name)
+    }
+    :derived(_, _) => false
+  }
+}
+
+spec fn are_allowed(is_allowed: [Bool], path: [Choice], nodes: [Node], chosen: [Fault]) -> Bool {
+  is_allowed.size == nodes.size and every leaf, node in nodes {
+    is_allowed[leaf] == (is_open(node, chosen) and not is_ruled_out(path, leaf))
+  }
+}
+
+proof fn chosen_are_in_cut(path: [Choice], nodes: [Node], faults: [Fault], cut: [Fault]) {
+  require are_chosen(faults, path, nodes), leads_to(path, path.size, cut, nodes)
+  claim every fault in faults { cut.has(fault) }
+}
+
+// The chosen faults have done their work, so the cut's threats are among its other faults.
+proof fn threats_come_on_top(routes: Routes, faults: [Fault], standing: [Bool], cut: [Fault]) {
+  require are_standing(standing, routes.graph.nodes, faults), has_route(routes, standing)
+  require routes.are_cut_by(cut),
+    faults.all_distinct(fault => fault),
+    every fault in faults { cut.has(fault) }
+  claim 1 <= count_threats(cut, routes.graph.nodes, standing) <= cut.size - faults.size
+
+  nodes = routes.graph.nodes
+  cut_is_a_threat(cut, routes, standing)
+  prove every fault in faults { not is_threat(fault, nodes, standing) }
+  pigeonhole(faults, fault => fault, cut.filter(fault => not is_threat(fault, nodes, standing)))
+}
+
+proof fn rest_is_allowed(
+  routes: Routes,
+  path: [Choice],
+  faults: [Fault],
+  standing: [Bool],
+  is_allowed: [Bool],
+  cut: [Fault],
+) {
+  require is_candidate(cut, routes), leads_to(path, path.size, cut, routes.graph.nodes)
+  require are_chosen(faults, path, routes.graph.nodes),
+    are_standing(standing, routes.graph.nodes, faults)
+  require are_allowed(is_allowed, path, routes.graph.nodes, faults)
+  claim is_allowed_cut(cut, routes, standing, is_allowed)
+
+  nodes = routes.graph.nodes
+  chosen_are_in_cut(path, nodes, faults, cut)
+  prove every fault in faults { not is_threat(fault, nodes, standing) }
+  prove every first in 0..cut.size {
+    every second in 0..cut.size {
+      if cut[first] is :crash(machine, _) and cut[second] is :crash(other, _) and machine == other {
+        first == second
+      }
+    }
+  } by {
+    candidate_crashes_a_machine_once(cut, routes, first, second)
+  }
+
+  prove every fault in cut {
+    every leaf in 0..nodes.size {
+      if is_leaf_of(fault, nodes, leaf) and not faults.has(fault) { is_allowed[leaf] }
+    }
+  } by {
+    prove is_open(nodes[leaf], faults)
+    prove not is_ruled_out(path, leaf)
+  }
+}
+
+proof fn deeper_path_keeps_cut(path: [Choice], choice: Choice, cut: [Fault], nodes: [Node]) {
+  require choice.at == 0
+  claim if will_lead_to(path, cut, nodes) { will_lead_to(path + [choice], cut, nodes) }
+  claim if leads_to(path, path.size, cut, nodes)
+      and any leaf in choice.options { is_among(cut, nodes, leaf) } {
+    leads_to(path + [choice], path.size + 1, cut, nodes)
+      or will_lead_to(path + [choice], cut, nodes)
+  }
+
+  prove (path + [choice])[path.size] == choice
+}
