@@ -2,6 +2,11 @@
 
 pub module
 
+part proofs/verdicts
+
+import ./candidates {
+  every_cut_gives_a_candidate, is_candidate, reordered_candidate, worse_faults_cut_too,
+}
 import ./cuts { Cuts }
 import ./fault_sets { are_same_set, is_normal, normalize, one_list_for_each_set }
 import ./lineage { holds }
@@ -57,6 +62,15 @@ pub fn find_weakness<E>(limit: Size, run: fn([Fault]) -> Outcome fails E) -> Ver
     every try_faults(_, _) returned outcome { outcome is :succeeded(_, _) }
   }
 
+  // Whatever faults you choose within the limit, some run succeeded by a route that they don't cut.
+  claim if succeeds and result is :survived {
+    every faults: List<Fault> {
+      if faults.size <= limit {
+        any try_faults(_, _) returned outcome { outcome.has_route_past(faults) }
+      }
+    }
+  }
+
   // The sets are those of the inconclusive runs, and there was at least one.
   claim if succeeds and result is :inconclusive(sets) {
     not sets.is_empty() and every faults: List<Fault> {
@@ -83,6 +97,11 @@ pub fn find_weakness<E>(limit: Size, run: fn([Fault]) -> Outcome fails E) -> Ver
       }
     }
 
+    invariant every cut: List<Fault> {
+      search.routes.are_cut_by(cut)
+        or any try_faults(_, _) returned outcome { outcome.has_route_past(cut) }
+    }
+
     outcome = try_faults(faults, run)
     proof one_list_for_each_set(faults, normalize(faults))
     search.report(faults, outcome)
@@ -107,6 +126,17 @@ pub type Search {
   is_exhausted: Bool = false,
 }
   claim every faults, _ in @trials { faults.size <= @limit and is_normal(faults) }
+  claim @cuts.limit == @limit and @cuts.routes_size <= @routes.size()
+  // Faults that a run survived no longer cut every route.
+  claim every faults, status in @trials {
+    if status is :succeeded { not @routes.are_cut_by(faults) }
+  }
+  // Each candidate has been proposed, unless the search isn't exhausted and has yet to come to it.
+  claim every faults: List<Fault> {
+    if is_candidate(faults, @routes) and faults.size <= @limit {
+      is_proposed(faults, @trials) or (not @is_exhausted and @cuts.has_ahead(faults, @routes))
+    }
+  }
 
 // The limit is the most faults in any one run.
 pub fn Search.new(limit: Size) -> Search {
@@ -125,7 +155,7 @@ pub fn Search.propose(edit self) -> List<Fault>? {
     @routes.are_cut_by(faults) and @routes.need_each_of(faults) and faults.size <= @limit
   }
 
-  claim if result is none { @is_exhausted }
+  claim if result is none { @is_exhausted and @has_proposed_every_candidate() }
   claim if result is some(faults) {
     every earlier, _ in old @trials { not are_same_set(earlier, faults) }
   }
@@ -134,9 +164,28 @@ pub fn Search.propose(edit self) -> List<Fault>? {
     @trials.get(faults) == if result == faults { Status.pending } else { (old @trials).get(faults) }
   }
 
-  // Cuts only suggests. What's promised of a proposal rests on the tests here.
+  // Cuts leaves no candidate out, but it also returns cuts that are repeated or aren't minimal.
   while @cuts.next(@routes) is some(cut) {
+    invariant @cuts.limit == @limit and @cuts.routes_size <= @routes.size()
+    invariant every candidate: List<Fault> {
+      if is_candidate(candidate, @routes) and candidate.size <= @limit {
+        is_proposed(candidate, @trials)
+          or (not @is_exhausted and @cuts.has_ahead(candidate, @routes))
+      }
+    }
+
     faults = normalize(cut)
+    prove every candidate: List<Fault> {
+      if is_candidate(candidate, @routes) and are_same_set(cut, candidate) {
+        are_same_set(faults, candidate)
+          and @routes.are_cut_by(faults)
+          and @routes.need_each_of(faults)
+          and faults.size <= candidate.size
+      }
+    } by {
+      reordered_candidate(candidate, faults, @routes)
+    }
+
     if faults.size <= @limit and not @trials.has(faults) and @routes.is_minimal_cut(faults) {
       prove every earlier, _ in @trials { not are_same_set(earlier, faults) } by {
         one_list_for_each_set(earlier, faults)
@@ -199,6 +248,14 @@ pub fn Search.verdict(self) -> Verdict {
   claim (result is :survived)
     == (@is_exhausted and every _, status in @trials { status is :succeeded })
 
+  // No faults within the limit, at any steps, could have cut all the routes that were reported.
+  claim if result is :survived {
+    every faults: List<Fault> {
+      if faults.size <= @limit { not @routes.are_cut_by(faults) }
+    }
+  }
+
+  claim if result is :survived | :inconclusive(_) { @has_proposed_every_candidate() }
   claim if result is :unfinished {
     not @is_exhausted or any _, status in @trials { status is :pending }
   }
@@ -214,7 +271,9 @@ pub fn Search.verdict(self) -> Verdict {
   if @weaknesses().first() is some(faults) { return :weakness(faults) }
   if not @is_exhausted or not @trials_with(:pending).is_empty() { return :unfinished }
   unknown = @trials_with(:inconclusive)
-  if unknown.is_empty() { :survived } else { :inconclusive(unknown) }
+  if not unknown.is_empty() { return :inconclusive(unknown) }
+  proof no_cut_is_left(self)
+  :survived
 }
 
 fn Search.trials_with(self, wanted: Status) -> List<List<Fault>> {
@@ -240,4 +299,14 @@ spec fn Outcome.has_route_past(self, faults: [Fault]) -> Bool {
 
 spec fn Outcome.is_possible_with(self, faults: [Fault]) -> Bool {
   if self is :succeeded(run, fact) { run.has(fact) and @has_route_past(faults) } else { true }
+}
+
+spec fn is_proposed(faults: [Fault], trials: Map<List<Fault>, Status>) -> Bool {
+  any tried, _ in trials { are_same_set(tried, faults) }
+}
+
+spec fn Search.has_proposed_every_candidate(self) -> Bool {
+  every faults: List<Fault> {
+    if is_candidate(faults, @routes) and faults.size <= @limit { is_proposed(faults, @trials) }
+  }
 }
