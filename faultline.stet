@@ -56,7 +56,13 @@ pub fn find_weakness<E>(limit: Size, run: fn([Fault]) -> Outcome fails E) -> Ver
 
   claim if succeeds and try_faults returned :failed { result is :weakness(_) }
 
-  // Only a failed run ends the search early.
+  // It only fails if `run` does, or if a run gives a lineage that can't be its own.
+  claim if fails {
+    try_faults failed _
+      or any try_faults(tried, _) returned outcome { not outcome.is_possible_with(tried) }
+  }
+
+  // An inconclusive run doesn't end the search.
   claim if succeeds { result is not :unfinished }
   claim if succeeds and result is :survived {
     every try_faults(_, _) returned outcome { outcome is :succeeded(_, _) }
