@@ -9,7 +9,7 @@ import ./narrow_routes { ways_to_cut_a_route }
 import ./routes { Routes }
 import ./threats {
   count_threats, cut_is_a_threat, has_route, is_allowed_cut, is_leaf_of, is_marked, is_supported,
-  is_threat, is_within, threat_is_spent,
+  is_threat, is_within,
 }
 
 // Prices are whole numbers, and every split rounds down, so rounding can only lower the bound. No
@@ -34,7 +34,6 @@ pub fn by_shared_cost(routes: Routes, standing: [Bool], is_allowed: [Bool]) -> I
   var shares = leaf_shares(nodes, is_allowed, uses)
   add_derived_shares(nodes, standing, uses, edit shares)
 
-  prove is_priced(routes, standing, is_allowed, uses, shares)
   prove every cut: List<Fault> {
     if is_allowed_cut(cut, routes, standing, is_allowed) {
       (every outcome in routes.outcomes {
@@ -151,7 +150,6 @@ fn price_of_cheapest(
 
   scratch.clear()
   for at, part in parts {
-    invariant scratch.size == parts[..at].count(done => has_share(shares, done))
     invariant every cutoff: Price {
       scratch.sum(value => max(cutoff - value, 0))
         == parts[..at].sum(done => shortfall(shares, done, cutoff))
@@ -195,9 +193,6 @@ pub fn has_more_separate_routes(
       if is_allowed_cut(cut, routes, standing, is_allowed) {
         count_threats(cut, nodes, untouched) < count_threats(cut, nodes, before)
       }
-    } by {
-      prove is_allowed_cut(cut, routes, before, is_allowed)
-      threat_is_spent(cut, nodes, before, untouched)
     }
 
     if not routes.outcomes.any(outcome => untouched[outcome]) { return false }
@@ -229,7 +224,6 @@ fn knock_out(nodes: [Node], leaves: [Size], edit standing: List<Bool>) {
   prove every leaf in leaves { is_marked(is_fault, leaf) }
   crashes = earliest_crashes(nodes, is_fault)
   for index, node in nodes {
-    invariant is_within(standing, old standing)
     invariant every at in 0..index {
       if standing[at] {
         match nodes[at] {
@@ -294,23 +288,7 @@ fn add_uses(used: [Size], standing: [Bool], edit uses: List<Int>) {
     }
   }
 
-  for at, index in used {
-    invariant uses.size == (old uses).size
-    invariant every other, count in uses {
-      if is_marked(standing, other) and used[..at].has(other) {
-        count > (old uses)[other]
-      } else {
-        count == (old uses)[other]
-      }
-    }
-
-    invariant every weights: Weights {
-      if is_zero_unless(weights, standing) {
-        weight_of_uses(uses, weights)
-          == weight_of_uses(old uses, weights) + used[..at].sum(done => weights.at(done))
-      }
-    }
-
+  for index in used {
     spec before = uses
     uses[index] += Int(standing[index])
     prove every weights: Weights {
@@ -365,11 +343,7 @@ fn sum_of_least(edit values: List<Price>, count: Int) -> Price {
     result + (old values).sum(value => max(cutoff - value, 0)) <= count * cutoff
   }
 
-  if count == 1 and values.min() is some(least) {
-    prove values.sum(value => max(least - value, 0)) == 0
-    return least
-  }
-
+  if count == 1 and values.min() is some(least) { return least }
   if count < values.size { values.sort() }
   spec cutoff: Price = if count < values.size { values[count - 1] } else { Int.max_value() }
   proof if count < values.size { least_values(values, count) } else { all_values(values, cutoff) }

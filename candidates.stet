@@ -23,6 +23,7 @@ pub proof fn every_cut_gives_a_candidate(faults: [Fault], routes: Routes, limit:
   claim any candidate: List<Fault> { is_candidate(candidate, routes) and candidate.size <= limit }
   decreases (faults.size, faults.count(fault => not is_mentioned(fault, routes.graph.nodes)))
 
+  // Drop a spare fault, or move a crash on to the first step that it cuts, until neither is left.
   nodes = routes.graph.nodes
   if range_list(0, faults.size).find_where(at => routes.are_cut_by(faults.without(at)))
       is some(at) {
@@ -30,17 +31,12 @@ pub proof fn every_cut_gives_a_candidate(faults: [Fault], routes: Routes, limit:
   } else if faults.find_where(fault => not is_mentioned(fault, nodes)) is some(at) {
     if first_removed(faults[at], nodes) is some(leaf) and nodes[leaf] is :machine(name, step) {
       moved = faults.with_item_at(at, :crash(name, step))
-      prove is_leaf_of(moved[at], nodes, leaf)
       worse_faults_cut_too(faults, moved, routes)
       every_cut_gives_a_candidate(moved, routes, limit)
     } else {
-      prove every node in nodes { not removes(faults[at], node) }
-      prove every other, fault in faults { other == at or faults.without(at).has(fault) }
       worse_faults_cut_too(faults, faults.without(at), routes)
       every_cut_gives_a_candidate(faults.without(at), routes, limit)
     }
-  } else {
-    prove is_candidate(faults, routes)
   }
 }
 
@@ -74,10 +70,7 @@ pub proof fn candidate_has_no_smaller_cut(candidate: [Fault], cut: [Fault], rout
   claim are_same_set(cut, candidate)
 
   prove every at, fault in candidate { cut.has(fault) } by {
-    if not cut.has(fault) {
-      prove every other, kept in candidate { other == at or candidate.without(at).has(kept) }
-      worse_faults_cut_too(cut, candidate.without(at), routes)
-    }
+    if not cut.has(fault) { worse_faults_cut_too(cut, candidate.without(at), routes) }
   }
 }
 
@@ -96,9 +89,7 @@ pub proof fn candidate_crashes_a_machine_once(
   if first != second
       and candidate[first] is :crash(_, early)
       and candidate[second] is :crash(_, late) {
-    (kept, spare) = if early <= late { (first, second) } else { (second, first) }
-    prove every other, fault in candidate { other == spare or candidate.without(spare).has(fault) }
-    prove candidate.without(spare).has(candidate[kept])
+    spare = if early <= late { second } else { first }
     worse_faults_cut_too(candidate, candidate.without(spare), routes)
   }
 }
@@ -115,7 +106,6 @@ pub proof fn reordered_candidate(candidate: [Fault], faults: [Fault], routes: Ro
   prove every at in 0..faults.size { not routes.are_cut_by(faults.without(at)) } by {
     if routes.are_cut_by(faults.without(at)) {
       candidate_has_no_smaller_cut(candidate, faults.without(at), routes)
-      prove not faults.without(at).has(faults[at])
     }
   }
 }

@@ -76,8 +76,6 @@ pub fn Cuts.next(edit self, routes: Routes) -> List<Fault>? {
   }
 
   loop {
-    invariant @limit == old @limit
-      and (@routes_size == old @routes_size or @routes_size == routes.size())
     invariant every cut: List<Fault> {
       if (old self).owes(cut, routes) { @owes(cut, routes) }
     }
@@ -123,19 +121,7 @@ fn Cuts.visit(edit self, routes: Routes) -> List<Fault>? {
     :no_cut => {}
     :needs_more_faults => @needs_more_faults = true
     :options(options) => {
-      choice = Choice { options }
-      prove every cut: List<Fault> {
-        if (old self).owes(cut, routes)
-            and (leads_to(@path, @path.size, cut, routes.graph.nodes)
-              or will_lead_to(@path, cut, routes.graph.nodes)) {
-          leads_to(@path + [choice], @path.size + 1, cut, routes.graph.nodes)
-            or will_lead_to(@path + [choice], cut, routes.graph.nodes)
-        }
-      } by {
-        deeper_path_keeps_cut(@path, choice, cut, routes.graph.nodes)
-      }
-
-      @path.push(choice)
+      @path.push(Choice { options })
       @progress = :arrived
     }
   }
@@ -164,14 +150,6 @@ fn Cuts.look_below(self, routes: Routes) -> Finding {
 
   nodes = routes.graph.nodes
   faults = @chosen_faults(nodes)
-  prove every cut: List<Fault> {
-    if @is_above(cut, routes) {
-      every fault in faults { cut.has(fault) }
-    }
-  } by {
-    chosen_are_in_cut(@path, nodes, faults, cut)
-  }
-
   standing = routes.graph.standing(faults)
   if not routes.outcomes.any(outcome => standing[outcome]) {
     prove every cut: List<Fault> {
@@ -183,7 +161,6 @@ fn Cuts.look_below(self, routes: Routes) -> Finding {
     return :cut(faults)
   }
 
-  prove has_route(routes, standing)
   prove every cut: List<Fault> {
     if @is_above(cut, routes) {
       1 <= count_threats(cut, nodes, standing) <= cut.size - faults.size
@@ -219,8 +196,6 @@ fn Cuts.chosen_faults(self, nodes: [Node]) -> List<Fault> {
   claim are_chosen(result, @path, nodes)
 
   leaves = @path.map(choice => choice.options[choice.at])
-  prove every depth, leaf in leaves { leaf == @path[depth].leaf() }
-  prove leaves.all_distinct(leaf => leaf)
   sorted = leaves.sorted()
   prove sorted.all_distinct(leaf => leaf)
   faults = sorted.map(leaf => fault_at(nodes[leaf]))
@@ -266,7 +241,6 @@ fn Cuts.allowed_faults(self, nodes: [Node], chosen: [Fault]) -> List<Bool> {
 
     spec before = is_allowed
     for at, leaf in choice.options[..choice.at + 1] {
-      invariant is_allowed.size == before.size
       invariant every other in 0..before.size {
         is_allowed[other]
           == (before[other] and every done in 0..at { choice.options[done] != other })

@@ -66,7 +66,6 @@ fn narrow_route(routes: Routes, standing: [Bool], is_allowed: [Bool]) -> List<Bo
       spec before = is_on_route
       chosen = narrowest(parts, needed, widths)
       for done, part in chosen {
-        invariant is_on_route.size == nodes.size
         invariant every at, is_on in is_on_route { is_on == (before[at] or chosen[..done].has(at)) }
 
         is_on_route[part] = true
@@ -79,6 +78,7 @@ fn narrow_route(routes: Routes, standing: [Bool], is_allowed: [Bool]) -> List<Bo
 
 // The allowed faults that remove a leaf of the route.
 fn threats_to(nodes: [Node], is_on_route: [Bool], is_allowed: [Bool]) -> List<Size> {
+  proved require nodes.all_distinct(node => node)
   claim every option in result { option < nodes.size and is_marked(is_allowed, option) }
   claim every fault: Fault {
     every leaf in 0..nodes.size {
@@ -89,8 +89,6 @@ fn threats_to(nodes: [Node], is_on_route: [Bool], is_allowed: [Bool]) -> List<Si
       }
     }
   }
-
-  proved require nodes.all_distinct(node => node)
 
   var last_needed = Map<Text, Int>()
   for index, node in nodes {
@@ -107,7 +105,6 @@ fn threats_to(nodes: [Node], is_on_route: [Bool], is_allowed: [Bool]) -> List<Si
 
   var options = List<Size>()
   for index, node in nodes {
-    invariant every option in options { option < nodes.size and is_marked(is_allowed, option) }
     invariant every fault: Fault {
       every leaf in 0..index {
         if is_marked(is_allowed, leaf)

@@ -89,16 +89,3 @@ proof fn unthreatened_holds(nodes: [Node], marks: [Bool], index: Int, faults: [F
     }
   }
 }
-
-pub proof fn threat_is_spent(cut: [Fault], nodes: [Node], marks: [Bool], fewer: [Bool]) {
-  require is_within(fewer, marks)
-  require any fault in cut {
-    is_threat(fault, nodes, marks) and not is_threat(fault, nodes, fewer)
-  }
-
-  claim count_threats(cut, nodes, fewer) < count_threats(cut, nodes, marks)
-
-  prove every fault in cut {
-    if is_threat(fault, nodes, fewer) { is_threat(fault, nodes, marks) }
-  }
-}

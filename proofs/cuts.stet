@@ -81,11 +81,6 @@ spec fn are_allowed(is_allowed: [Bool], path: [Choice], nodes: [Node], chosen: [
   }
 }
 
-proof fn chosen_are_in_cut(path: [Choice], nodes: [Node], faults: [Fault], cut: [Fault]) {
-  require are_chosen(faults, path, nodes), leads_to(path, path.size, cut, nodes)
-  claim every fault in faults { cut.has(fault) }
-}
-
 // The chosen faults have done their work, so the cut's threats are among its other faults.
 proof fn threats_come_on_top(routes: Routes, faults: [Fault], standing: [Bool], cut: [Fault]) {
   require are_standing(standing, routes.graph.nodes, faults), has_route(routes, standing)
@@ -115,8 +110,6 @@ proof fn rest_is_allowed(
   claim is_allowed_cut(cut, routes, standing, is_allowed)
 
   nodes = routes.graph.nodes
-  chosen_are_in_cut(path, nodes, faults, cut)
-  prove every fault in faults { not is_threat(fault, nodes, standing) }
   prove every first in 0..cut.size {
     every second in 0..cut.size {
       if cut[first] is :crash(machine, _) and cut[second] is :crash(other, _) and machine == other {
@@ -131,20 +124,5 @@ proof fn rest_is_allowed(
     every leaf in 0..nodes.size {
       if is_leaf_of(fault, nodes, leaf) and not faults.has(fault) { is_allowed[leaf] }
     }
-  } by {
-    prove is_open(nodes[leaf], faults)
-    prove not is_ruled_out(path, leaf)
   }
-}
-
-proof fn deeper_path_keeps_cut(path: [Choice], choice: Choice, cut: [Fault], nodes: [Node]) {
-  require choice.at == 0
-  claim if will_lead_to(path, cut, nodes) { will_lead_to(path + [choice], cut, nodes) }
-  claim if leads_to(path, path.size, cut, nodes)
-      and any leaf in choice.options { is_among(cut, nodes, leaf) } {
-    leads_to(path + [choice], path.size + 1, cut, nodes)
-      or will_lead_to(path + [choice], cut, nodes)
-  }
-
-  prove (path + [choice])[path.size] == choice
 }

@@ -18,9 +18,7 @@ proof fn finite_come_first(parts: [Size], sorted: [Size], widths: [F64], count: 
   require parts.count(part => is_finite_at(widths, part)) >= count
   claim every i in 0..count { is_finite_at(widths, sorted[i]) }
 
-  prove sorted.count(part => is_finite_at(widths, part)) >= count
   prove every i in 0..count { is_finite_at(widths, sorted[i]) } by {
-    count_join(sorted[..i], sorted[i..], part => is_finite_at(widths, part))
     count_range(sorted[i..], part => is_finite_at(widths, part))
   }
 }
@@ -31,5 +29,4 @@ proof fn first_parts_count(parts: [Size], sorted: [Size], count: Int, marks: [Bo
   claim parts.count(part => is_marked(marks, part)) >= count
 
   count_join(sorted[..count], sorted[count..], part => is_marked(marks, part))
-  prove sorted.count(part => is_marked(marks, part)) >= count
 }

@@ -143,10 +143,6 @@ proof fn machine_share_is_fair(nodes: [Node], uses: [Int], index: Int, machine: 
     every count in uses { count >= 0 }
   require total == uses_of_machine(nodes, uses, machine, nodes.size), total > 0
   claim is_fair_share(nodes, uses, index, fault_price / total)
-
-  prove every fault: Fault {
-    if is_removed(nodes, index, fault) { uses_removed(nodes, uses, fault) <= total }
-  }
 }
 
 // Derived nodes
@@ -192,8 +188,6 @@ proof fn least_values(values: [Price], count: Int) {
     == count * values[count - 1]
 
   cutoff = values[count - 1]
-  sum_join(values[..count], values[count..], value => max(cutoff - value, 0))
-  sum_bounds(values[count..], value => max(cutoff - value, 0), 0, 0)
   all_values(values[..count], cutoff)
 }
 
@@ -240,11 +234,6 @@ proof fn enough_parts_fall(
   require nodes.get(index) is some(:derived(count, listed)) and count == needed and listed == parts
   claim parts.count(part => is_taken_down(nodes, standing, cut, part))
     >= parts.count(part => is_marked(standing, part)) - needed + 1
-
-  prove parts.count(part => holds(nodes, part, cut)) < needed
-  prove parts.count(part => is_marked(standing, part))
-    <= parts.count(part => is_taken_down(nodes, standing, cut, part))
-      + parts.count(part => holds(nodes, part, cut))
 }
 
 proof fn fallen_node_has_share(
@@ -271,15 +260,6 @@ proof fn fallen_node_has_share(
     }
 
     enough_parts_fall(nodes, standing, cut, index, needed, parts)
-    prove is_priced_derived(nodes, standing, uses, shares, index)
-    prove parts.count(part => has_share(shares, part))
-      >= parts.count(part => is_taken_down(nodes, standing, cut, part))
-  } else {
-    prove any fault in cut {
-      is_removed(nodes, index, fault) and is_threat(fault, nodes, standing)
-    }
-
-    prove is_priced_leaf(nodes, is_allowed, uses, shares, index)
   }
 }
 
@@ -321,19 +301,11 @@ proof fn any_parts_cost_as_much(
     count * cutoff
       <= parts.sum(part => weights.at(part)) + parts.sum(part => shortfall(shares, part, cutoff))
   } by {
-    sum_scaled(
-      parts,
-      cutoff,
-      part => Int(is_paid(part)),
-      part => if is_paid(part) { cutoff } else { 0 },
-    )
-    prove parts.sum(part => Int(is_paid(part))) == parts.count(is_paid)
     sum_le(
       parts,
       part => if is_paid(part) { cutoff } else { 0 },
       part => weights.at(part) + shortfall(shares, part, cutoff),
     )
-    prove count * cutoff <= parts.count(is_paid) * cutoff
   }
 }
 
@@ -374,19 +346,14 @@ proof fn node_is_paid_for(
       + paid_for_leaf(routes.graph.nodes, uses, shares, cut, index)
 
   nodes = routes.graph.nodes
-  prove weight_of_parts(nodes, uses, weights, index) >= 0
-  prove paid_for_leaf(nodes, uses, shares, cut, index) >= 0
   if uses_at(uses, index) > 0 and not holds(nodes, index, cut) {
     if nodes[index] is :derived(needed, parts) {
-      fallen_node_has_share(routes, standing, is_allowed, uses, shares, cut, index)
       prove every part in parts {
         if is_taken_down(nodes, standing, cut, part) { has_share(shares, part) }
       } by {
         fallen_node_has_share(routes, standing, is_allowed, uses, shares, cut, part)
       }
 
-      enough_parts_fall(nodes, standing, cut, index, needed, parts)
-      prove is_priced_derived(nodes, standing, uses, shares, index)
       to_cut = parts.count(part => is_marked(standing, part)) - needed + 1
       price = share_at(shares, index) * uses_at(uses, index)
       any_parts_cost_as_much(
@@ -397,8 +364,6 @@ proof fn node_is_paid_for(
         weights,
         part => is_taken_down(nodes, standing, cut, part),
       )
-    } else {
-      prove any fault in cut { is_removed(nodes, index, fault) }
     }
   }
 }
@@ -416,29 +381,16 @@ proof fn one_fault_pays_its_price(nodes: [Node], uses: [Int], shares: [Price?], 
   all = range_list(0, nodes.size)
   total = uses_removed(nodes, uses, fault)
   most = if total > 0 { fault_price / total } else { 0 }
-  prove every index in all {
-    if is_removed(nodes, index, fault) { uses_at(uses, index) <= total }
-  }
 
   prove every index in all {
     paid_for_leaf(nodes, uses, shares, [fault], index)
       <= most * if is_removed(nodes, index, fault) { uses_at(uses, index) } else { 0 }
-  } by {
-    if is_removed(nodes, index, fault) and total > 0 {
-      prove share_at(shares, index) * total <= fault_price
-      prove share_at(shares, index) <= most
-    }
   }
 
   sum_scaled(
     all,
     most,
     index => if is_removed(nodes, index, fault) { uses_at(uses, index) } else { 0 },
-    index => most * if is_removed(nodes, index, fault) { uses_at(uses, index) } else { 0 },
-  )
-  sum_le(
-    all,
-    index => paid_for_leaf(nodes, uses, shares, [fault], index),
     index => most * if is_removed(nodes, index, fault) { uses_at(uses, index) } else { 0 },
   )
 }
@@ -463,9 +415,6 @@ proof fn each_threat_pays_its_price(
     earlier = faults[..faults.size - 1]
     each_threat_pays_its_price(nodes, standing, uses, shares, earlier)
     one_fault_pays_its_price(nodes, uses, shares, fault)
-    prove if not is_threat(fault, nodes, standing) {
-      paid_for_leaves(nodes, uses, shares, [fault]) == 0
-    }
 
     sum_le(
       range_list(0, nodes.size),
@@ -473,9 +422,6 @@ proof fn each_threat_pays_its_price(
       index => paid_for_leaf(nodes, uses, shares, earlier, index)
         + paid_for_leaf(nodes, uses, shares, [fault], index),
     )
-    prove paid_for_leaves(nodes, uses, shares, faults)
-      <= paid_for_leaves(nodes, uses, shares, earlier)
-        + paid_for_leaves(nodes, uses, shares, [fault])
   }
 }
 
@@ -516,9 +462,7 @@ proof fn cut_pays_for_outcomes(
     }),
   }
 
-  prove are_weights_of(cut, nodes, standing, shares, weights)
   prove is_zero_unless(weights, standing)
-  prove uses_add_up(routes, uses, 0, weights)
   prove every index in all {
     uses_at(uses, index) * weights.at(index)
       <= weight_of_parts(nodes, uses, weights, index)
@@ -527,12 +471,7 @@ proof fn cut_pays_for_outcomes(
     node_is_paid_for(routes, standing, is_allowed, uses, shares, cut, weights, index)
   }
 
-  sum_le(
-    all,
-    index => uses_at(uses, index) * weights.at(index),
-    index => weight_of_parts(nodes, uses, weights, index)
-      + paid_for_leaf(nodes, uses, shares, cut, index),
-  )
+  // Added up over all the nodes, the weights of parts cancel out.
   prove routes.outcomes.sum(outcome => weights.at(outcome))
     <= paid_for_leaves(nodes, uses, shares, cut)
   sum_same(routes.outcomes, outcome => weights.at(outcome), outcome => share_at(shares, outcome))
