@@ -5,6 +5,7 @@
 - **Is the limit on one run, or on the whole search?** It's taken to be the most faults in one run. A crash and a lost message each count as one.
 - **May a fallback be combined with part of another run?** No. Only whole routes that one run reported count as known. This can cost runs, but mixing them could hide a weakness.
 - **What if a run neither succeeds nor fails?** The spec has no such case. Here it can be reported as inconclusive, which keeps the verdict from being "survived".
+- **May one run's lineage be built from several Lineages?** No. A Fact that's given to another Lineage's method is taken for a bug in the caller, and panics. There's no way to merge two.
 
 ## What must always hold
 1. Every proposal cuts all the routes to success that have been reported so far.
@@ -13,10 +14,11 @@
 4. No proposal has more faults than my limit.
 5. A weakness is only reported after a run with exactly those faults failed.
 6. I'm only told that my system survived when no candidate within the limit is left to try.
+7. A Fact from another Lineage never stands in for a different fact: `report` refuses it, and Lineage's methods panic.
 
 ## Other rules
 - A proposal is minimal for the routes known when it's made. Later reports don't withdraw one that's pending.
 - A crash is only proposed at a step that some reported route mentions for that machine. Crashes of one machine at two steps are different faults.
 - A proposal lists lost messages first and then crashes, each by name.
 - While a failed or inconclusive set still cuts every route, no set that contains it is proposed.
-- A Fact only means something in the Lineage that made it. One from another Lineage is accepted only if this one has the same fact in the same position, as a copy of a Lineage does.
+- A Fact from another Lineage is accepted if this one has the same fact in the same position, as a copy of a Lineage does.

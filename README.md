@@ -90,17 +90,34 @@ times are from [bench/main.stet](bench/main.stet).
 
 ## What's proved, and what's tested
 
-These are proved:
+These are proved of a `Search`, for lineages of any size and reports in any order:
 - Every proposal cuts all the routes reported so far, and has no fault that could be left out.
 - No proposal is over the limit, or has the same faults as an earlier one.
-- A `Search` only reports a weakness for faults that it proposed and you reported as failed, and it
-  never says `:survived` if a run failed, was inconclusive or is pending.
-- A report of a pending proposal is accepted unless its own faults cut its lineage, or its fact isn't
-  there. It adds just that run's routes. A report that's refused changes nothing.
-- `find_weakness` only returns a weakness that its last run failed with. That's proved for the
-  functions that the demo and the benchmark pass it.
+- No candidate is missed. `propose` only returns none once it has proposed every minimal cut within
+  the limit, among the messages and steps that the reported routes mention.
+- It only says `:survived` if every run succeeded, and no faults within the limit, at any steps, would
+  cut all the reported routes.
+- It only reports a weakness for faults that it proposed and you reported as failed.
+- A report of a pending proposal is accepted unless its own faults cut its lineage, or its fact
+  fails the fingerprint check. It adds just that run's routes. A report that's refused changes nothing.
 
-The first two hold because each candidate goes through a proved check on every call. The search that
-comes up with the candidates is only tested, against brute force on small random systems. So it's only
-tested that no candidate is missed before `:survived`, that the search ends, and that the weakness
-from `find_weakness` is a smallest one, if no run was inconclusive.
+The first two hold because each candidate goes through a proved check on every call. The third is
+proved of the search itself, with the bounds that it prunes by.
+
+These are proved of `find_weakness`:
+- It never runs more faults than the limit, or the same faults twice.
+- It returns a weakness just when a run failed, and gives that run's faults.
+- It only returns `:survived` if every run succeeded, and for any faults within the limit, some run
+  succeeded by a route that they don't cut.
+- Otherwise it returns `:inconclusive`, with the faults of just those runs. It never returns
+  `:unfinished`, and it only fails if your function does, or gives a lineage that `report` refuses.
+
+Stet proves those for each function that's passed in: here the demo's, the benchmark's and one in
+[proved.stet](proved.stet) that can answer each run in any way.
+
+The proofs are about the lineages that you report, and can't tell whether those are true of your
+system. They also only cover calls that return. These are only tested:
+- That a search ends, and doesn't panic on a valid lineage.
+- That the weakness from `find_weakness` is a smallest one, if no run was inconclusive. This and the
+  one above are tested against brute force, on random systems of up to 18 messages and machine steps.
+- That fingerprints tell different facts apart. They're compared at run time, wherever a Fact is used.
