@@ -109,8 +109,9 @@ These are proved of `find_weakness`:
 - It returns a weakness just when a run failed, and gives that run's faults.
 - It only returns `:survived` if every run succeeded, and for any faults within the limit, some run
   succeeded by a route that they don't cut.
-- Otherwise it returns `:inconclusive`, with the faults of just those runs. It never returns
-  `:unfinished`, and it only fails if your function does, or gives a lineage that `report` refuses.
+- If no run failed and some were inconclusive, it returns `:inconclusive` with the faults of just
+  those. It never returns `:unfinished`.
+- It only fails if your function does, or gives a lineage that `report` refuses.
 
 Stet proves those for each function that's passed in: here the demo's, the benchmark's and one in
 [proved.stet](proved.stet) that can answer each run in any way.
@@ -118,6 +119,8 @@ Stet proves those for each function that's passed in: here the demo's, the bench
 The proofs are about the lineages that you report, and can't tell whether those are true of your
 system. They also only cover calls that return. These are only tested:
 - That a search ends, and doesn't panic on a valid lineage.
-- That the weakness from `find_weakness` is a smallest one, if no run was inconclusive. This and the
-  one above are tested against brute force, on random systems of up to 18 messages and machine steps.
+- That the weakness from `find_weakness` is a smallest one, if no run was inconclusive.
+- That a crash is only proposed at a step that a reported route mentions.
 - That fingerprints tell different facts apart. They're compared at run time, wherever a Fact is used.
+
+Whole searches are tested against brute force, on random systems of up to 18 messages and machine steps.
