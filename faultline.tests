@@ -173,6 +173,17 @@ test "another Lineage's fact is refused as an outcome, even at a position that's
   expect find_weakness(1, _ => :succeeded(front, saved)) fails BadReport.foreign_fact
 }
 
+test "another Lineage's fact is refused, even if this one nests the same parts the other way" {
+  var ours = Lineage()
+  (ask, cache, disk) = (ours.message("ask"), ours.machine("cache"), ours.machine("disk"))
+  var theirs = copy ours
+
+  // Losing "ask" cuts their fact, but no one fault cuts ours.
+  foreign = theirs.all_of([ask, theirs.any_of([cache, disk])])
+  _ = ours.any_of([cache, ours.all_of([ask, disk])])
+  expect find_weakness(1, _ => :succeeded(ours, foreign)) fails BadReport.foreign_fact
+}
+
 // Each level uses the one below twice, so the message counts 2^1100 times toward a route's width.
 fn doubled_often(message: Str, edit run: Lineage) -> Fact {
   var fact = run.message(message)
