@@ -1,3 +1,4 @@
+import random
 import sim
 import tasks
 
@@ -66,6 +67,46 @@ test "a fact from another Lineage is only accepted if it means the same" {
   foreign = third_fact(edit theirs, their_kind)
   expect own.index == foreign.index and ours.has(own)
   expect ours.has(foreign) == (our_kind == their_kind)
+}
+
+fn a_few_leaves(edit lineage: Lineage) -> List<Fact> {
+  [lineage.message("a"), lineage.message("b"), lineage.machine("a", 0), lineage.machine("a", 1)]
+}
+
+// One Lineage stores equal facts once, so each of its nodes should have a fingerprint to itself.
+fn Lineage.count_collisions(self) -> Int { @nodes.size - Set.of(@fingerprints).size }
+
+test "no two facts of up to two levels and two parts have the same fingerprint" {
+  var lineage = Lineage()
+  var facts = a_few_leaves(edit lineage)
+  for _ in 0..2 {
+    below = copy facts
+    for needed in 0..=2 {
+      facts.push(lineage.at_least(needed, []))
+      for first in below {
+        facts.push(lineage.at_least(needed, [first]))
+        for second in below { facts.push(lineage.at_least(needed, [first, second])) }
+      }
+    }
+  }
+
+  expect lineage.count_collisions() == 0
+}
+
+test "deep facts that are made of the same few leaves have different fingerprints" (seed: u64) {
+  var rng = random.new(seed), lineage = Lineage()
+  leaves = a_few_leaves(edit lineage)
+  for _ in 0..200 {
+    var fact = leaves[rng.below(leaves.size)]
+    for _ in 0..5 {
+      var parts = List<Fact>()
+      for _ in 0..rng.below(4) { parts.push(leaves[rng.below(leaves.size)]) }
+      parts.insert(rng.below(parts.size + 1), fact)
+      fact = lineage.at_least(1 + rng.below(parts.size), parts)
+    }
+  }
+
+  expect lineage.count_collisions() == 0
 }
 
 test "a copy of a Lineage shares the facts from before it was made, and no later ones" {
