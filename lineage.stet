@@ -136,7 +136,9 @@ fn fingerprint_of(node: Node, earlier: [u64]) -> u64 {
   }
 }
 
-fn mix_in(fingerprint: u64, value: u64) -> u64 { splitmix.mix(fingerprint) +% value }
+// A sum forgets the order of its terms. So one term is mixed, or the two could trade places, and
+// then the sum is, or the levels of a nested fact could.
+fn mix_in(fingerprint: u64, value: u64) -> u64 { splitmix.mix(splitmix.mix(fingerprint) +% value) }
 
 // Says for each node whether it holds under the faults.
 internal fn Lineage.standing(self, faults: [Fault]) -> List<Bool> {
