@@ -211,3 +211,27 @@ test "a route of astronomical width isn't mistaken for an earlier run's that's a
   search.expect_proposal([:lose("send")], :succeeded(fallback, wide))
   expect search.propose() == [:lose("retry"), :lose("send")]
 }
+
+// It takes eleven faults to stop a majority of the voters, but there's only one database.
+fn voted_and_saved() -> Outcome {
+  var run = Lineage(), votes = List<Fact>()
+  for voter in 0..21 {
+    (ask, vote) = (run.message("ask {voter}"), run.message("vote {voter}"))
+    votes.push(run.all_of([ask, run.machine("{voter}"), vote]))
+  }
+
+  saved = run.all_of([run.at_least(11, votes), run.machine("database")])
+  :succeeded(run, saved)
+}
+
+test "a search soon ends if its only candidate is pending, or failed, or showed nothing" {
+  var search = Search(10)
+  search.expect_proposal([], voted_and_saved())
+  crash: List<Fault> = [:crash("database", 0)]
+  expect search.propose() == crash
+  if each(true, false) {
+    search.report(crash, each(Outcome.failed, Outcome.inconclusive))
+  }
+
+  expect search.propose() is none
+}
