@@ -58,3 +58,42 @@ test "a large quorum isn't searched below the size that could cut it" {
   majority: Formula = :at_least(51, List.filled_by(101, voter => Formula.machine("{voter}", 0)))
   expect cuts_of(majority, 50).is_empty()
 }
+
+// Up to three replicas of something, of which some number are needed.
+fn random_weak_spot(name: Str, edit rng: random.Rng) -> Formula {
+  replicas = List.filled_by(1 + rng.below(3), replica => Formula.machine("{name}.{replica}", 0))
+  :at_least(1 + rng.below(replicas.size), replicas)
+}
+
+// Each run needs some weak spots of its own, and perhaps a quorum that the limit can't cut. So
+// there are few candidates, though millions of sets within the limit contain one.
+test "the work follows the candidates, and not the sets that contain one" (seed: u64) {
+  var rng = random.new(seed)
+  limit = 6 + rng.below(15)
+  runs = 1 + rng.below(2)
+  var routes = Routes(), cuts = Cuts(limit), candidates = 1
+  for run in 0..runs {
+    var parts = List<Formula>()
+    for spot in 0..1 + rng.below(if runs == 1 { 20 } else { 3 }) {
+      parts.push(random_weak_spot("{run}.{spot}", edit rng))
+    }
+
+    candidates *= parts.sum(spot => model.minimal_cuts(model.routes_of(spot), limit).size)
+    votes = List.filled_by(41, voter => Formula.message("{run}.{voter}"))
+    if rng.below(3) > 0 {
+      parts.insert(rng.below(parts.size + 1), :at_least(21, votes))
+    }
+
+    routes.learn_formula(:at_least(parts.size, parts))
+
+    // This lets each sweep return every candidate, and once more with each node to spare.
+    var budget = candidates * (limit + routes.size()), minimal = Set<List<Fault>>()
+    while cuts.next(routes) is some(cut) {
+      budget -= 1
+      expect budget >= 0
+      if routes.is_minimal_cut(cut) { minimal.add(cut) }
+    }
+
+    expect minimal.size == candidates
+  }
+}
