@@ -208,7 +208,7 @@ pub fn has_more_separate_routes(
 }
 
 // Applies all of these leaves as faults.
-fn knock_out(nodes: [Node], leaves: [Size], edit standing: List<Bool>) {
+pub fn knock_out(nodes: [Node], leaves: [Size], edit standing: List<Bool>) {
   proved require is_ordered(nodes)
     and nodes.all_distinct(node => node)
     and standing.size == nodes.size

@@ -15,6 +15,8 @@ import ./fault_sets { are_same_set }
 import ./lineage { Fault, Node, holds }
 import ./narrow_routes { ways_to_cut_a_route }
 import ./routes { Routes }
+import ./small_cuts { SmallCuts }
+import ./spare_faults { has_spare_fault }
 import ./threats {
   count_threats, cut_is_a_threat, has_route, is_allowed_cut, is_leaf_of, is_threat,
 }
@@ -29,6 +31,8 @@ pub type Cuts {
   needs_more_faults: Bool = false,
   path: List<Choice> = [],
   progress: Progress = :arrived,
+  // The cuts that were still there when a larger sweep came to them.
+  small_cuts: SmallCuts = SmallCuts(),
 }
   claim chooses_no_leaf_twice(@path)
   claim @progress is not :swept or @path.is_empty()
@@ -98,6 +102,10 @@ fn Cuts.begin_sweep(edit self, routes: Routes) -> Bool {
   if routes.size() == @routes_size {
     if @size == @limit or not @needs_more_faults { return false }
     @size += 1
+  } else if @small_cuts.fewest_faults() is some(fewest) {
+    // The new routes may have other small cuts, which a large sweep has to know of first.
+    @size = fewest
+    @small_cuts = SmallCuts()
   }
 
   @routes_size = routes.size()
@@ -117,11 +125,15 @@ fn Cuts.visit(edit self, routes: Routes) -> List<Fault>? {
 
   @progress = :visited
   match @look_below(routes) {
-    :cut(faults) => return faults
+    :cut(faults) => {
+      if faults.size < @size { @small_cuts.add(@chosen_leaves()) }
+      return faults
+    }
     :no_cut => {}
     :needs_more_faults => @needs_more_faults = true
     :options(options) => {
-      @path.push(Choice { options })
+      latest = @chosen_leaves().last()
+      @path.push(Choice { options: @small_cuts.in_order(options, latest) })
       @progress = :arrived
     }
   }
@@ -184,6 +196,11 @@ fn Cuts.look_below(self, routes: Routes) -> Finding {
     return :needs_more_faults
   }
 
+  // This is only worth its time once there are smaller cuts for a set to contain.
+  if not @small_cuts.is_empty() and has_spare_fault(routes, faults, standing, is_allowed) {
+    return :no_cut
+  }
+
   :options(ways_to_cut_a_route(routes, standing, is_allowed))
 }
 
@@ -191,12 +208,13 @@ spec fn Cuts.is_above(self, cut: [Fault], routes: Routes) -> Bool {
   is_candidate(cut, routes) and leads_to(@path, @path.size, cut, routes.graph.nodes)
 }
 
+fn Cuts.chosen_leaves(self) -> List<Size> { @path.map(choice => choice.options[choice.at]) }
+
 fn Cuts.chosen_faults(self, nodes: [Node]) -> List<Fault> {
   proved require nodes.all_distinct(node => node)
   claim are_chosen(result, @path, nodes)
 
-  leaves = @path.map(choice => choice.options[choice.at])
-  sorted = leaves.sorted()
+  sorted = @chosen_leaves().sorted()
   prove sorted.all_distinct(leaf => leaf)
   faults = sorted.map(leaf => fault_at(nodes[leaf]))
   prove every at, fault in faults { is_leaf_of(fault, nodes, sorted[at]) }

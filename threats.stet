@@ -75,7 +75,7 @@ pub proof fn cut_is_a_threat(cut: [Fault], routes: Routes, marks: [Bool]) {
   }
 }
 
-proof fn unthreatened_holds(nodes: [Node], marks: [Bool], index: Int, faults: [Fault]) {
+pub proof fn unthreatened_holds(nodes: [Node], marks: [Bool], index: Int, faults: [Fault]) {
   require is_ordered(nodes), is_supported(nodes, marks), is_marked(marks, index)
   require every fault in faults { not is_threat(fault, nodes, marks) }
   claim holds(nodes, index, faults)
