@@ -212,21 +212,23 @@ test "a route of astronomical width isn't mistaken for an earlier run's that's a
   expect search.propose() == [:lose("retry"), :lose("send")]
 }
 
-// It takes eleven faults to stop a majority of the voters, but there's only one database.
-fn voted_and_saved() -> Outcome {
+// It takes eleven faults to stop a majority of the voters. Each of the machines is needed too.
+fn voted_with(machines: [Str]) -> Outcome {
   var run = Lineage(), votes = List<Fact>()
   for voter in 0..21 {
     (ask, vote) = (run.message("ask {voter}"), run.message("vote {voter}"))
     votes.push(run.all_of([ask, run.machine("{voter}"), vote]))
   }
 
-  saved = run.all_of([run.at_least(11, votes), run.machine("database")])
-  :succeeded(run, saved)
+  var parts = List.filled(1, run.at_least(11, votes))
+  for machine in machines { parts.push(run.machine(machine)) }
+  done = run.all_of(parts)
+  :succeeded(run, done)
 }
 
 test "a search soon ends if its only candidate is pending, or failed, or showed nothing" {
   var search = Search(10)
-  search.expect_proposal([], voted_and_saved())
+  search.expect_proposal([], voted_with(["database"]))
   crash: List<Fault> = [:crash("database", 0)]
   expect search.propose() == crash
   if each(true, false) {
@@ -234,4 +236,11 @@ test "a search soon ends if its only candidate is pending, or failed, or showed 
   }
 
   expect search.propose() is none
+}
+
+test "a search soon ends if a fallback needs the same large quorum" {
+  var search = Search(10)
+  search.expect_proposal([], voted_with(["cache"]))
+  search.expect_proposal([:crash("cache", 0)], voted_with([]))
+  expect search.propose() is none and search.verdict() == :survived
 }
