@@ -59,6 +59,26 @@ test "a large quorum isn't searched below the size that could cut it" {
   expect cuts_of(majority, 50).is_empty()
 }
 
+test "a quorum that the limit can't cut isn't searched, however it's shared" (seed: u64) {
+  var rng = random.new(seed)
+  limit = 1 + rng.below(30)
+  votes = List.filled_by(2 * limit + 1, voter => Formula.message("{voter}"))
+  quorum: Formula = :at_least(limit + 1, votes)
+
+  // The quorum alone is enough for one of the routes.
+  var ways: List<Formula> = [quorum]
+  for _ in 0..1 + rng.below(5) {
+    parts: List<Formula> = [ways[rng.below(ways.size)], model.random_formula(edit rng, 1)]
+    ways.push(:at_least(1 + rng.below(2), parts))
+  }
+
+  rng.shuffle(edit ways)
+  if rng.below(2) == 0 { ways = [:at_least(1, ways)] }
+  var routes = Routes()
+  for way in ways { routes.learn_formula(way) }
+  expect Cuts { limit, size: limit }.look_below(routes) is :needs_more_faults
+}
+
 // Up to three replicas of something, of which some number are needed.
 fn random_weak_spot(name: Str, edit rng: random.Rng) -> Formula {
   replicas = List.filled_by(1 + rng.below(3), replica => Formula.machine("{name}.{replica}", 0))
