@@ -19,9 +19,9 @@ type Price = Int where it >= 0
 const fault_price = 1 << 30
 
 // Gives each fault one price, and splits the price of each node among its uses, so that nothing is
-// paid for twice. This is exact if no fact is used twice, as in a plain quorum. It returns none if
-// no cut is possible.
-pub fn by_shared_cost(routes: Routes, standing: [Bool], is_allowed: [Bool]) -> Int? {
+// paid for twice. This is exact if no fact is used twice, as in a plain quorum. It counts no
+// further than one past the budget, and only returns none if no cut of any size is possible.
+pub fn by_shared_cost(routes: Routes, standing: [Bool], is_allowed: [Bool], budget: Int) -> Int? {
   proved require has_route(routes, standing)
   claim every cut: List<Fault> {
     if is_allowed_cut(cut, routes, standing, is_allowed) {
@@ -32,10 +32,11 @@ pub fn by_shared_cost(routes: Routes, standing: [Bool], is_allowed: [Bool]) -> I
   nodes = routes.graph.nodes
   uses = count_uses(routes, standing)
   var shares = leaf_shares(nodes, is_allowed, uses)
-  add_derived_shares(nodes, standing, uses, edit shares)
+  is_any_too_dear = add_derived_shares(nodes, standing, uses, budget, edit shares)
 
   prove every cut: List<Fault> {
-    if is_allowed_cut(cut, routes, standing, is_allowed) {
+    if is_allowed_cut(cut, routes, standing, is_allowed)
+        and (count_threats(cut, nodes, standing) <= budget or not is_any_too_dear) {
       (every outcome in routes.outcomes {
         if is_marked(standing, outcome) { has_share(shares, outcome) }
       })
@@ -50,10 +51,11 @@ pub fn by_shared_cost(routes: Routes, standing: [Bool], is_allowed: [Bool]) -> I
   for at, outcome in routes.outcomes {
     invariant cost == routes.outcomes[..at].sum(done => share_at(shares, done))
 
-    if standing[outcome] { cost += try shares[outcome] }
+    if not standing[outcome] { continue }
+    cost += shares[outcome] else return if is_any_too_dear { budget + 1 } else { none }
   }
 
-  cost.ceil_div(fault_price)
+  min(cost.ceil_div(fault_price), budget + 1)
 }
 
 // What one use of each leaf pays for cutting it. It's none if no allowed fault would.
@@ -97,8 +99,16 @@ fn leaf_shares(nodes: [Node], is_allowed: [Bool], uses: [Int]) -> List<Price?> {
   shares
 }
 
-// Prices each derived node at the cheapest of its parts that would be enough to cut it.
-fn add_derived_shares(nodes: [Node], standing: [Bool], uses: [Int], edit shares: List<Price?>) {
+// Prices each derived node at the cheapest of its parts that would be enough to cut it. One
+// that's over the budget gets no share, since it would look cheap to each of many uses. Returns
+// whether there was such a node.
+fn add_derived_shares(
+  nodes: [Node],
+  standing: [Bool],
+  uses: [Int],
+  budget: Int,
+  edit shares: List<Price?>,
+) -> Bool {
   proved require is_ordered(nodes) and is_supported(nodes, standing) and shares.size == nodes.size
   proved require every index in 0..nodes.size {
     if uses_at(uses, index) > 0 { standing[index] }
@@ -115,9 +125,12 @@ fn add_derived_shares(nodes: [Node], standing: [Bool], uses: [Int], edit shares:
     }
   }
 
-  claim every index in 0..nodes.size { is_priced_derived(nodes, standing, uses, shares, index) }
+  claim every index in 0..nodes.size {
+    is_priced_derived(nodes, standing, uses, shares, index)
+      or (result and is_too_dear(nodes, standing, shares, index, budget))
+  }
 
-  var scratch = List<Price>()
+  var scratch = List<Price>(), is_any_too_dear = false
   for index, node in nodes {
     invariant shares.size == nodes.size
     invariant every at in 0..nodes.size {
@@ -126,15 +139,37 @@ fn add_derived_shares(nodes: [Node], standing: [Bool], uses: [Int], edit shares:
       }
     }
 
-    invariant every at in 0..index { is_priced_derived(nodes, standing, uses, shares, at) }
+    invariant every at in 0..index {
+      is_priced_derived(nodes, standing, uses, shares, at)
+        or (is_any_too_dear and is_too_dear(nodes, standing, shares, at, budget))
+    }
 
     if uses[index] > 0 and node is :derived(needed, parts) {
       to_cut = parts.count(part => standing[part]) - needed + 1
-      if price_of_cheapest(parts, to_cut, shares, edit scratch) is some(price) {
+      price = price_of_cheapest(parts, to_cut, shares, edit scratch) else continue
+      if price.ceil_div(fault_price) > budget {
+        is_any_too_dear = true
+        prove is_too_dear(nodes, standing, shares, index, budget)
+      } else {
+        spec before = shares
         shares[index] = price / uses[index]
+        prove is_priced_derived(nodes, standing, uses, shares, index)
+        prove every at in 0..index {
+          if is_priced_derived(nodes, standing, uses, before, at) {
+            is_priced_derived(nodes, standing, uses, shares, at)
+          }
+        }
+
+        prove every at in 0..index {
+          if is_too_dear(nodes, standing, before, at, budget) {
+            is_too_dear(nodes, standing, shares, at, budget)
+          }
+        }
       }
     }
   }
+
+  is_any_too_dear
 }
 
 // It's none if fewer than `count` of the parts can be cut.

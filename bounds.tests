@@ -14,7 +14,10 @@ fn routes_from(formulas: [Formula]) -> Routes {
 }
 
 fn Routes.leaves(self) -> List<Bool> { @graph.nodes.map(node => node is not :derived(_, _)) }
-fn Routes.shared_cost(self) -> Int? { by_shared_cost(self, @graph.standing([]), @leaves()) }
+
+fn Routes.shared_cost(self, budget: Int = 1 << 56) -> Int? {
+  by_shared_cost(self, @graph.standing([]), @leaves(), budget)
+}
 
 fn Routes.has_more_than(self, count: Int) -> Bool {
   has_more_separate_routes(self, @graph.standing([]), @leaves(), count)
@@ -51,5 +54,9 @@ test "no cut has fewer faults than either bound" (seed: u64) {
   cuts = model.minimal_cuts(formulas.flat_map(formula => model.routes_of(formula)), 10)
   smallest = cuts.map(cut => cut.size).min() else panic("every route has a leaf")
   expect routes.shared_cost() is some(fewest) and 1 <= fewest <= smallest
+  for budget in 0..=smallest {
+    expect routes.shared_cost(budget) is some(fewest) and 1 <= fewest <= smallest
+  }
+
   expect not routes.has_more_than(smallest)
 }

@@ -190,8 +190,8 @@ fn Cuts.look_below(self, routes: Routes) -> Finding {
     rest_is_allowed(routes, @path, faults, standing, is_allowed, cut)
   }
 
-  fewest = bounds.by_shared_cost(routes, standing, is_allowed) else return :no_cut
   spare = @size - faults.size
+  fewest = bounds.by_shared_cost(routes, standing, is_allowed, spare) else return :no_cut
   if fewest > spare or bounds.has_more_separate_routes(routes, standing, is_allowed, spare) {
     return :needs_more_faults
   }

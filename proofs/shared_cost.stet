@@ -3,6 +3,9 @@
 // Take any cut, and call a node's share its weight if the cut takes it down, and 0 otherwise. Each
 // derived node weighs no more, over all its uses, than its parts do. So the outcomes weigh no more
 // than all the uses of leaves, and those that any one fault removes weigh at most its price.
+//
+// The same sum, over the nodes before any one that falls, shows that the cut pays for that node's
+// parts. So it can't take down a node that's too dear for it.
 
 part of bounds
 
@@ -178,6 +181,24 @@ spec fn is_priced_derived(
   }
 }
 
+// The node has no share, and any of its parts that would cut it cost more than that many faults.
+spec fn is_too_dear(
+  nodes: [Node],
+  standing: [Bool],
+  shares: [Price?],
+  index: Int,
+  budget: Int,
+) -> Bool {
+  not has_share(shares, index)
+    and nodes.get(index) is some(:derived(needed, parts))
+    and is_cheapest(
+      parts,
+      parts.count(part => is_marked(standing, part)) - needed + 1,
+      shares,
+      fault_price * budget + 1,
+    )
+}
+
 proof fn least_values(values: [Price], count: Int) {
   require 1 <= count <= values.size
   require every j in 0..values.size {
@@ -204,6 +225,7 @@ spec fn is_priced(
   is_allowed: [Bool],
   uses: [Int],
   shares: [Price?],
+  cut: [Fault],
 ) -> Bool {
   nodes = routes.graph.nodes
   is_supported(nodes, standing)
@@ -212,7 +234,10 @@ spec fn is_priced(
     and (every index in 0..nodes.size {
       if has_share(shares, index) { uses_at(uses, index) > 0 }
     })
-    and (every index in 0..nodes.size { is_priced_derived(nodes, standing, uses, shares, index) })
+    and (every index in 0..nodes.size {
+      is_priced_derived(nodes, standing, uses, shares, index)
+        or is_too_dear(nodes, standing, shares, index, count_threats(cut, nodes, standing))
+    })
     and (every index, node in nodes {
       if node is not :derived(_, _) { is_priced_leaf(nodes, is_allowed, uses, shares, index) }
     })
@@ -236,47 +261,39 @@ proof fn enough_parts_fall(
     >= parts.count(part => is_marked(standing, part)) - needed + 1
 }
 
-proof fn fallen_node_has_share(
-  routes: Routes,
-  standing: [Bool],
-  is_allowed: [Bool],
-  uses: [Int],
-  shares: [Price?],
-  cut: [Fault],
-  index: Int,
-) {
-  require is_priced(routes, standing, is_allowed, uses, shares),
-    is_allowed_cut(cut, routes, standing, is_allowed)
-  require uses_at(uses, index) > 0, not holds(routes.graph.nodes, index, cut)
-  claim has_share(shares, index)
-  decreases index
-
-  nodes = routes.graph.nodes
-  if nodes[index] is :derived(needed, parts) {
-    prove every part in parts {
-      if is_taken_down(nodes, standing, cut, part) { has_share(shares, part) }
-    } by {
-      fallen_node_has_share(routes, standing, is_allowed, uses, shares, cut, part)
-    }
-
-    enough_parts_fall(nodes, standing, cut, index, needed, parts)
+// Each node before `end` that's used, and that the cut takes down, has a share.
+spec fn have_shares(cut: [Fault], nodes: [Node], uses: [Int], shares: [Price?], end: Int) -> Bool {
+  every index in 0..end {
+    if uses_at(uses, index) > 0 and not holds(nodes, index, cut) { has_share(shares, index) }
   }
 }
 
-// The weights that the comment at the top describes.
+// The weights that the comment at the top describes, for the nodes before `end`.
+spec fn weight_of(
+  cut: [Fault],
+  nodes: [Node],
+  standing: [Bool],
+  shares: [Price?],
+  end: Int,
+  index: Int,
+) -> Int {
+  if index < end and is_taken_down(nodes, standing, cut, index) {
+    share_at(shares, index)
+  } else {
+    0
+  }
+}
+
 spec fn are_weights_of(
   cut: [Fault],
   nodes: [Node],
   standing: [Bool],
   shares: [Price?],
+  end: Int,
   weights: Weights,
 ) -> Bool {
   weights.of.size == nodes.size and every index in 0..nodes.size {
-    if is_taken_down(nodes, standing, cut, index) {
-      weights.at(index) == share_at(shares, index)
-    } else {
-      weights.at(index) == 0
-    }
+    weights.at(index) == weight_of(cut, nodes, standing, shares, end, index)
   }
 }
 
@@ -328,6 +345,51 @@ spec fn paid_for_leaves(nodes: [Node], uses: [Int], shares: [Price?], faults: [F
   range_list(0, nodes.size).sum(index => paid_for_leaf(nodes, uses, shares, faults, index))
 }
 
+proof fn fallen_parts_weigh_as_much(
+  routes: Routes,
+  standing: [Bool],
+  is_allowed: [Bool],
+  uses: [Int],
+  shares: [Price?],
+  cut: [Fault],
+  end: Int,
+  weights: Weights,
+  index: Int,
+  price: Int,
+) {
+  require is_priced(routes, standing, is_allowed, uses, shares, cut),
+    is_allowed_cut(cut, routes, standing, is_allowed)
+  require have_shares(cut, routes.graph.nodes, uses, shares, end),
+    are_weights_of(cut, routes.graph.nodes, standing, shares, end, weights)
+  require index <= end, uses_at(uses, index) > 0, not holds(routes.graph.nodes, index, cut)
+  require routes.graph.nodes.get(index) is some(:derived(needed, parts))
+    and is_cheapest(
+      parts,
+      parts.count(part => is_marked(standing, part)) - needed + 1,
+      shares,
+      price,
+    )
+  claim price <= weight_of_parts(routes.graph.nodes, uses, weights, index)
+
+  nodes = routes.graph.nodes
+  if nodes[index] is :derived(needed, parts) {
+    prove every part in parts {
+      if is_taken_down(nodes, standing, cut, part) { has_share(shares, part) }
+    }
+
+    enough_parts_fall(nodes, standing, cut, index, needed, parts)
+    to_cut = parts.count(part => is_marked(standing, part)) - needed + 1
+    any_parts_cost_as_much(
+      parts,
+      to_cut,
+      shares,
+      price,
+      weights,
+      part => is_taken_down(nodes, standing, cut, part),
+    )
+  }
+}
+
 proof fn node_is_paid_for(
   routes: Routes,
   standing: [Bool],
@@ -335,36 +397,29 @@ proof fn node_is_paid_for(
   uses: [Int],
   shares: [Price?],
   cut: [Fault],
+  end: Int,
   weights: Weights,
   index: Int,
 ) {
-  require is_priced(routes, standing, is_allowed, uses, shares),
+  require is_priced(routes, standing, is_allowed, uses, shares, cut),
     is_allowed_cut(cut, routes, standing, is_allowed)
-  require are_weights_of(cut, routes.graph.nodes, standing, shares, weights), 0 <= index < uses.size
+  require have_shares(cut, routes.graph.nodes, uses, shares, end),
+    are_weights_of(cut, routes.graph.nodes, standing, shares, end, weights)
+  require 0 <= index < uses.size
   claim uses_at(uses, index) * weights.at(index)
-    <= weight_of_parts(routes.graph.nodes, uses, weights, index)
+    <= (if index == end { 0 } else { weight_of_parts(routes.graph.nodes, uses, weights, index) })
       + paid_for_leaf(routes.graph.nodes, uses, shares, cut, index)
 
   nodes = routes.graph.nodes
-  if uses_at(uses, index) > 0 and not holds(nodes, index, cut) {
-    if nodes[index] is :derived(needed, parts) {
-      prove every part in parts {
-        if is_taken_down(nodes, standing, cut, part) { has_share(shares, part) }
-      } by {
-        fallen_node_has_share(routes, standing, is_allowed, uses, shares, cut, part)
-      }
-
-      to_cut = parts.count(part => is_marked(standing, part)) - needed + 1
-      price = share_at(shares, index) * uses_at(uses, index)
-      any_parts_cost_as_much(
-        parts,
-        to_cut,
-        shares,
-        price,
-        weights,
-        part => is_taken_down(nodes, standing, cut, part),
-      )
-    }
+  prove weight_of_parts(nodes, uses, weights, index) >= 0
+  if index < end
+      and uses_at(uses, index) > 0
+      and not holds(nodes, index, cut)
+      and nodes[index] is :derived(_, _) {
+    price = share_at(shares, index) * uses_at(uses, index)
+    fallen_parts_weigh_as_much(
+      routes, standing, is_allowed, uses, shares, cut, end, weights, index, price,
+    )
   }
 }
 
@@ -425,6 +480,117 @@ proof fn each_threat_pays_its_price(
   }
 }
 
+proof fn cut_pays_up_to(
+  routes: Routes,
+  standing: [Bool],
+  is_allowed: [Bool],
+  uses: [Int],
+  shares: [Price?],
+  cut: [Fault],
+  end: Int,
+  weights: Weights,
+) {
+  require is_priced(routes, standing, is_allowed, uses, shares, cut),
+    is_allowed_cut(cut, routes, standing, is_allowed)
+  require have_shares(cut, routes.graph.nodes, uses, shares, end),
+    are_weights_of(cut, routes.graph.nodes, standing, shares, end, weights)
+  require every other: Weights {
+    if is_zero_unless(other, standing) { uses_add_up(routes, uses, 0, other) }
+  }
+
+  require 0 <= end <= uses.size
+  claim routes.outcomes.sum(outcome => weights.at(outcome))
+      + weight_of_parts(routes.graph.nodes, uses, weights, end)
+    <= fault_price * count_threats(cut, routes.graph.nodes, standing)
+
+  nodes = routes.graph.nodes
+  all = range_list(0, nodes.size)
+  prove is_zero_unless(weights, standing)
+  prove every index in all {
+    uses_at(uses, index) * weights.at(index)
+      <= (if index == end { 0 } else { weight_of_parts(nodes, uses, weights, index) })
+        + paid_for_leaf(nodes, uses, shares, cut, index)
+  } by {
+    node_is_paid_for(routes, standing, is_allowed, uses, shares, cut, end, weights, index)
+  }
+
+  if end < nodes.size {
+    sum_differs_at(
+      all,
+      end,
+      index => weight_of_parts(nodes, uses, weights, index),
+      index => if index == end { 0 } else { weight_of_parts(nodes, uses, weights, index) },
+    )
+  }
+
+  // Added up over all the nodes, the weights of the other nodes' parts cancel out.
+  prove routes.outcomes.sum(outcome => weights.at(outcome))
+      + weight_of_parts(nodes, uses, weights, end)
+    <= paid_for_leaves(nodes, uses, shares, cut)
+  each_threat_pays_its_price(nodes, standing, uses, shares, cut)
+}
+
+proof fn fallen_nodes_have_shares(
+  routes: Routes,
+  standing: [Bool],
+  is_allowed: [Bool],
+  uses: [Int],
+  shares: [Price?],
+  cut: [Fault],
+  end: Int,
+) {
+  require is_priced(routes, standing, is_allowed, uses, shares, cut),
+    is_allowed_cut(cut, routes, standing, is_allowed)
+  require every other: Weights {
+    if is_zero_unless(other, standing) { uses_add_up(routes, uses, 0, other) }
+  }
+
+  require 0 <= end <= uses.size
+  claim have_shares(cut, routes.graph.nodes, uses, shares, end)
+  decreases end
+
+  nodes = routes.graph.nodes
+  last = end - 1
+  if last >= 0 {
+    fallen_nodes_have_shares(routes, standing, is_allowed, uses, shares, cut, last)
+  }
+
+  if uses_at(uses, last) > 0
+      and not holds(nodes, last, cut)
+      and nodes[last] is :derived(needed, parts) {
+    threats = count_threats(cut, nodes, standing)
+    if is_too_dear(nodes, standing, shares, last, threats) {
+      weights = Weights {
+        of: range_list(0, nodes.size)
+          .map(index => weight_of(cut, nodes, standing, shares, last, index)),
+      }
+
+      fallen_parts_weigh_as_much(
+        routes,
+        standing,
+        is_allowed,
+        uses,
+        shares,
+        cut,
+        last,
+        weights,
+        last,
+        fault_price * threats + 1,
+      )
+      cut_pays_up_to(routes, standing, is_allowed, uses, shares, cut, last, weights)
+      prove routes.outcomes.sum(outcome => weights.at(outcome)) >= 0
+    }
+
+    prove not is_too_dear(nodes, standing, shares, last, threats)
+    prove every part in parts {
+      if is_taken_down(nodes, standing, cut, part) { has_share(shares, part) }
+    }
+
+    enough_parts_fall(nodes, standing, cut, last, needed, parts)
+    prove has_share(shares, last)
+  }
+}
+
 proof fn cut_pays_for_outcomes(
   routes: Routes,
   standing: [Bool],
@@ -433,10 +599,10 @@ proof fn cut_pays_for_outcomes(
   shares: [Price?],
   cut: [Fault],
 ) {
-  require is_priced(routes, standing, is_allowed, uses, shares),
+  require is_priced(routes, standing, is_allowed, uses, shares, cut),
     is_allowed_cut(cut, routes, standing, is_allowed)
-  require every weights: Weights {
-    if is_zero_unless(weights, standing) { uses_add_up(routes, uses, 0, weights) }
+  require every other: Weights {
+    if is_zero_unless(other, standing) { uses_add_up(routes, uses, 0, other) }
   }
 
   claim every outcome in routes.outcomes {
@@ -447,35 +613,14 @@ proof fn cut_pays_for_outcomes(
     <= fault_price * count_threats(cut, routes.graph.nodes, standing)
 
   nodes = routes.graph.nodes
-  prove every outcome in routes.outcomes {
-    if is_marked(standing, outcome) { has_share(shares, outcome) }
-  } by {
-    fallen_node_has_share(routes, standing, is_allowed, uses, shares, cut, outcome)
-  }
-
-  all = range_list(0, nodes.size)
   weights = Weights {
-    of: all.map(index => if is_taken_down(nodes, standing, cut, index) {
-      share_at(shares, index)
-    } else {
-      0
-    }),
+    of: range_list(0, nodes.size)
+      .map(index => weight_of(cut, nodes, standing, shares, nodes.size, index)),
   }
 
-  prove is_zero_unless(weights, standing)
-  prove every index in all {
-    uses_at(uses, index) * weights.at(index)
-      <= weight_of_parts(nodes, uses, weights, index)
-        + paid_for_leaf(nodes, uses, shares, cut, index)
-  } by {
-    node_is_paid_for(routes, standing, is_allowed, uses, shares, cut, weights, index)
-  }
-
-  // Added up over all the nodes, the weights of parts cancel out.
-  prove routes.outcomes.sum(outcome => weights.at(outcome))
-    <= paid_for_leaves(nodes, uses, shares, cut)
+  fallen_nodes_have_shares(routes, standing, is_allowed, uses, shares, cut, nodes.size)
+  cut_pays_up_to(routes, standing, is_allowed, uses, shares, cut, nodes.size, weights)
   sum_same(routes.outcomes, outcome => weights.at(outcome), outcome => share_at(shares, outcome))
-  each_threat_pays_its_price(nodes, standing, uses, shares, cut)
 }
 
 // Counting the uses that one node makes leaves those of the later nodes as they were.
