@@ -2,7 +2,7 @@
 // model.tests to list, so each is judged by running it with every set of faults.
 
 import random
-import ./faultline { Fact, Fault, Lineage, Outcome, Search }
+import ./faultline { Fact, Fault, Lineage, Outcome, Search, Verdict }
 import ./model
 
 // A gate's parts are the positions of earlier gates.
@@ -109,4 +109,56 @@ test "a search that's run to its end finds all of a deep system's weaknesses" (s
   expected = circuit.weaknesses(circuit.faults_below(revealed), limit)
   found = search.weaknesses()
   expect found.size == expected.size and expected.all(faults => model.includes(found, faults))
+}
+
+// Its gates may need none of their parts, or more than they have, and its names and steps are odd.
+fn Circuit.random_odd(edit rng: random.Rng) -> Circuit {
+  var gates: List<Gate> = [:message(""), :message("é"), :message("x"), :message("x ")]
+  for machine in ["", "x"] {
+    for step in [Int.min_value(), 0, Int.max_value()] { gates.push(:machine(machine, step)) }
+  }
+
+  rng.shuffle(edit gates)
+  for _ in 0..12 {
+    var parts = List<Size>()
+    for _ in 0..rng.below(6) { parts.push(rng.below(gates.size)) }
+    needed = if rng.below(8) == 0 or parts.is_empty() {
+      rng.below(parts.size + 2)
+    } else {
+      1 + rng.below(parts.size)
+    }
+
+    gates.push(:at_least(needed, parts))
+  }
+
+  var goals = List<Size>()
+  for _ in 0..1 + rng.below(4) { goals.push(gates.size - 1 - rng.below(8)) }
+  Circuit { gates, goals }
+}
+
+test "a search of an odd system ends, with runs reported late and out of order" (seed: u64) {
+  var rng = random.new(seed)
+  circuit = Circuit.random_odd(edit rng)
+  limit = if rng.below(2) == 0 { 1 << 56 } else { rng.below(5) }
+  var search = Search(limit), running = List<List<Fault>>()
+  var known = Circuit { gates: circuit.gates, goals: [] }
+  loop {
+    if (running.is_empty() or rng.below(3) > 0) and search.propose() is some(faults) {
+      // So it's a minimal cut, and only crashes machines at steps that were mentioned.
+      expect model.includes(known.weaknesses(known.faults_below(known.goals), limit), faults)
+      running.push(faults)
+      continue
+    }
+
+    if running.is_empty() { break }
+    finished = running.remove(rng.below(running.size))
+    search.report(finished, circuit.run(finished))
+    if circuit.goal_reached(finished) is some(goal) { known.goals.push_unique(goal) }
+  }
+
+  expected = known.weaknesses(known.faults_below(known.goals), limit)
+  found = search.weaknesses()
+  expect found.size == expected.size and expected.all(faults => model.includes(found, faults))
+  expect search.verdict()
+    == if found.first() is some(first) { Verdict.weakness(first) } else { :survived }
 }
