@@ -8,6 +8,7 @@ table Shape {
   quorum
   gossip
   chain
+  log
 }
 
 fn main() -> u8 {
@@ -42,6 +43,7 @@ fn run(shape: Shape, size: Size, faults: [Fault]) -> Outcome {
     :quorum => majority(size, edit lineage)
     :gossip => gossip(size, edit lineage)
     :chain => doubled_chain(size, edit lineage)
+    :log => replicated_log(size, edit lineage)
   }
 
   if lineage.survives(outcome, faults) { :succeeded(lineage, outcome) } else { :failed }
@@ -123,4 +125,20 @@ fn doubled_chain(links: Size, edit lineage: Lineage) -> Fact {
   }
 
   reached
+}
+
+// Each entry has to reach three of the same five machines, at a step of its own.
+fn replicated_log(entries: Size, edit lineage: Lineage) -> Fact {
+  var commits = List<Fact>()
+  for entry in 0..entries {
+    var copies = List<Fact>()
+    for to in 0..5 {
+      sent = lineage.message("{entry}>{to}")
+      copies.push(lineage.all_of([sent, lineage.machine("{to}", entry)]))
+    }
+
+    commits.push(lineage.at_least(3, copies))
+  }
+
+  lineage.all_of(commits)
 }

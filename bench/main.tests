@@ -4,6 +4,7 @@ test "each shape takes the number of faults that it should" {
     (Shape.quorum, 21, 11),
     (Shape.gossip, 10, 10),
     (Shape.chain, 1000, 2),
+    (Shape.log, 10, 3),
   )
 
   expect faultline.find_weakness(needed - 1, faults => run(shape, size, faults)) == :survived
