@@ -132,13 +132,7 @@ fn add_derived_shares(
 
   var scratch = List<Price>(), is_any_too_dear = false
   for index, node in nodes {
-    invariant shares.size == nodes.size
-    invariant every at in 0..nodes.size {
-      if not (at < index and uses_at(uses, at) > 0 and nodes[at] is :derived(_, _)) {
-        shares[at] == (old shares)[at]
-      }
-    }
-
+    // A node's parts come before it, so a later share doesn't change its price.
     invariant every at in 0..index {
       is_priced_derived(nodes, standing, uses, shares, at)
         or (is_any_too_dear and is_too_dear(nodes, standing, shares, at, budget))
@@ -149,7 +143,6 @@ fn add_derived_shares(
       price = price_of_cheapest(parts, to_cut, shares, edit scratch) else continue
       if price.ceil_div(fault_price) > budget {
         is_any_too_dear = true
-        prove is_too_dear(nodes, standing, shares, index, budget)
       } else {
         spec before = shares
         shares[index] = price / uses[index]

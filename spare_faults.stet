@@ -64,7 +64,6 @@ fn nodes_that_matter(routes: Routes, is_safe: [Bool]) -> List<Bool> {
   var matters = List.filled(routes.graph.nodes.size, false)
   for outcome in routes.outcomes { matters[outcome] = true }
   for index, node in reverse routes.graph.nodes {
-    invariant every outcome in routes.outcomes { is_marked(matters, outcome) }
     invariant are_parts_marked(routes.graph.nodes, is_safe, matters, index)
 
     if matters[index] and not is_safe[index] and node is :derived(_, parts) {

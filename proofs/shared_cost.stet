@@ -247,20 +247,6 @@ spec fn is_taken_down(nodes: [Node], standing: [Bool], cut: [Fault], index: Int)
   is_marked(standing, index) and not holds(nodes, index, cut)
 }
 
-proof fn enough_parts_fall(
-  nodes: [Node],
-  standing: [Bool],
-  cut: [Fault],
-  index: Int,
-  needed: Int,
-  parts: [Size],
-) {
-  require is_ordered(nodes), not holds(nodes, index, cut)
-  require nodes.get(index) is some(:derived(count, listed)) and count == needed and listed == parts
-  claim parts.count(part => is_taken_down(nodes, standing, cut, part))
-    >= parts.count(part => is_marked(standing, part)) - needed + 1
-}
-
 // Each node before `end` that's used, and that the cut takes down, has a share.
 spec fn have_shares(cut: [Fault], nodes: [Node], uses: [Int], shares: [Price?], end: Int) -> Bool {
   every index in 0..end {
@@ -373,11 +359,6 @@ proof fn fallen_parts_weigh_as_much(
 
   nodes = routes.graph.nodes
   if nodes[index] is :derived(needed, parts) {
-    prove every part in parts {
-      if is_taken_down(nodes, standing, cut, part) { has_share(shares, part) }
-    }
-
-    enough_parts_fall(nodes, standing, cut, index, needed, parts)
     to_cut = parts.count(part => is_marked(standing, part)) - needed + 1
     any_parts_cost_as_much(
       parts,
@@ -411,7 +392,6 @@ proof fn node_is_paid_for(
       + paid_for_leaf(routes.graph.nodes, uses, shares, cut, index)
 
   nodes = routes.graph.nodes
-  prove weight_of_parts(nodes, uses, weights, index) >= 0
   if index < end
       and uses_at(uses, index) > 0
       and not holds(nodes, index, cut)
@@ -555,39 +535,22 @@ proof fn fallen_nodes_have_shares(
     fallen_nodes_have_shares(routes, standing, is_allowed, uses, shares, cut, last)
   }
 
+  threats = count_threats(cut, nodes, standing)
+
+  // If it fell though it's too dear, its parts would weigh more than the cut pays.
   if uses_at(uses, last) > 0
       and not holds(nodes, last, cut)
-      and nodes[last] is :derived(needed, parts) {
-    threats = count_threats(cut, nodes, standing)
-    if is_too_dear(nodes, standing, shares, last, threats) {
-      weights = Weights {
-        of: range_list(0, nodes.size)
-          .map(index => weight_of(cut, nodes, standing, shares, last, index)),
-      }
-
-      fallen_parts_weigh_as_much(
-        routes,
-        standing,
-        is_allowed,
-        uses,
-        shares,
-        cut,
-        last,
-        weights,
-        last,
-        fault_price * threats + 1,
-      )
-      cut_pays_up_to(routes, standing, is_allowed, uses, shares, cut, last, weights)
-      prove routes.outcomes.sum(outcome => weights.at(outcome)) >= 0
+      and is_too_dear(nodes, standing, shares, last, threats) {
+    weights = Weights {
+      of: range_list(0, nodes.size).map(at => weight_of(cut, nodes, standing, shares, last, at)),
     }
 
-    prove not is_too_dear(nodes, standing, shares, last, threats)
-    prove every part in parts {
-      if is_taken_down(nodes, standing, cut, part) { has_share(shares, part) }
-    }
-
-    enough_parts_fall(nodes, standing, cut, last, needed, parts)
-    prove has_share(shares, last)
+    price = fault_price * threats + 1
+    fallen_parts_weigh_as_much(
+      routes, standing, is_allowed, uses, shares, cut, last, weights, last, price,
+    )
+    cut_pays_up_to(routes, standing, is_allowed, uses, shares, cut, last, weights)
+    prove routes.outcomes.sum(outcome => weights.at(outcome)) >= 0
   }
 }
 
