@@ -87,6 +87,16 @@ times are from [bench/main.stet](bench/main.stet).
 | A chain of 100,000 links, each sent twice | 1 | 1 | 0.4 s |
 | 50 spare paths, revealed one at a time | 50 | 51 | 1 s |
 | 100 hops, each retried until it's through | 2 | 5,151 | 5 s |
+| A log of 200 entries, each on three of five machines | 2 | 1 | 10 s |
+
+These are known to be slow:
+- **Many quorums of the same machines,** as in that log. At a limit of 2, twice the entries take up to
+  eight times as long, and a higher limit is worse. So keep such a run to a few dozen entries.
+- **Going on past a candidate** that's pending, failed or inconclusive, with a limit well above its
+  size. This is usually quick, but not always. On a chain whose messages were named out of order, each
+  extra fault in the limit takes ten times as long.
+- **Calling `propose` after every report when it has nothing to give,** since it searches everything
+  again. If you have more workers than candidates, report a batch before you ask for more.
 
 ## What's proved, and what's tested
 
@@ -102,7 +112,7 @@ These are proved of a `Search`, for lineages of any size and reports in any orde
   fails the fingerprint check. It adds just that run's routes. A report that's refused changes nothing.
 
 The first two hold because each candidate goes through a proved check on every call. The third is
-proved of the search itself, with the bounds that it prunes by.
+proved of the search itself, with every rule that it prunes by.
 
 These are proved of `find_weakness`:
 - It never runs more faults than the limit, or the same faults twice.
@@ -118,9 +128,11 @@ Stet proves those for each function that's passed in: here the demo's, the bench
 
 The proofs are about the lineages that you report, and can't tell whether those are true of your
 system. They also only cover calls that return. These are only tested:
-- That a search ends, and doesn't panic on a valid lineage.
+- That a search ends, how much work it does, and that it doesn't panic on a valid lineage.
 - That the weakness from `find_weakness` is a smallest one, if no run was inconclusive.
-- That a crash is only proposed at a step that a reported route mentions.
+- That a crash is only proposed at a step that a reported outcome rests on.
+- That weaknesses are listed in the order that they were proposed, and the verdict gives the first.
+- Which reason `report` gives for a refusal.
 - That fingerprints tell different facts apart. They're compared at run time, wherever a Fact is used.
 
 Whole searches are tested against brute force, on random systems of up to 18 messages and machine steps.
