@@ -74,6 +74,11 @@ run that doesn't cut it. So a weakness can be missed if a lineage leaves out som
 or if one fault can stop the system from using a route that's intact. If a run only "succeeds" because
 nothing was promised, as when a write is never acknowledged, report it as `:inconclusive`.
 
+For example, a fallback that covers an early crash is trusted to cover a later one. Say that a backup
+takes over if the primary is down from step 0, but not if it dies at step 1. Once the run that crashes
+it at step 0 has reported the backup's route, a crash at step 1 no longer cuts every route. So that
+crash isn't tried, and with a limit of 1 the verdict is `:survived`.
+
 ## Speed
 
 Routes are never listed one by one. Finding a smallest cut is NP-hard, so some lineages will take

@@ -145,6 +145,23 @@ test "if the run without faults is inconclusive, there's nothing more to try" {
   expect find_weakness(3, _ => :inconclusive) == :inconclusive([[]])
 }
 
+// The backup only takes over if the primary is down from the start.
+fn serve_with_backup(faults: [Fault]) -> Outcome {
+  var run = Lineage()
+  served = if faults.has(:crash("primary", 0)) {
+    run.machine("backup")
+  } else {
+    run.all_of([run.machine("primary", 0), run.machine("primary", 1)])
+  }
+
+  if run.survives(served, faults) { :succeeded(run, served) } else { :failed }
+}
+
+test "a backup that covers an early crash is trusted to cover a later one" {
+  expect serve_with_backup([:crash("primary", 1)]) is :failed
+  expect find_weakness(1, serve_with_backup) == :survived
+}
+
 type HarnessBroke {}
 
 test "a failure of the caller's own, or a bad lineage, ends the search with no verdict" {
