@@ -62,7 +62,8 @@ passes the mended store. Build it with `stet build demo/main.stet -o out/demo`.
 
 A name has to mean the same thing in every run, so give each retry its own. A run ends as
 `:succeeded(lineage, fact)`, `:failed` or `:inconclusive`. The verdict is `:weakness(faults)`,
-`:survived`, `:inconclusive(sets)` or, while a `Search` is under way, `:unfinished`.
+`:survived`, `:inconclusive(sets)` or, while a `Search` is under way, `:unfinished`. Those print as
+`weakness: [lose a]`, `survived`, `inconclusive: [[lose a]]` and `unfinished`.
 
 **Use one `Lineage` for a whole run,** and pass it to each part with `edit`. A `Fact` only means
 something in the Lineage that made it. If you give it to another, that method panics, and if you

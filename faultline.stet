@@ -33,6 +33,17 @@ pub type Verdict =
   // There may be more to propose, or a proposal is still pending.
   | unfinished
 
+Verdict is Shown {
+  fn text(self) -> Text {
+    match self {
+      :weakness(faults) => "weakness: {faults}"
+      :survived => "survived"
+      :inconclusive(sets) => "inconclusive: {sets}"
+      :unfinished => "unfinished"
+    }
+  }
+}
+
 pub type BadReport = not_proposed | already_reported | foreign_fact | impossible_lineage
 
 BadReport is Shown {

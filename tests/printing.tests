@@ -1,0 +1,30 @@
+import faultline { Fault, Lineage, Outcome, Search }
+
+// README.md's first example.
+fn ask_either_server(faults: [Fault]) -> Outcome {
+  for server in ["main", "spare"] {
+    if faults.has(:lose("ask {server}")) or faults.has(:crash("database", 0)) { continue }
+    var lineage = Lineage()
+    answered = lineage.all_of([lineage.message("ask {server}"), lineage.machine("database")])
+    return :succeeded(lineage, answered)
+  }
+
+  :failed
+}
+
+test "a verdict is shown in words" {
+  expect "{faultline.find_weakness(1, ask_either_server)}" == "weakness: [crash database at step 0]"
+  expect "{faultline.find_weakness(0, ask_either_server)}" == "survived"
+  expect "{faultline.find_weakness(1, _ => :failed)}" == "weakness: []"
+  expect "{Search(1).verdict()}" == "unfinished"
+}
+
+test "an inconclusive verdict is shown with its sets" {
+  var lineage = Lineage()
+  sent = lineage.message("a")
+  verdict = faultline.find_weakness(1, faults => {
+    if faults.is_empty() { :succeeded(lineage, sent) } else { :inconclusive }
+  })
+
+  expect "{verdict}" == "inconclusive: [[lose a]]"
+}
