@@ -47,16 +47,33 @@ fn Circuit.goal_reached(self, faults: [Fault]) -> Size? {
 
 fn Circuit.run(self, faults: [Fault]) -> Outcome {
   goal = @goal_reached(faults) else return :failed
-  var lineage = Lineage(), facts = List<Fact>()
-  for gate in @gates {
-    facts.push(match gate {
-      :message(name) => lineage.message(name)
-      :machine(name, step) => lineage.machine(name, step)
-      :at_least(needed, parts) => lineage.at_least(needed, parts.map(part => facts[part]))
-    })
+  var lineage = Lineage(), facts = Map<Size, Fact>()
+  for position, gate in @gates { facts[position] = gate.record(facts, edit lineage) }
+  :succeeded(lineage, facts[goal])
+}
+
+// Makes the same facts as `run`, in a random order.
+fn Circuit.run_in_any_order(self, faults: [Fault], edit rng: random.Rng) -> Outcome {
+  goal = @goal_reached(faults) else return :failed
+  var lineage = Lineage(), facts = Map<Size, Fact>()
+  while not facts.has(goal) {
+    position = rng.below(@gates.size)
+    if @gates[position] is :at_least(_, parts) and not parts.all(part => facts.has(part)) {
+      continue
+    }
+
+    facts[position] = @gates[position].record(facts, edit lineage)
   }
 
   :succeeded(lineage, facts[goal])
+}
+
+fn Gate.record(self, facts: Map<Size, Fact>, edit lineage: Lineage) -> Fact {
+  match self {
+    :message(name) => lineage.message(name)
+    :machine(name, step) => lineage.machine(name, step)
+    :at_least(needed, parts) => lineage.at_least(needed, parts.map(part => facts[part]))
+  }
 }
 
 // A fault for each message and machine step that one of these gates rests on.
@@ -109,6 +126,19 @@ test "a search that's run to its end finds all of a deep system's weaknesses" (s
   expected = circuit.weaknesses(circuit.faults_below(revealed), limit)
   found = search.weaknesses()
   expect found.size == expected.size and expected.all(faults => model.includes(found, faults))
+}
+
+test "a search is the same, whatever order each run makes its facts in" (seed: u64) {
+  var rng = random.new(seed)
+  circuit = Circuit.random(edit rng)
+  var search = Search(3), shuffled = Search(3)
+  while search.propose() is some(faults) {
+    expect shuffled.propose() == faults
+    search.report(faults, circuit.run(faults))
+    shuffled.report(faults, circuit.run_in_any_order(faults, edit rng))
+  }
+
+  expect shuffled.propose() is none
 }
 
 // Its gates may need none of their parts, or more than they have, and its names and steps are odd.
