@@ -20,6 +20,7 @@ None.
 - Routes of different runs aren't mixed. Only whole routes that one run reported count as known.
 - A proposal is minimal for the routes known when it's made. Later reports don't withdraw one that's pending.
 - A crash is only proposed at a step of that machine that some reported outcome rests on, even if only by an alternative that could never hold. Crashes of one machine at two steps are different faults.
+- The order in which a run makes its facts has no effect on the search.
 - A proposal lists lost messages first and then crashes, each by name.
 - A failed or inconclusive set is never tried again, and while it still cuts every route, no set that contains it is proposed. So a caller with flaky runs retries before reporting.
 - A Fact from another Lineage is accepted if this one has the same fact in the same position, as a copy of a Lineage does.

@@ -218,7 +218,7 @@ test "a route of astronomical width isn't mistaken for an alternative that's alr
   })
 
   all_lost: List<Fault> = [:lose("a"), :lose("b"), :lose("c")]
-  expect verdict == :weakness(copy all_lost[..4 - needed])
+  expect verdict == :weakness(copy all_lost[needed - 1..])
 }
 
 test "a route of astronomical width isn't mistaken for an earlier run's that's already cut" {

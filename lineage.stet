@@ -156,19 +156,37 @@ internal fn Lineage.standing(self, faults: [Fault]) -> List<Bool> {
   standing
 }
 
-// Says for each node whether it's one of the roots, or one of them rests on it.
-internal fn Lineage.supporting(self, roots: [Size]) -> List<Bool> {
-  claim result.size == @nodes.size
-
-  var is_reached = List.filled(@nodes.size, false)
-  for root in roots { is_reached[root] = true }
-  for index, node in reverse @nodes {
-    if is_reached[index] and node is :derived(_, parts) {
-      for part in parts { is_reached[part] = true }
+// Lists the root and all that it rests on, each after its parts. The search tries faults in this
+// order, so it follows the lineage's shape, and not the order in which the facts were made. The
+// tallest part goes first, since a chain is only quick to search from its first link on.
+internal fn Lineage.supporting(self, root: Size) -> List<Size> {
+  heights = @heights()
+  var listed = List<Size>(), is_listed = List.filled(@nodes.size, false)
+  var waiting: List<Size> = [root]
+  while waiting.pop() is some(index) {
+    if is_listed[index] { continue }
+    if @nodes[index] is :derived(_, parts) and not parts.all(part => is_listed[part]) {
+      waiting.push(index)
+      for part in reverse parts.sorted_by(part => -heights[part]) { waiting.push(part) }
+    } else {
+      is_listed[index] = true
+      listed.push(index)
     }
   }
 
-  is_reached
+  listed
+}
+
+// How many levels of facts there are below each node.
+fn Lineage.heights(self) -> List<Int> {
+  var heights = List.filled(@nodes.size, 0)
+  for index, node in @nodes {
+    if node is :derived(_, parts) {
+      for part in parts { heights[index] = max(heights[index], heights[part] + 1) }
+    }
+  }
+
+  heights
 }
 
 internal fn removes(fault: Fault, node: Node) -> Bool {

@@ -65,14 +65,13 @@ fn copy_fact(source: Lineage, fact: Fact, edit target: Lineage) -> Size {
     mean_the_same(old target.nodes, index, target.nodes, index)
   }
 
-  is_relevant = source.supporting([fact.index])
   var copies = Map<Size, Size>()
-  for index, node in source.nodes {
+  for index in source.supporting(fact.index) {
     invariant every original, copied in copies {
       copied < target.nodes.size and mean_the_same(source.nodes, original, target.nodes, copied)
     }
 
-    if not is_relevant[index] { continue }
+    node = source.nodes[index]
     renumbered: Node = match node {
       :derived(needed, parts) => :derived(needed, parts.map(part => copies[part]))
       else => node
