@@ -30,6 +30,35 @@ fn Circuit.random(edit rng: random.Rng) -> Circuit {
   Circuit { gates, goals }
 }
 
+// Quorums of the same machines. Unlike those of `random`, a quorum's parts seldom overlap, so the
+// search often rules one out by counting them.
+fn Circuit.random_quorums(edit rng: random.Rng) -> Circuit {
+  var gates = List<Gate>(), quorums = List<Size>()
+  for step in 0..3 {
+    var copies = List<Size>()
+    for machine in 0..2 + rng.below(3) {
+      var needs: List<Size> = [gates.size]
+      if rng.below(5) == 0 { needs.push(rng.below(gates.size + 1)) }
+      gates.push(:machine("{machine}", step))
+      if machine < 2 {
+        needs.push(gates.size)
+        gates.push(:message("{step}>{machine}"))
+      }
+
+      copies.grow_by(if rng.below(10) == 0 { 2 } else { 1 }, gates.size)
+      gates.push(:at_least(if rng.below(5) == 0 { 1 } else { needs.size }, needs))
+    }
+
+    quorums.push(gates.size)
+    gates.push(:at_least(1 + rng.below(copies.size), copies))
+  }
+
+  gates.push(:at_least(2 + rng.below(2), quorums))
+  var goals: List<Size> = [gates.size - 1]
+  if rng.below(3) == 0 { goals.push(rng.below(gates.size)) }
+  Circuit { gates, goals }
+}
+
 fn Circuit.goal_reached(self, faults: [Fault]) -> Size? {
   var works = List<Bool>()
   for gate in @gates {
@@ -102,7 +131,12 @@ fn Circuit.weaknesses(self, possible: [Fault], limit: Size) -> List<List<Fault>>
 
 test "a deep system shows a smallest weakness, or survives if it has none" (seed: u64) {
   var rng = random.new(seed)
-  circuit = Circuit.random(edit rng)
+  circuit = if each(true, false) {
+    Circuit.random(edit rng)
+  } else {
+    Circuit.random_quorums(edit rng)
+  }
+
   limit = rng.below(5)
   verdict = faultline.find_weakness(limit, faults => circuit.run(faults))
   weaknesses = circuit.weaknesses(circuit.faults_below(circuit.goals), limit)
@@ -116,7 +150,12 @@ test "a deep system shows a smallest weakness, or survives if it has none" (seed
 
 test "a search that's run to its end finds all of a deep system's weaknesses" (seed: u64) {
   var rng = random.new(seed)
-  circuit = Circuit.random(edit rng)
+  circuit = if each(true, false) {
+    Circuit.random(edit rng)
+  } else {
+    Circuit.random_quorums(edit rng)
+  }
+
   limit = 2 + rng.below(3)
   var search = Search(limit)
   while search.propose() is some(faults) { search.report(faults, circuit.run(faults)) }

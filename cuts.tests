@@ -1,6 +1,7 @@
 import random
 import ./lineage { Lineage }
 import ./model { Formula, Route }
+import ./tests/logs { Linking, ReplicatedLog }
 
 fn Routes.learn_formula(edit self, formula: Formula) {
   var run = Lineage()
@@ -116,4 +117,62 @@ test "the work follows the candidates, and not the sets that contain one" (seed:
 
     expect minimal.size == candidates
   }
+}
+
+// Whether the whole search looks at no more than this many sets of faults.
+fn Cuts.ends_within(edit self, sets: Int, routes: Routes) -> Bool {
+  var seen = 0
+  while seen <= sets {
+    match @progress {
+      :arrived => {
+        seen += 1
+        _ = @visit(routes)
+      }
+      :visited => @move_on()
+      :swept => if not @begin_sweep(routes) { return true }
+    }
+  }
+
+  false
+}
+
+fn Routes.learn_log(edit self, log: ReplicatedLog) {
+  var run = Lineage()
+  outcome = log.record(edit run)
+  @learn(run, outcome)
+}
+
+fn random_log(machines: Size, edit rng: random.Rng) -> ReplicatedLog {
+  ReplicatedLog {
+    machines,
+    entries: 1 + rng.below(20),
+    has_acks: rng.below(2) == 0,
+    linking: Linking.all[rng.below(Linking.all.size)],
+  }
+}
+
+test "quorums that the limit can't cut aren't searched, though they share machines" (seed: u64) {
+  var rng = random.new(seed)
+  limit = 1 + rng.below(10)
+  var routes = Routes(), cuts = Cuts(limit)
+  for _ in 0..1 + rng.below(3) { routes.learn_log(random_log(2 * limit + 1, edit rng)) }
+
+  // Each sweep stops at the empty set.
+  expect cuts.ends_within(limit + 1, routes)
+}
+
+test "one weak quorum doesn't lead to a search of the others" (seed: u64) {
+  var rng = random.new(seed)
+  limit = 1 + rng.below(4)
+  var log = random_log(2 * limit + 1, edit rng)
+  weak_entry = rng.below(log.entries)
+  for machine in 0..log.machines { log.missing.push((weak_entry, machine)) }
+  rng.shuffle(edit log.missing)
+  log.missing.truncate(limit)
+  var routes = Routes(), cuts = Cuts(limit)
+  routes.learn_log(log)
+
+  // Every candidate has one fault, so this lets each sweep try every fault alone.
+  leaves = routes.graph.nodes.count(node => node is not :derived(_, _))
+  expect cuts.ends_within((limit + 1) * leaves, routes)
 }
