@@ -31,7 +31,7 @@ pub type Cuts {
   needs_more_faults: Bool = false,
   path: List<Choice> = [],
   progress: Progress = :arrived,
-  // The cuts that were still there when a larger sweep came to them.
+  // The cuts found so far. They're forgotten after a sweep during which a route was learned.
   small_cuts: SmallCuts = SmallCuts(),
 }
   claim chooses_no_leaf_twice(@path)
@@ -102,7 +102,7 @@ fn Cuts.begin_sweep(edit self, routes: Routes) -> Bool {
   if routes.size() == @routes_size {
     if @size == @limit or not @needs_more_faults { return false }
     @size += 1
-  } else if @small_cuts.fewest_faults() is some(fewest) {
+  } else if @small_cuts.fewest_faults is some(fewest) {
     // The new routes may have other small cuts, which a large sweep has to know of first.
     @size = fewest
     @small_cuts = SmallCuts()
@@ -126,7 +126,7 @@ fn Cuts.visit(edit self, routes: Routes) -> List<Fault>? {
   @progress = :visited
   match @look_below(routes) {
     :cut(faults) => {
-      if faults.size < @size { @small_cuts.add(@chosen_leaves()) }
+      @small_cuts.add(@chosen_leaves())
       return faults
     }
     :no_cut => {}
@@ -197,7 +197,7 @@ fn Cuts.look_below(self, routes: Routes) -> Finding {
   }
 
   // This is only worth its time once there are smaller cuts for a set to contain.
-  if not @small_cuts.is_empty() and has_spare_fault(routes, faults, standing, is_allowed) {
+  if @small_cuts.has_one_below(@size) and has_spare_fault(routes, faults, standing, is_allowed) {
     return :no_cut
   }
 

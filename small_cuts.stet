@@ -4,14 +4,20 @@
 // every set that contains it, and a larger sweep could spend nearly all its time among those. But
 // an option that's been tried is ruled out, so trying these first lets the bounds drop the rest.
 
-// For two leaves, or one twice, the size of the smallest cut that has had both.
-pub type SmallCuts { sizes: Map<(Size, Size), Size> }
+pub type SmallCuts {
+  // For two leaves, or one twice, the size of the smallest cut that has had both.
+  sizes: Map<(Size, Size), Size>,
+  pub readonly fewest_faults: Size? = none,
+}
 
 pub fn SmallCuts.new() -> SmallCuts { SmallCuts { sizes: Map() } }
-pub fn SmallCuts.is_empty(self) -> Bool { @sizes.is_empty() }
-pub fn SmallCuts.fewest_faults(self) -> Size? { @sizes.values().min() }
+
+pub fn SmallCuts.has_one_below(self, size: Size) -> Bool {
+  @fewest_faults is some(fewest) and fewest < size
+}
 
 pub fn SmallCuts.add(edit self, leaves: [Size]) {
+  @fewest_faults = min(@fewest_faults else leaves.size, leaves.size)
   for first in leaves {
     for second in leaves {
       @sizes[(first, second)] = min(@size_with(first, second), leaves.size)
