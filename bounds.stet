@@ -14,7 +14,7 @@ import ./threats {
 
 // Prices are whole numbers, and every split rounds down, so rounding can only lower the bound. No
 // total is more than the price of all the leaves, which fits since there are fewer than 2^32.
-type Price = Int where it >= 0
+pub type Price = Int where it >= 0
 
 const fault_price = 1 << 30
 
@@ -166,7 +166,7 @@ fn add_derived_shares(
 }
 
 // It's none if fewer than `count` of the parts can be cut.
-fn price_of_cheapest(
+pub fn price_of_cheapest(
   parts: [Size],
   count: Int,
   shares: [Price?],
@@ -347,7 +347,7 @@ fn count_machine_uses(nodes: [Node], uses: [Int]) -> Map<Text, Int> {
 }
 
 // The earliest step of each machine, among the leaves that are marked.
-fn earliest_crashes(nodes: [Node], marks: [Bool]) -> Map<Text, Int> {
+pub fn earliest_crashes(nodes: [Node], marks: [Bool]) -> Map<Text, Int> {
   claim every index, node in nodes {
     if is_marked(marks, index) and node is :machine(name, step) {
       result.get(name) is some(first) and first <= step
@@ -365,7 +365,7 @@ fn earliest_crashes(nodes: [Node], marks: [Bool]) -> Map<Text, Int> {
 }
 
 // Nearly every node needs one of its parts or all of them, and then there's no need to sort.
-fn sum_of_least(edit values: List<Price>, count: Int) -> Price {
+pub fn sum_of_least(edit values: List<Price>, count: Int) -> Price {
   proved require 1 <= count <= values.size
   claim any cutoff: Price {
     result + (old values).sum(value => max(cutoff - value, 0)) <= count * cutoff

@@ -129,7 +129,7 @@ pub proof fn worse_faults_cut_too(faults: [Fault], worse: [Fault], routes: Route
   }
 }
 
-proof fn worse_faults_help_nothing(faults: [Fault], worse: [Fault], nodes: [Node], index: Int) {
+pub proof fn worse_faults_help_nothing(faults: [Fault], worse: [Fault], nodes: [Node], index: Int) {
   require is_ordered(nodes), removes_as_much(worse, faults, nodes), 0 <= index < nodes.size
   claim if holds(nodes, index, worse) { holds(nodes, index, faults) }
   decreases index

@@ -18,8 +18,9 @@ import ./routes { Routes }
 import ./small_cuts { SmallCuts }
 import ./spare_faults { has_spare_fault }
 import ./threats {
-  count_threats, cut_is_a_threat, has_route, is_allowed_cut, is_leaf_of, is_threat,
+  are_standing, count_threats, cut_is_a_threat, has_route, is_allowed_cut, is_leaf_of, is_threat,
 }
+import ./useful_faults { mark_useful_faults }
 
 pub type Cuts {
   pub readonly limit: Size,
@@ -41,7 +42,8 @@ pub type Cuts {
 type Progress = arrived | visited | swept
 
 // What's at a point of the sweep: a cut, or the reason to go no deeper, or the faults to try next.
-type Finding = cut(List<Fault>) | no_cut | needs_more_faults | options(List<Size>)
+// With those comes whether any were left out as being of no use to a sweep of this size.
+type Finding = cut(List<Fault>) | no_cut | needs_more_faults | options(List<Size>, Bool)
 
 // The options before `at` are ruled out further down, so a sweep reaches no set twice.
 type Choice { options: List<Size>, at: Size = 0 }
@@ -131,7 +133,8 @@ fn Cuts.visit(edit self, routes: Routes) -> List<Fault>? {
     }
     :no_cut => {}
     :needs_more_faults => @needs_more_faults = true
-    :options(options) => {
+    :options(options, is_any_left_out) => {
+      if is_any_left_out { @needs_more_faults = true }
       latest = @chosen_leaves().last()
       @path.push(Choice { options: @small_cuts.in_order(options, latest) })
       @progress = :arrived
@@ -143,7 +146,7 @@ fn Cuts.visit(edit self, routes: Routes) -> List<Fault>? {
 
 // Says what there is at the point that the path leads to.
 fn Cuts.look_below(self, routes: Routes) -> Finding {
-  claim if result is :options(options) {
+  claim if result is :options(options, _) {
     every option in options {
       every choice in @path { option != choice.leaf() }
     }
@@ -155,7 +158,8 @@ fn Cuts.look_below(self, routes: Routes) -> Finding {
         :cut(faults) => are_same_set(faults, cut)
         :no_cut => false
         :needs_more_faults => cut.size > @size
-        :options(options) => any leaf in options { is_among(cut, routes.graph.nodes, leaf) }
+        :options(options, is_any_left_out) => (is_any_left_out and cut.size > @size)
+          or any leaf in options { is_among(cut, routes.graph.nodes, leaf) }
       }
     }
   }
@@ -191,17 +195,28 @@ fn Cuts.look_below(self, routes: Routes) -> Finding {
   }
 
   spare = @size - faults.size
-  fewest = bounds.by_shared_cost(routes, standing, is_allowed, spare) else return :no_cut
-  if fewest > spare or bounds.has_more_separate_routes(routes, standing, is_allowed, spare) {
+  is_useful = mark_useful_faults(routes, standing, is_allowed, spare)
+  is_any_left_out = is_useful != is_allowed
+  prove every cut: List<Fault> {
+    if @is_above(cut, routes) and (cut.size <= @size or not is_any_left_out) {
+      is_allowed_cut(cut, routes, standing, is_useful)
+    }
+  }
+
+  // A larger sweep may have a use for the faults that were left out.
+  dead_end: Finding = if is_any_left_out { :needs_more_faults } else { :no_cut }
+
+  // This is only worth its time once there are smaller cuts for a set to contain.
+  if @small_cuts.has_one_below(@size) and has_spare_fault(routes, faults, standing, is_useful) {
+    return dead_end
+  }
+
+  fewest = bounds.by_shared_cost(routes, standing, is_useful, spare) else return dead_end
+  if fewest > spare or bounds.has_more_separate_routes(routes, standing, is_useful, spare) {
     return :needs_more_faults
   }
 
-  // This is only worth its time once there are smaller cuts for a set to contain.
-  if @small_cuts.has_one_below(@size) and has_spare_fault(routes, faults, standing, is_allowed) {
-    return :no_cut
-  }
-
-  :options(ways_to_cut_a_route(routes, standing, is_allowed))
+  :options(ways_to_cut_a_route(routes, standing, is_useful), is_any_left_out)
 }
 
 spec fn Cuts.is_above(self, cut: [Fault], routes: Routes) -> Bool {

@@ -36,6 +36,12 @@ test "a route that needs nothing can't be cut, however high the limit" {
   expect cuts_of(:at_least(1, [:message("p"), :at_least(0, [])]), 1 << 56).is_empty()
 }
 
+test "faults that are of no use to a small sweep are tried by a larger one" {
+  either: Formula = :at_least(1, [:message("q"), :message("r")])
+  cuts = cuts_of(:at_least(2, [:message("p"), either]), each(2, 1 << 56))
+  expect cuts.has([:lose("p")]) and cuts.has([:lose("q"), :lose("r")])
+}
+
 test "every minimal cut is found, whenever the routes are learned" (seed: u64) {
   var rng = random.new(seed)
   limit = rng.below(6)
@@ -157,8 +163,8 @@ test "quorums that the limit can't cut aren't searched, though they share machin
   var routes = Routes(), cuts = Cuts(limit)
   for _ in 0..1 + rng.below(3) { routes.learn_log(random_log(2 * limit + 1, edit rng)) }
 
-  // Each sweep stops at the empty set.
-  expect cuts.ends_within(limit + 1, routes)
+  // Each sweep stops at the empty set. That of size 0 is made twice, since it began with no routes.
+  expect cuts.ends_within(limit + 2, routes)
 }
 
 test "one weak quorum doesn't lead to a search of the others" (seed: u64) {

@@ -77,7 +77,7 @@ fn narrow_route(routes: Routes, standing: [Bool], is_allowed: [Bool]) -> List<Bo
 }
 
 // The allowed faults that remove a leaf of the route.
-fn threats_to(nodes: [Node], is_on_route: [Bool], is_allowed: [Bool]) -> List<Size> {
+pub fn threats_to(nodes: [Node], is_on_route: [Bool], is_allowed: [Bool]) -> List<Size> {
   proved require nodes.all_distinct(node => node)
   claim every option in result { option < nodes.size and is_marked(is_allowed, option) }
   claim every fault: Fault {

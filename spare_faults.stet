@@ -37,6 +37,12 @@ pub fn has_spare_fault(
       not routes.need_each_of(cut)
     }
   } by {
+    prove every index in 0..nodes.size {
+      if is_marked(is_safe, index) { holds(nodes, index, cut) }
+    } by {
+      unthreatened_holds(nodes, is_safe, index, cut)
+    }
+
     can_be_left_out(spare, cut, routes, is_safe, matters)
   }
 
@@ -57,7 +63,7 @@ fn marked_nodes(marks: [Bool]) -> List<Size> {
 }
 
 // Marks the outcomes, and the parts of each marked node that isn't safe.
-fn nodes_that_matter(routes: Routes, is_safe: [Bool]) -> List<Bool> {
+pub fn nodes_that_matter(routes: Routes, is_safe: [Bool]) -> List<Bool> {
   claim every outcome in routes.outcomes { is_marked(result, outcome) }
   claim are_parts_marked(routes.graph.nodes, is_safe, result, 0)
 

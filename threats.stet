@@ -16,6 +16,11 @@ pub spec fn is_within(fewer: [Bool], marks: [Bool]) -> Bool {
   }
 }
 
+pub spec fn are_standing(standing: [Bool], nodes: [Node], faults: [Fault]) -> Bool {
+  standing.size == nodes.size
+    and every index, stands in standing { stands == holds(nodes, index, faults) }
+}
+
 // Each marked node has as many marked parts as it needs.
 pub spec fn is_supported(nodes: [Node], marks: [Bool]) -> Bool {
   marks.size == nodes.size and every index, node in nodes {

@@ -54,11 +54,6 @@ spec fn are_chosen(faults: [Fault], path: [Choice], nodes: [Node]) -> Bool {
     }
 }
 
-spec fn are_standing(standing: [Bool], nodes: [Node], faults: [Fault]) -> Bool {
-  standing.size == nodes.size
-    and every index, stands in standing { stands == holds(nodes, index, faults) }
-}
-
 spec fn is_ruled_out(path: [Choice], leaf: Int) -> Bool {
   any choice in path {
     any at, option in choice.options { at <= choice.at and option == leaf }

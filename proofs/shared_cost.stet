@@ -10,17 +10,17 @@
 part of bounds
 
 // A number for each node.
-spec data Weights { of: List<Int> }
+pub spec data Weights { of: List<Int> }
 
-spec fn Weights.at(self, index: Int) -> Int { @of.get(index) else 0 }
+pub spec fn Weights.at(self, index: Int) -> Int { @of.get(index) else 0 }
 
 spec fn uses_at(uses: [Int], index: Int) -> Int { uses.get(index) else 0 }
 
-spec fn has_share(shares: [Price?], index: Int) -> Bool {
+pub spec fn has_share(shares: [Price?], index: Int) -> Bool {
   0 <= index < shares.size and shares[index] is not none
 }
 
-spec fn share_at(shares: [Price?], index: Int) -> Int {
+pub spec fn share_at(shares: [Price?], index: Int) -> Int {
   claim result >= 0
 
   if 0 <= index < shares.size and shares[index] is some(share) { share } else { 0 }
@@ -156,7 +156,7 @@ spec fn shortfall(shares: [Price?], index: Int, cutoff: Int) -> Int {
 
 // If `count` of the parts cost `cutoff` each, less what any part falls short of that, they'd still
 // cost the price. So any `count` of them cost at least as much.
-spec fn is_cheapest(parts: [Size], count: Int, shares: [Price?], price: Int) -> Bool {
+pub spec fn is_cheapest(parts: [Size], count: Int, shares: [Price?], price: Int) -> Bool {
   any cutoff: Price {
     price + parts.sum(part => shortfall(shares, part, cutoff)) <= count * cutoff
   }
@@ -243,7 +243,7 @@ spec fn is_priced(
     })
 }
 
-spec fn is_taken_down(nodes: [Node], standing: [Bool], cut: [Fault], index: Int) -> Bool {
+pub spec fn is_taken_down(nodes: [Node], standing: [Bool], cut: [Fault], index: Int) -> Bool {
   is_marked(standing, index) and not holds(nodes, index, cut)
 }
 
@@ -283,7 +283,7 @@ spec fn are_weights_of(
   }
 }
 
-proof fn any_parts_cost_as_much(
+pub proof fn any_parts_cost_as_much(
   parts: [Size],
   count: Int,
   shares: [Price?],

@@ -2,7 +2,7 @@
 
 part of spare_faults
 
-spec fn are_parts_marked(nodes: [Node], is_safe: [Bool], matters: [Bool], start: Int) -> Bool {
+pub spec fn are_parts_marked(nodes: [Node], is_safe: [Bool], matters: [Bool], start: Int) -> Bool {
   matters.size == nodes.size and every index, node in nodes {
     if index >= start
         and matters[index]
@@ -13,7 +13,20 @@ spec fn are_parts_marked(nodes: [Node], is_safe: [Bool], matters: [Bool], start:
   }
 }
 
-proof fn can_be_left_out(
+// Leaving out the spare fault wouldn't save any of these nodes.
+pub spec fn is_no_help_with(spare: Fault, cut: [Fault], nodes: [Node], is_safe: [Bool]) -> Bool {
+  every at, fault in cut {
+    if fault == spare { fall_alike(cut, cut.without(at), nodes, is_safe) }
+  }
+}
+
+pub spec fn fall_alike(cut: [Fault], rest: [Fault], nodes: [Node], marks: [Bool]) -> Bool {
+  every index in 0..nodes.size {
+    if is_marked(marks, index) and holds(nodes, index, rest) { holds(nodes, index, cut) }
+  }
+}
+
+pub proof fn can_be_left_out(
   spare: Fault,
   cut: [Fault],
   routes: Routes,
@@ -21,8 +34,7 @@ proof fn can_be_left_out(
   matters: [Bool],
 ) {
   require routes.are_cut_by(cut), cut.has(spare), not is_threat(spare, routes.graph.nodes, matters)
-  require is_supported(routes.graph.nodes, is_safe),
-    every fault in cut { not is_threat(fault, routes.graph.nodes, is_safe) }
+  require is_no_help_with(spare, cut, routes.graph.nodes, is_safe)
   require are_parts_marked(routes.graph.nodes, is_safe, matters, 0),
     every outcome in routes.outcomes { is_marked(matters, outcome) }
   claim not routes.need_each_of(cut)
@@ -47,14 +59,12 @@ proof fn falls_without(
 ) {
   require every fault in cut { fault == spare or rest.has(fault) },
     not is_threat(spare, nodes, matters)
-  require is_supported(nodes, is_safe), every fault in cut { not is_threat(fault, nodes, is_safe) }
+  require fall_alike(cut, rest, nodes, is_safe)
   require is_ordered(nodes), are_parts_marked(nodes, is_safe, matters, 0), is_marked(matters, index)
   claim if holds(nodes, index, rest) { holds(nodes, index, cut) }
   decreases index
 
-  if is_safe[index] {
-    unthreatened_holds(nodes, is_safe, index, cut)
-  } else if nodes[index] is :derived(_, parts) {
+  if not is_marked(is_safe, index) and nodes[index] is :derived(_, parts) {
     prove every part in parts {
       if holds(nodes, part, rest) { holds(nodes, part, cut) }
     } by {

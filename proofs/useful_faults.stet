@@ -1,0 +1,276 @@
+// Why a cut within the budget takes down no settled node.
+//
+// A fault helps a cut to take a node down if it removes a leaf below it, and the cut takes down
+// each node on the way. A node that falls has at least as many helpers as its price, since parts
+// that don't overlap have no helper in common.
+
+part of useful_faults
+
+spec fn is_affordable(
+  cut: [Fault],
+  routes: Routes,
+  standing: [Bool],
+  is_allowed: [Bool],
+  budget: Int,
+) -> Bool {
+  is_allowed_cut(cut, routes, standing, is_allowed)
+    and count_threats(cut, routes.graph.nodes, standing) <= budget
+}
+
+// Some of the cut's faults leave just these nodes standing.
+spec fn has_chosen_faults(cut: [Fault], nodes: [Node], standing: [Bool]) -> Bool {
+  any chosen: List<Fault> {
+    are_standing(standing, nodes, chosen) and every fault in chosen { cut.has(fault) }
+  }
+}
+
+spec fn are_unpriced(is_settled: [Bool], prices: [Price?]) -> Bool {
+  is_settled.size == prices.size
+    and every index in 0..prices.size { is_settled[index] == not has_share(prices, index) }
+}
+
+spec fn leaves_alone(
+  cut: [Fault],
+  nodes: [Node],
+  standing: [Bool],
+  is_settled: [Bool],
+  end: Int,
+) -> Bool {
+  every index in 0..end {
+    if is_marked(is_settled, index) { not is_taken_down(nodes, standing, cut, index) }
+  }
+}
+
+spec fn helps(fault: Fault, cut: [Fault], nodes: [Node], standing: [Bool], index: Int) -> Bool {
+  decreases max(index, 0)
+
+  0 <= index < nodes.size and is_taken_down(nodes, standing, cut, index) and match nodes[index] {
+    :derived(_, parts) => any part in parts {
+      part < index and helps(fault, cut, nodes, standing, part)
+    }
+    else => removes(fault, nodes[index])
+  }
+}
+
+spec fn count_helpers(cut: [Fault], nodes: [Node], standing: [Bool], index: Int) -> Int {
+  cut.count(fault => helps(fault, cut, nodes, standing, index))
+}
+
+spec fn pays_prices(
+  cut: [Fault],
+  nodes: [Node],
+  standing: [Bool],
+  prices: [Price?],
+  end: Int,
+) -> Bool {
+  every index in 0..end {
+    if is_taken_down(nodes, standing, cut, index) {
+      has_share(prices, index)
+        and share_at(prices, index) <= count_helpers(cut, nodes, standing, index)
+    }
+  }
+}
+
+proof fn helper_is_a_threat(
+  fault: Fault,
+  cut: [Fault],
+  nodes: [Node],
+  standing: [Bool],
+  index: Int,
+) {
+  require helps(fault, cut, nodes, standing, index)
+  claim is_threat(fault, nodes, standing)
+  decreases index
+
+  if nodes[index] is :derived(_, parts)
+      and parts.first_where(part => part < index and helps(fault, cut, nodes, standing, part))
+        is some(part) {
+    helper_is_a_threat(fault, cut, nodes, standing, part)
+  }
+}
+
+proof fn helpers_are_threats(cut: [Fault], nodes: [Node], standing: [Bool], index: Int) {
+  claim count_helpers(cut, nodes, standing, index) <= count_threats(cut, nodes, standing)
+
+  prove every fault in cut {
+    if helps(fault, cut, nodes, standing, index) { is_threat(fault, nodes, standing) }
+  } by {
+    helper_is_a_threat(fault, cut, nodes, standing, index)
+  }
+}
+
+proof fn helper_has_same_owner(
+  fault: Fault,
+  cut: [Fault],
+  nodes: [Node],
+  standing: [Bool],
+  is_settled: [Bool],
+  overlaps: Overlaps,
+  index: Int,
+) {
+  require overlaps.is_for(nodes),
+    overlaps.is_complete(nodes, is_settled),
+    overlaps.owner_of(index) is not none
+  require leaves_alone(cut, nodes, standing, is_settled, index),
+    helps(fault, cut, nodes, standing, index)
+  claim any leaf, node in nodes {
+    removes(fault, node) and overlaps.owner_of(leaf) == overlaps.owner_of(index)
+  }
+
+  decreases index
+
+  if nodes[index] is :derived(_, parts)
+      and parts.first_where(part => part < index and helps(fault, cut, nodes, standing, part))
+        is some(part) {
+    helper_has_same_owner(fault, cut, nodes, standing, is_settled, overlaps, part)
+  }
+}
+
+proof fn helpers_add_up(
+  cut: [Fault],
+  nodes: [Node],
+  standing: [Bool],
+  is_settled: [Bool],
+  overlaps: Overlaps,
+  index: Int,
+  parts: [Size],
+) {
+  require is_ordered(nodes), nodes.get(index) is some(:derived(_, listed)) and listed == parts
+  require overlaps.is_for(nodes), overlaps.separates(parts, nodes, is_settled)
+  require leaves_alone(cut, nodes, standing, is_settled, index),
+    is_taken_down(nodes, standing, cut, index)
+  claim parts.sum(part => count_helpers(cut, nodes, standing, part))
+    <= count_helpers(cut, nodes, standing, index)
+
+  prove every fault in cut {
+    parts.count(part => helps(fault, cut, nodes, standing, part))
+      <= Int(helps(fault, cut, nodes, standing, index))
+  } by {
+    prove every at, part in parts {
+      if helps(fault, cut, nodes, standing, part) {
+        any leaf, node in nodes { removes(fault, node) and overlaps.owner_of(leaf) == at }
+      }
+    } by {
+      helper_has_same_owner(fault, cut, nodes, standing, is_settled, overlaps, part)
+    }
+
+    if parts.find_where(part => helps(fault, cut, nodes, standing, part)) is some(at) {
+      fault_has_one_owner(fault, overlaps, nodes)
+      prove every other, part in parts {
+        other == at or not helps(fault, cut, nodes, standing, part)
+      }
+
+      count_differs_at(parts, at, part => helps(fault, cut, nodes, standing, part), _ => false)
+    }
+  }
+
+  sum_by_rows_or_columns(
+    cut,
+    parts,
+    (fault, part) => Int(helps(fault, cut, nodes, standing, part)),
+    fault => parts.count(part => helps(fault, cut, nodes, standing, part)),
+    part => count_helpers(cut, nodes, standing, part),
+  )
+}
+
+proof fn pays_for_parts(
+  cut: [Fault],
+  nodes: [Node],
+  standing: [Bool],
+  prices: [Price?],
+  index: Int,
+  parts: [Size],
+  count: Int,
+  price: Int,
+) {
+  require pays_prices(cut, nodes, standing, prices, index), every part in parts { part < index }
+  require is_cheapest(parts, count, prices, price),
+    parts.count(part => is_taken_down(nodes, standing, cut, part)) >= count
+  claim price <= parts.sum(part => count_helpers(cut, nodes, standing, part))
+
+  weights = Weights {
+    of: range_list(0, index)
+      .map(at => if is_taken_down(nodes, standing, cut, at) { share_at(prices, at) } else { 0 }),
+  }
+
+  any_parts_cost_as_much(
+    parts,
+    count,
+    prices,
+    price,
+    weights,
+    part => is_taken_down(nodes, standing, cut, part),
+  )
+  sum_le(parts, part => weights.at(part), part => count_helpers(cut, nodes, standing, part))
+}
+
+proof fn pays_for_one_part(
+  cut: [Fault],
+  nodes: [Node],
+  standing: [Bool],
+  prices: [Price?],
+  index: Int,
+  parts: [Size],
+  price: Int,
+) {
+  require is_ordered(nodes), nodes.get(index) is some(:derived(_, listed)) and listed == parts
+  require pays_prices(cut, nodes, standing, prices, index),
+    is_taken_down(nodes, standing, cut, index)
+  require is_cheapest(parts, 1, prices, price),
+    parts.count(part => is_taken_down(nodes, standing, cut, part)) >= 1
+  claim price <= count_helpers(cut, nodes, standing, index)
+
+  if parts.first_where(part => is_taken_down(nodes, standing, cut, part)) is some(fallen) {
+    prove price <= share_at(prices, fallen)
+    prove count_helpers(cut, nodes, standing, fallen) <= count_helpers(cut, nodes, standing, index)
+  }
+}
+
+// A fault that only weakens settled nodes could be left out. Those that stand would do so anyway,
+// and the chosen faults are enough for those that have fallen.
+proof fn needed_faults_matter(
+  cut: [Fault],
+  routes: Routes,
+  standing: [Bool],
+  is_settled: [Bool],
+  matters: [Bool],
+) {
+  require routes.are_cut_by(cut),
+    routes.need_each_of(cut),
+    has_chosen_faults(cut, routes.graph.nodes, standing)
+  require leaves_alone(cut, routes.graph.nodes, standing, is_settled, standing.size)
+  require are_parts_marked(routes.graph.nodes, is_settled, matters, 0),
+    every outcome in routes.outcomes { is_marked(matters, outcome) }
+  claim every fault in cut {
+    if is_threat(fault, routes.graph.nodes, standing) {
+      is_threat(fault, routes.graph.nodes, matters)
+    }
+  }
+
+  nodes = routes.graph.nodes
+  prove every at, fault in cut {
+    if is_threat(fault, nodes, standing) { fall_alike(cut, cut.without(at), nodes, is_settled) }
+  } by {
+    prove every chosen: List<Fault> {
+      if are_standing(standing, nodes, chosen) and every other in chosen { cut.has(other) } {
+        fall_alike(cut, cut.without(at), nodes, is_settled)
+      }
+    } by {
+      prove not chosen.has(fault)
+      prove every other in chosen { cut.without(at).has(other) }
+      prove every index in 0..nodes.size {
+        if holds(nodes, index, cut.without(at)) { standing[index] }
+      } by {
+        worse_faults_help_nothing(chosen, cut.without(at), nodes, index)
+      }
+    }
+  }
+
+  prove every fault in cut {
+    if is_threat(fault, nodes, standing) { is_threat(fault, nodes, matters) }
+  } by {
+    if not is_threat(fault, nodes, matters) {
+      can_be_left_out(fault, cut, routes, is_settled, matters)
+    }
+  }
+}
