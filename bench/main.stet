@@ -2,13 +2,18 @@
 
 import faultline { Fact, Fault, Lineage, Outcome }
 
-table Shape {
-  hops
-  paths
-  quorum
-  gossip
-  chain
-  log
+// A whole search goes on past the first weakness.
+table Shape      | is_whole_search: Bool {
+  hops           | false
+  paths          | false
+  quorum         | false
+  gossip         | false
+  chain          | false
+  reversed_chain | true
+  log            | false
+  log7           | false
+  log9           | false
+  weak_log       | true
 }
 
 fn main() -> u8 {
@@ -17,17 +22,33 @@ fn main() -> u8 {
   size = Size.of(size_text.to_int() else return usage()) else return usage()
   limit = Size.of(limit_text.to_int() else return usage()) else return usage()
 
-  var runs = 0
   start = Clock.monotonic_micros()
+  found = if shape.is_whole_search {
+    find_all(shape, size, limit)
+  } else {
+    find_first(shape, size, limit)
+  }
+
+  milliseconds = (Clock.monotonic_micros() - start) / 1000
+  Console.print("{name} {size} {limit}: {found} and {milliseconds} ms")
+  0
+}
+
+fn find_first(shape: Shape, size: Size, limit: Size) -> Text {
+  var runs = 0
   verdict = faultline.find_weakness(limit, faults => {
     runs += 1
     run(shape, size, faults)
   })
 
-  milliseconds = (Clock.monotonic_micros() - start) / 1000
   found = if verdict is :weakness(faults) { "{faults.size} faults broke it" } else { "survived" }
-  Console.print("{name} {size} {limit}: {found}, after {runs} runs and {milliseconds} ms")
-  0
+  "{found}, after {runs} runs"
+}
+
+fn find_all(shape: Shape, size: Size, limit: Size) -> Text {
+  var search = faultline.Search(limit)
+  while search.propose() is some(faults) { search.report(faults, run(shape, size, faults)) }
+  "{search.weaknesses().size} weaknesses, after {search.trials.size} runs"
 }
 
 fn usage() -> u8 {
@@ -43,7 +64,11 @@ fn run(shape: Shape, size: Size, faults: [Fault]) -> Outcome {
     :quorum => majority(size, edit lineage)
     :gossip => gossip(size, edit lineage)
     :chain => doubled_chain(size, edit lineage)
-    :log => replicated_log(size, edit lineage)
+    :reversed_chain => reversed_chain(size, edit lineage)
+    :log => replicated_log(5, size, edit lineage)
+    :log7 => replicated_log(7, size, edit lineage)
+    :log9 => replicated_log(9, size, edit lineage)
+    :weak_log => replicated_log(5, size, edit lineage, weak_entry: size * 3 / 4)
   }
 
   if lineage.survives(outcome, faults) { :succeeded(lineage, outcome) } else { :failed }
@@ -127,17 +152,34 @@ fn doubled_chain(links: Size, edit lineage: Lineage) -> Fact {
   reached
 }
 
-// Each entry has to reach three of the same five machines, at a step of its own.
-fn replicated_log(entries: Size, edit lineage: Lineage) -> Fact {
+// The same chain, with its messages named first, from the last link back.
+fn reversed_chain(links: Size, edit lineage: Lineage) -> Fact {
+  for link in reverse 0..links {
+    for attempt in ["second", "first"] { _ = lineage.message("{link}.{attempt}") }
+  }
+
+  doubled_chain(links, edit lineage)
+}
+
+// Each entry has to reach a majority of the same machines, at a step of its own. A weak entry is
+// sent to no more of them than that.
+fn replicated_log(
+  machines: Size,
+  entries: Size,
+  edit lineage: Lineage,
+  weak_entry: Int? = none,
+) -> Fact {
+  needed = machines / 2 + 1
   var commits = List<Fact>()
   for entry in 0..entries {
     var copies = List<Fact>()
-    for to in 0..5 {
+    receivers = if weak_entry == entry { needed } else { machines }
+    for to in 0..receivers {
       sent = lineage.message("{entry}>{to}")
       copies.push(lineage.all_of([sent, lineage.machine("{to}", entry)]))
     }
 
-    commits.push(lineage.at_least(3, copies))
+    commits.push(lineage.at_least(needed, copies))
   }
 
   lineage.all_of(commits)

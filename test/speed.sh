@@ -1,0 +1,25 @@
+#!/bin/sh
+# Each of these searches has to take two seconds at most, in a built program.
+set -eu
+
+folder=$(mktemp -d)
+trap 'rm -rf "$folder"' EXIT
+stet build bench/main.stet -o "$folder/bench"
+
+# The limit is on processor time, so that a busy machine doesn't fail the test.
+check() {
+  printed=$(ulimit -t 2 && "$folder/bench" $1) || { echo "$1: didn't finish"; exit 1; }
+  case $printed in
+    "$1: $2 and "*" ms") ;;
+    *) echo "expected $2, but got $printed"; exit 1 ;;
+  esac
+}
+
+check "log 200 2" "survived, after 1 runs"
+check "log 1000 2" "survived, after 1 runs"
+check "log7 50 3" "survived, after 1 runs"
+check "log9 10 4" "survived, after 1 runs"
+check "log 200 3" "3 faults broke it, after 2 runs"
+check "weak_log 200 2" "456 weaknesses, after 457 runs"
+check "reversed_chain 30 8" "30 weaknesses, after 31 runs"
+check "reversed_chain 30 12" "30 weaknesses, after 31 runs"
