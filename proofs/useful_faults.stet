@@ -159,8 +159,6 @@ proof fn helpers_add_up(
       prove every other, part in parts {
         other == at or not helps(fault, cut, nodes, standing, part)
       }
-
-      count_differs_at(parts, at, part => helps(fault, cut, nodes, standing, part), _ => false)
     }
   }
 
@@ -201,7 +199,6 @@ proof fn pays_for_parts(
     weights,
     part => is_taken_down(nodes, standing, cut, part),
   )
-  sum_le(parts, part => weights.at(part), part => count_helpers(cut, nodes, standing, part))
 }
 
 proof fn pays_for_one_part(
@@ -222,7 +219,6 @@ proof fn pays_for_one_part(
 
   if parts.first_where(part => is_taken_down(nodes, standing, cut, part)) is some(fallen) {
     prove price <= share_at(prices, fallen)
-    prove count_helpers(cut, nodes, standing, fallen) <= count_helpers(cut, nodes, standing, index)
   }
 }
 
@@ -256,8 +252,6 @@ proof fn needed_faults_matter(
         fall_alike(cut, cut.without(at), nodes, is_settled)
       }
     } by {
-      prove not chosen.has(fault)
-      prove every other in chosen { cut.without(at).has(other) }
       prove every index in 0..nodes.size {
         if holds(nodes, index, cut.without(at)) { standing[index] }
       } by {
