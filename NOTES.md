@@ -25,4 +25,7 @@ None.
 - A failed or inconclusive set is never tried again, and while it still cuts every route, no set that contains it is proposed. So a caller with flaky runs retries before reporting.
 - A Fact from another Lineage is accepted if this one has the same fact in the same position, as a copy of a Lineage does.
 - Lineages can't be merged, and callers can't compare Facts.
-- `propose` has no limit on its work.
+- `propose` has no limit on its work. But these searches take two seconds at most in a built program:
+  - A replicated log with any minority as the limit, on 5 machines with 1,000 entries, 7 with 50 or 9 with 10. Its copies may need acknowledgements, and each entry may rest on the one before.
+  - A log of 5 machines and 200 entries, with limit 3. Also a whole Search of it with limit 2, if one entry has no copy to spare.
+  - A whole Search of a chain of 30 links that are each sent twice, with limit 8 or 12.

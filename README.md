@@ -88,19 +88,23 @@ times are from [bench/main.stet](bench/main.stet).
 
 | System | Limit | Runs | Time |
 |-|-|-|-|
-| A majority of 101 voters | 51 | 2 | 5 ms |
-| 30 machines that gossip for four rounds | 30 | 2 | 0.1 s |
-| A chain of 100,000 links, each sent twice | 1 | 1 | 0.4 s |
-| 50 spare paths, revealed one at a time | 50 | 51 | 1 s |
-| 100 hops, each retried until it's through | 2 | 5,151 | 5 s |
-| A log of 200 entries, each on three of five machines | 2 | 1 | 10 s |
+| A majority of 101 voters | 51 | 2 | 3 ms |
+| 30 machines that gossip for four rounds | 30 | 2 | 40 ms |
+| A chain of 100,000 links, each sent twice | 1 | 1 | 0.3 s |
+| All 30 weaknesses of such a chain of 30 links, named in any order | 12 | 31 | 2 ms |
+| 50 spare paths, revealed one at a time | 50 | 51 | 0.5 s |
+| 100 hops, each retried until it's through | 2 | 5,151 | 2.5 s |
+| A log of 1,000 entries, each on three of five machines | 2 | 1 | 4 ms |
+| A log of 1,000 entries, each on five of nine machines | 4 | 1 | 11 ms |
+| All 456 weaknesses of a log of 200 entries, one of which has no copy to spare | 2 | 457 | 0.1 s |
 
 These are known to be slow:
-- **Many quorums of the same machines,** as in that log. At a limit of 2, twice the entries take up to
-  eight times as long, and a higher limit is worse. So keep such a run to a few dozen entries.
-- **Going on past a candidate** that's pending, failed or inconclusive, with a limit well above its
-  size. This is usually quick, but not always. On a chain whose messages were named out of order, each
-  extra fault in the limit takes ten times as long.
+- **Many quorums in which one fault can cut two copies,** as when two replicas share a machine, or one
+  is listed twice. A log of 200 such entries takes 5 s at a limit of 2. Twice the entries take eight
+  times as long, and a higher limit is worse.
+- **Going on past hundreds of candidates** that are pending, failed or inconclusive, with a limit above
+  their size. All the weaknesses of a chain of 300 links take 1 s, and those of 600 links take 9 s. It's
+  worse if some links have more copies than others.
 - **Calling `propose` after every report when it has nothing to give,** since it searches everything
   again. If you have more workers than candidates, report a batch before you ask for more.
 
@@ -136,9 +140,10 @@ The proofs are about the lineages that you report, and can't tell whether those 
 system. They also only cover calls that return. These are only tested:
 - That a search ends, how much work it does, and that it doesn't panic on a valid lineage.
 - That the weakness from `find_weakness` is a smallest one, if no run was inconclusive.
+- That the order in which a run makes its facts doesn't change the search.
 - That a crash is only proposed at a step that a reported outcome rests on.
 - That weaknesses are listed in the order that they were proposed, and the verdict gives the first.
-- Which reason `report` gives for a refusal.
+- Which reason `report` gives for a refusal, and how a verdict prints.
 - That fingerprints tell different facts apart. They're compared at run time, wherever a Fact is used.
 
 Whole searches are tested against brute force, on random systems of up to 18 messages and machine steps.
