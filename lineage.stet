@@ -160,6 +160,8 @@ internal fn Lineage.standing(self, faults: [Fault]) -> List<Bool> {
 // order, so it follows the lineage's shape, and not the order in which the facts were made. The
 // tallest part goes first, since a chain is only quick to search from its first link on.
 internal fn Lineage.supporting(self, root: Size) -> List<Size> {
+  claim every index in result { index < @nodes.size }
+
   heights = @heights()
   var listed = List<Size>(), is_listed = List.filled(@nodes.size, false)
   var waiting: List<Size> = [root]
