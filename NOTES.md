@@ -4,22 +4,29 @@
 None.
 
 ## What must always hold
+A set of faults is *allowed* if it's within both my scope and my limit. Only allowed sets are candidates.
+
 1. Every proposal cuts all the routes to success that have been reported so far.
 2. No proposal has a fault that could be left out.
 3. I'm never asked to try the same faults twice, in any order.
-4. No proposal has more faults than my limit.
+4. No proposal has more faults than my limit, and I'm never asked to try a set that my scope rules out.
 5. A weakness is only reported after a run with exactly those faults failed.
-6. I'm only told that my system survived when no candidate within the limit is left to try.
+6. I'm only told that my system survived when no candidate is left to try, and no allowed set, at any allowed steps, would cut all the reported routes.
 7. A Fact from another Lineage never stands in for a different fact: `report` refuses it, and Lineage's methods panic.
-8. No candidate within my limit is missed, however the search saves time.
-9. If no run was inconclusive, the weakness from `find_weakness` is a smallest one.
+8. No allowed candidate is missed, however the search saves time.
+9. If no run was inconclusive, the weakness from `find_weakness` is a smallest allowed one.
 
 ## Other rules
 - A fault is a lost message, or a machine that crashes at a step and stays down. There are no restarts, delays or partitions.
 - The limit is on one run, and a crash and a lost message each count as one.
+- A scope is fixed when the search begins. Each part of it is optional, and they all apply together.
+  - A protected machine never crashes, and a protected message is never lost. Names and prefixes are compared byte for byte, and machines and messages are separate.
+  - The caps on crashes and on lost messages are on one run. A cap above the limit changes nothing.
+  - The first and last steps for crashes are inclusive, and don't affect lost messages. A first step after the last is refused when the scope is made, so starting a search can't fail.
+  - A set that the scope rules out never counts as inconclusive, and doesn't stand in the way of survived.
 - Routes of different runs aren't mixed. Only whole routes that one run reported count as known.
 - A proposal is minimal for the routes known when it's made. Later reports don't withdraw one that's pending.
-- A crash is only proposed at a step of that machine that some reported outcome rests on, even if only by an alternative that could never hold. Crashes of one machine at two steps are different faults.
+- A crash is only proposed at a step of that machine that some reported outcome rests on, even if only by an alternative that could never hold. The one exception is the scope's last step, if an outcome rests on that machine after it. Crashes of one machine at two steps are different faults.
 - The order in which a run makes its facts has no effect on the search.
 - A proposal lists lost messages first and then crashes, each by name.
 - A failed or inconclusive set is never tried again, and while it still cuts every route, no set that contains it is proposed. So a caller with flaky runs retries before reporting.
@@ -29,3 +36,4 @@ None.
   - A replicated log with any minority as the limit, on 5 machines with 1,000 entries, 7 with 50 or 9 with 10. Its copies may need acknowledgements, and each entry may rest on the one before.
   - A log of 5 machines and 200 entries, with limit 3. Also a whole Search of it with limit 2, if one entry has no copy to spare.
   - A whole Search of a chain of 30 links that are each sent twice, with limit 8 or 12.
+  - A log of 5 machines and 100 entries, whose copies are each sent three times. That's with limit 4 and caps of 2 crashes and 2 losses, or limit 5 and caps of 2 and 3.
