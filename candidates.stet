@@ -6,10 +6,12 @@ import ./lineage { Fault, Node, holds, is_ordered, removes }
 import ./routes { Routes }
 import ./threats { is_leaf_of }
 
-// A cut with no fault to spare, whose messages and steps are all ones that the routes mention.
+// A cut within the scope that has no fault to spare, and whose messages and steps are all ones that
+// the routes mention.
 pub spec fn is_candidate(faults: [Fault], routes: Routes) -> Bool {
   routes.are_cut_by(faults)
     and routes.need_each_of(faults)
+    and routes.scope.allows(faults)
     and every fault in faults { is_mentioned(fault, routes.graph.nodes) }
 }
 
@@ -17,9 +19,11 @@ spec fn is_mentioned(fault: Fault, nodes: [Node]) -> Bool {
   any leaf in 0..nodes.size { is_leaf_of(fault, nodes, leaf) }
 }
 
-// Any cut at all gives a candidate that's no larger, even if it crashes machines at other steps.
+// Any cut within the scope gives a candidate that's no larger, even if it crashes machines at other
+// steps.
 pub proof fn every_cut_gives_a_candidate(faults: [Fault], routes: Routes, limit: Size) {
-  require routes.are_cut_by(faults), faults.size <= limit, faults.size <= 1 << 48
+  require routes.are_cut_by(faults), routes.scope.allows(faults)
+  require faults.size <= limit, faults.size <= 1 << 48
   claim any candidate: List<Fault> { is_candidate(candidate, routes) and candidate.size <= limit }
   decreases (faults.size, faults.count(fault => not is_mentioned(fault, routes.graph.nodes)))
 
@@ -100,6 +104,7 @@ pub proof fn reordered_candidate(candidate: [Fault], faults: [Fault], routes: Ro
     are_same_set(faults, candidate),
     faults.all_distinct(fault => fault)
   claim routes.are_cut_by(faults) and routes.need_each_of(faults) and faults.size <= candidate.size
+  claim routes.scope.allows(faults)
 
   pigeonhole(faults, fault => fault, candidate)
   worse_faults_cut_too(candidate, faults, routes)

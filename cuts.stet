@@ -187,7 +187,7 @@ fn Cuts.look_below(self, routes: Routes) -> Finding {
 
   if faults.size == @size { return :needs_more_faults }
 
-  is_allowed = @allowed_faults(nodes, faults)
+  is_allowed = @allowed_faults(routes, faults)
   prove every cut: List<Fault> {
     if @is_above(cut, routes) { is_allowed_cut(cut, routes, standing, is_allowed) }
   } by {
@@ -259,18 +259,22 @@ fn Cuts.move_on(edit self) {
 }
 
 // Says for each node whether it's a fault that may still join the chosen ones.
-fn Cuts.allowed_faults(self, nodes: [Node], chosen: [Fault]) -> List<Bool> {
-  claim are_allowed(result, @path, nodes, chosen)
+fn Cuts.allowed_faults(self, routes: Routes, chosen: [Fault]) -> List<Bool> {
+  claim are_allowed(result, @path, routes, chosen)
 
-  var is_allowed = nodes.map(node => match node {
-    :message(_) => true
-    // If a machine crashed twice, the later crash could be left out.
-    :machine(name, _) => not chosen.any(fault => fault is :crash(crashed, _) and crashed == name)
-    :derived(_, _) => false
-  })
+  nodes = routes.graph.nodes
+  var is_allowed = List.filled_by(
+    nodes.size,
+    leaf => routes.is_in_scope[leaf] and match nodes[leaf] {
+      :message(_) => true
+      // If a machine crashed twice, the later crash could be left out.
+      :machine(name, _) => not chosen.any(fault => fault is :crash(crashed, _) and crashed == name)
+      :derived(_, _) => false
+    },
+  )
 
   for depth, choice in @path {
-    invariant are_allowed(is_allowed, @path[..depth], nodes, chosen)
+    invariant are_allowed(is_allowed, @path[..depth], routes, chosen)
 
     spec before = is_allowed
     for at, leaf in choice.options[..choice.at + 1] {

@@ -11,10 +11,12 @@ import ./cuts { Cuts }
 import ./fault_sets { are_same_set, is_normal, normalize, one_list_for_each_set }
 import ./lineage { holds }
 import ./routes { Routes }
+import ./scope as scopes
 
 pub type Fault = lineage.Fault
 pub type Fact = lineage.Fact
 pub type Lineage = lineage.Lineage
+pub type Scope = scopes.Scope
 
 // How a run went. A success gives its lineage, and the fact in it that counts as success. A run is
 // inconclusive if it shows nothing either way, as when the faults couldn't be injected.
@@ -26,7 +28,7 @@ pub type Status = pending | succeeded | failed | inconclusive
 pub type Verdict =
   // A run with these faults failed.
   | weakness(List<Fault>)
-  // No candidate within the limit is left, and every run succeeded.
+  // No candidate within the scope and the limit is left, and every run succeeded.
   | survived
   // No candidate is left and no run failed, but the runs with these faults showed nothing.
   | inconclusive(List<List<Fault>>)
@@ -58,9 +60,12 @@ BadReport is Shown {
 }
 
 // Calls `run` with one proposal after another, until a run fails or no candidate is left.
-pub fn find_weakness<E>(limit: Size, run: fn([Fault]) -> Outcome fails E) -> Verdict
-    fails E | BadReport {
-  claim before try_faults(faults, _) { faults.size <= limit }
+pub fn find_weakness<E>(
+  limit: Size,
+  run: fn([Fault]) -> Outcome fails E,
+  scope: Scope = Scope.unrestricted(),
+) -> Verdict fails E | BadReport {
+  claim before try_faults(faults, _) { faults.size <= limit and scope.allows(faults) }
   claim if succeeds and result is :weakness(faults) {
     last try_faults(tried, _) returned :failed and are_same_set(tried, faults)
   }
@@ -79,10 +84,10 @@ pub fn find_weakness<E>(limit: Size, run: fn([Fault]) -> Outcome fails E) -> Ver
     every try_faults(_, _) returned outcome { outcome is :succeeded(_, _) }
   }
 
-  // Whatever faults you choose within the limit, some run succeeded by a route that they don't cut.
+  // Whatever allowed faults you choose, some run succeeded by a route that they don't cut.
   claim if succeeds and result is :survived {
     every faults: List<Fault> {
-      if faults.size <= limit {
+      if faults.size <= limit and scope.allows(faults) {
         any try_faults(_, _) returned outcome { outcome.has_route_past(faults) }
       }
     }
@@ -101,7 +106,7 @@ pub fn find_weakness<E>(limit: Size, run: fn([Fault]) -> Outcome fails E) -> Ver
     every try_faults(earlier, _) returned _ { not are_same_set(earlier, faults) }
   }
 
-  var search = Search(limit)
+  var search = Search(limit, scope)
   while search.propose() is some(faults) {
     invariant every _, status in search.trials { status is :succeeded | :inconclusive }
     invariant every try_faults(tried, _) returned outcome {
@@ -142,7 +147,9 @@ pub type Search {
   // Whether `propose` has run out of candidates since a route was last learned.
   is_exhausted: Bool = false,
 }
-  claim every faults, _ in @trials { faults.size <= @limit and is_normal(faults) }
+  claim every faults, _ in @trials {
+    faults.size <= @limit and @routes.scope.allows(faults) and is_normal(faults)
+  }
   claim @cuts.limit == @limit and @cuts.routes_size <= @routes.size()
   // Faults that a run survived no longer cut every route.
   claim every faults, status in @trials {
@@ -155,12 +162,12 @@ pub type Search {
     }
   }
 
-// The limit is the most faults in any one run.
-pub fn Search.new(limit: Size) -> Search {
-  claim result.limit == limit and result.trials.is_empty()
+// The limit is the most faults in any one run, and the scope says which faults they may be.
+pub fn Search.new(limit: Size, scope: Scope = Scope.unrestricted()) -> Search {
+  claim result.limit == limit and identical(result.routes.scope, scope) and result.trials.is_empty()
   claim every faults: List<Fault> { result.routes.are_cut_by(faults) }
 
-  Search { limit, trials: Map(), routes: Routes(), cuts: Cuts(limit) }
+  Search { limit, trials: Map(), routes: Routes(scope), cuts: Cuts(limit) }
 }
 
 // Returns the next faults to try. The first proposal is empty, since no route is known yet. Several
@@ -172,6 +179,7 @@ pub fn Search.propose(edit self) -> List<Fault>? {
     @routes.are_cut_by(faults) and @routes.need_each_of(faults) and faults.size <= @limit
   }
 
+  claim if result is some(faults) { @routes.scope.allows(faults) }
   claim if result is none { @is_exhausted and @has_proposed_every_candidate() }
   claim if result is some(faults) {
     every earlier, _ in old @trials { not are_same_set(earlier, faults) }
@@ -197,13 +205,15 @@ pub fn Search.propose(edit self) -> List<Fault>? {
         are_same_set(faults, candidate)
           and @routes.are_cut_by(faults)
           and @routes.need_each_of(faults)
+          and @routes.scope.allows(faults)
           and faults.size <= candidate.size
       }
     } by {
       reordered_candidate(candidate, faults, @routes)
     }
 
-    if faults.size <= @limit and not @trials.has(faults) and @routes.is_minimal_cut(faults) {
+    is_allowed = faults.size <= @limit and @routes.scope.is_allowed(faults)
+    if is_allowed and not @trials.has(faults) and @routes.is_minimal_cut(faults) {
       prove every earlier, _ in @trials { not are_same_set(earlier, faults) } by {
         one_list_for_each_set(earlier, faults)
       }
@@ -223,7 +233,7 @@ pub fn Search.report(edit self, faults: [Fault], outcome: Outcome) fails BadRepo
 
   claim succeeds == ((old @trials).get(proposal) == :pending and outcome.is_possible_with(proposal))
   claim if fails { identical(self, old self) }
-  claim @limit == old @limit
+  claim @limit == old @limit and identical(@routes.scope, old @routes.scope)
   claim if succeeds {
     every other: List<Fault> {
       @trials.get(other)
@@ -265,10 +275,10 @@ pub fn Search.verdict(self) -> Verdict {
   claim (result is :survived)
     == (@is_exhausted and every _, status in @trials { status is :succeeded })
 
-  // No faults within the limit, at any steps, could have cut all the routes that were reported.
+  // No allowed faults, at any allowed steps, could have cut all the routes that were reported.
   claim if result is :survived {
     every faults: List<Fault> {
-      if faults.size <= @limit { not @routes.are_cut_by(faults) }
+      if faults.size <= @limit and @routes.scope.allows(faults) { not @routes.are_cut_by(faults) }
     }
   }
 

@@ -3,21 +3,33 @@
 part proofs/routes
 
 import ./lineage { Fact, Fault, Lineage, Node, count_holding, holds }
+import ./scope { Scope }
 
 // The lineages of all successful runs, in one graph, and the node of each run's outcome. Runs only
 // share a node if they reached it in the same way, so no route is made up from parts of two runs.
-pub type Routes { pub readonly graph: Lineage, pub readonly outcomes: List<Size> }
+pub type Routes {
+  pub readonly graph: Lineage,
+  pub readonly outcomes: List<Size>,
+  pub readonly scope: Scope,
+  // For each node, whether it's a leaf whose fault the scope allows. It's kept, since a scope may
+  // have many prefixes to compare a name with.
+  pub readonly is_in_scope: List<Bool>,
+}
   claim every outcome in @outcomes { outcome < @graph.nodes.size }
+  claim @is_in_scope.size == @graph.nodes.size
+    and every index, node in @graph.nodes { @is_in_scope[index] == @scope.allows_leaf(node) }
 
-pub fn Routes.new() -> Routes {
+pub fn Routes.new(take scope: Scope = Scope.unrestricted()) -> Routes {
+  claim identical(result.scope, old scope)
   claim every faults: List<Fault> { result.are_cut_by(faults) }
 
-  Routes { graph: Lineage(), outcomes: [] }
+  Routes { graph: Lineage(), outcomes: [], scope, is_in_scope: [] }
 }
 
 // Adds the routes to a run's outcome, and ignores the facts that played no part in it.
 pub fn Routes.learn(edit self, run: Lineage, outcome: Fact) {
   require run.has(outcome)
+  claim identical(@scope, old @scope)
 
   // No route is forgotten, and none is invented.
   claim every faults: List<Fault> {
@@ -30,6 +42,7 @@ pub fn Routes.learn(edit self, run: Lineage, outcome: Fact) {
 
   index = copy_fact(run, outcome, edit @graph)
   @outcomes.push_unique(index)
+  for node in @graph.nodes[@is_in_scope.size..] { @is_in_scope.push(@scope.allows_leaf(node)) }
 }
 
 // This grows whenever anything new is learned.

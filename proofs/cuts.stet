@@ -70,9 +70,10 @@ spec fn is_open(node: Node, chosen: [Fault]) -> Bool {
   }
 }
 
-spec fn are_allowed(is_allowed: [Bool], path: [Choice], nodes: [Node], chosen: [Fault]) -> Bool {
-  is_allowed.size == nodes.size and every leaf, node in nodes {
-    is_allowed[leaf] == (is_open(node, chosen) and not is_ruled_out(path, leaf))
+spec fn are_allowed(is_allowed: [Bool], path: [Choice], routes: Routes, chosen: [Fault]) -> Bool {
+  is_allowed.size == routes.graph.nodes.size and every leaf, node in routes.graph.nodes {
+    is_allowed[leaf]
+      == (routes.is_in_scope[leaf] and is_open(node, chosen) and not is_ruled_out(path, leaf))
   }
 }
 
@@ -101,7 +102,7 @@ proof fn rest_is_allowed(
   require is_candidate(cut, routes), leads_to(path, path.size, cut, routes.graph.nodes)
   require are_chosen(faults, path, routes.graph.nodes),
     are_standing(standing, routes.graph.nodes, faults)
-  require are_allowed(is_allowed, path, routes.graph.nodes, faults)
+  require are_allowed(is_allowed, path, routes, faults)
   claim is_allowed_cut(cut, routes, standing, is_allowed)
 
   nodes = routes.graph.nodes

@@ -7,7 +7,9 @@ proof fn no_cut_is_left(search: Search) {
   require search.has_proposed_every_candidate(),
     every _, status in search.trials { status is :succeeded }
   claim every faults: List<Fault> {
-    if faults.size <= search.limit { not search.routes.are_cut_by(faults) }
+    if faults.size <= search.limit and search.routes.scope.allows(faults) {
+      not search.routes.are_cut_by(faults)
+    }
   }
 
   routes = search.routes
@@ -20,7 +22,7 @@ proof fn no_cut_is_left(search: Search) {
   }
 
   prove every faults: List<Fault> {
-    if faults.size <= search.limit { not routes.are_cut_by(faults) }
+    if faults.size <= search.limit and routes.scope.allows(faults) { not routes.are_cut_by(faults) }
   } by {
     if routes.are_cut_by(faults) { every_cut_gives_a_candidate(faults, routes, search.limit) }
   }
