@@ -7,7 +7,7 @@ import ./routes { Routes }
 import ./threats { is_leaf_of }
 
 // A cut within the scope that has no fault to spare, and whose messages and steps are all ones that
-// the routes mention.
+// the routes mention. They mention the scope's last step too, for a machine that's needed after it.
 pub spec fn is_candidate(faults: [Fault], routes: Routes) -> Bool {
   routes.are_cut_by(faults)
     and routes.need_each_of(faults)

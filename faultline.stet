@@ -17,6 +17,7 @@ pub type Fault = lineage.Fault
 pub type Fact = lineage.Fact
 pub type Lineage = lineage.Lineage
 pub type Scope = scopes.Scope
+pub type BadScope = scopes.BadScope
 
 // How a run went. A success gives its lineage, and the fact in it that counts as success. A run is
 // inconclusive if it shows nothing either way, as when the faults couldn't be injected.

@@ -18,6 +18,7 @@ pub type Routes {
   claim every outcome in @outcomes { outcome < @graph.nodes.size }
   claim @is_in_scope.size == @graph.nodes.size
     and every index, node in @graph.nodes { @is_in_scope[index] == @scope.allows_leaf(node) }
+  claim has_last_crashes(@graph.nodes, @graph.nodes.size, @scope.last_crash_step)
 
 pub fn Routes.new(take scope: Scope = Scope.unrestricted()) -> Routes {
   claim identical(result.scope, old scope)
@@ -40,9 +41,11 @@ pub fn Routes.learn(edit self, run: Lineage, outcome: Fact) {
   claim @size() > (old self).size()
     or (@graph.nodes == old @graph.nodes and @outcomes == old @outcomes)
 
+  first_new = @graph.nodes.size
   index = copy_fact(run, outcome, edit @graph)
   @outcomes.push_unique(index)
-  for node in @graph.nodes[@is_in_scope.size..] { @is_in_scope.push(@scope.allows_leaf(node)) }
+  if @scope.last_crash_step is some(last) { add_last_crashes(first_new, last, edit @graph) }
+  for node in @graph.nodes[first_new..] { @is_in_scope.push(@scope.allows_leaf(node)) }
 }
 
 // This grows whenever anything new is learned.
@@ -98,6 +101,28 @@ fn copy_fact(source: Lineage, fact: Fact, edit target: Lineage) -> Size {
   }
 
   copies[fact.index]
+}
+
+// A crash at the last step cuts all the later ones. The search only chooses among leaves, so a
+// machine that's needed after that step gets a leaf at it, on which nothing has to rest.
+fn add_last_crashes(first_new: Size, last: Int, edit graph: Lineage) {
+  proved require first_new <= graph.nodes.size and has_last_crashes(graph.nodes, first_new, last)
+  claim (old graph.nodes).is_prefix_of(graph.nodes)
+  claim has_last_crashes(graph.nodes, graph.nodes.size, last)
+
+  for index in first_new..graph.nodes.size {
+    if graph.nodes[index] is :machine(name, step) and step > last {
+      _ = graph.add(:machine(name, last))
+    }
+  }
+}
+
+spec fn has_last_crashes(nodes: [Node], end: Int, last_step: Int?) -> Bool {
+  every index, node in nodes {
+    if index < end and node is :machine(name, step) and last_step is some(last) and step > last {
+      any other in nodes { other is :machine(also, at) and also == name and at == last }
+    }
+  }
 }
 
 pub spec fn Routes.are_cut_by(self, faults: [Fault]) -> Bool {

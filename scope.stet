@@ -2,30 +2,58 @@
 
 import ./lineage { Fault, Node }
 
-pub type Scope { protected_machines: Names, protected_messages: Names }
+pub type Scope {
+  protected_machines: Names,
+  protected_messages: Names,
+  first_crash_step: Int?,
+  internal readonly last_crash_step: Int?,
+}
+  claim if @first_crash_step is some(first) and @last_crash_step is some(last) { first <= last }
+
+// No machine could crash in such a scope, so it would pass a system without trying that.
+pub data BadScope { first_crash_step: Int, last_crash_step: Int }
+
+BadScope is Shown {
+  fn text(self) -> Text {
+    "the first step for crashes, {@first_crash_step}, is after the last, {@last_crash_step}"
+  }
+}
 
 type Names { exact: Set<Text>, prefixes: List<Text> }
 
 // Each part is optional, and they all apply together. A protected machine never crashes, and a
-// protected message is never lost.
+// protected message is never lost. The steps are inclusive.
 pub fn Scope.new(
   protected_machines: [Text] = [],
   protected_machine_prefixes: [Text] = [],
   protected_messages: [Text] = [],
   protected_message_prefixes: [Text] = [],
-) -> Scope {
-  claim every fault: Fault {
-    result.allows_fault(fault) == match fault {
-      :lose(message) => not protected_messages.has(message)
-        and every prefix in protected_message_prefixes { not message.starts_with(prefix) }
-      :crash(machine, _) => not protected_machines.has(machine)
-        and every prefix in protected_machine_prefixes { not machine.starts_with(prefix) }
+  first_crash_step: Int? = none,
+  last_crash_step: Int? = none,
+) -> Scope fails BadScope {
+  claim fails
+    == (first_crash_step is some(first) and last_crash_step is some(last) and first > last)
+  claim if succeeds {
+    every fault: Fault {
+      result.allows_fault(fault) == match fault {
+        :lose(message) => not protected_messages.has(message)
+          and every prefix in protected_message_prefixes { not message.starts_with(prefix) }
+        :crash(machine, step) => not protected_machines.has(machine)
+          and (every prefix in protected_machine_prefixes { not machine.starts_with(prefix) })
+          and (first_crash_step else step) <= step <= (last_crash_step else step)
+      }
     }
+  }
+
+  if first_crash_step is some(first) and last_crash_step is some(last) and first > last {
+    fail BadScope { first_crash_step: first, last_crash_step: last }
   }
 
   Scope {
     protected_machines: Names(protected_machines, protected_machine_prefixes),
     protected_messages: Names(protected_messages, protected_message_prefixes),
+    first_crash_step,
+    last_crash_step,
   }
 }
 
@@ -33,13 +61,19 @@ pub fn Scope.new(
 pub fn Scope.unrestricted() -> Scope {
   claim every faults: List<Fault> { result.allows(faults) }
 
-  Scope { protected_machines: Names([], []), protected_messages: Names([], []) }
+  Scope {
+    protected_machines: Names([], []),
+    protected_messages: Names([], []),
+    first_crash_step: none,
+    last_crash_step: none,
+  }
 }
 
 internal fn Scope.allows_fault(self, fault: Fault) -> Bool {
   match fault {
     :lose(message) => not @protected_messages.has(message)
-    :crash(machine, _) => not @protected_machines.has(machine)
+    :crash(machine, step) => not @protected_machines.has(machine)
+      and (@first_crash_step else step) <= step <= (@last_crash_step else step)
   }
 }
 

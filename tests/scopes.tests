@@ -1,4 +1,4 @@
-import faultline { Fact, Fault, Lineage, Outcome, Scope, Search }
+import faultline { BadScope, Fact, Fault, Lineage, Outcome, Scope, Search }
 
 // Also returns the number of runs.
 fn first_weakness(limit: Size, scope: Scope, run: fn([Fault]) -> Outcome) -> (Text, Int) {
@@ -58,4 +58,68 @@ test "a set that the scope rules out can't be reported" {
   var search = whole_search(1, Scope(protected_machines: ["database"]), ask_either_server)
   expect search.report([:crash("database", 0)], :inconclusive) fails :not_proposed
   expect search.verdict() == :survived
+}
+
+fn need_four_steps(faults: [Fault]) -> Outcome {
+  var lineage = Lineage(), steps = List<Fact>()
+  for step in [0, 2, 5, 9] { steps.push(lineage.machine("m", step)) }
+  done = lineage.all_of(steps)
+  outcome_of(lineage, done, faults)
+}
+
+test "a machine crashes at the steps that it's needed at, and at the last if it's needed later" {
+  (first, last, steps) = each<(Int?, Int?, List<Int>)>(
+    (1, 6, [2, 5, 6]),
+    (3, 5, [5]),
+    (4, 4, [4]),
+    (2, none, [2, 5, 9]),
+    (none, 12, [0, 2, 5, 9]),
+    (none, -1, [-1]),
+  )
+
+  search = whole_search(1, Scope(first_crash_step: first, last_crash_step: last), need_four_steps)
+  expect search.weaknesses() == steps.map(step => List.filled(1, Fault.crash("m", step)))
+  expect search.trials.size == 1 + steps.size
+}
+
+test "a machine is always up before the first step" {
+  expect first_weakness(1, Scope(first_crash_step: 10), need_four_steps) == ("survived", 1)
+  expect first_weakness(2, Scope(first_crash_step: 9), need_either_machine) == ("survived", 1)
+}
+
+test "a first step after the last is refused, with an error that prints" {
+  expect Scope(first_crash_step: 6, last_crash_step: 5) fails BadScope
+  _ = Scope(first_crash_step: 6, last_crash_step: 5) catch e {
+    expect "{e}" == "the first step for crashes, 6, is after the last, 5"
+  }
+}
+
+test "the steps for crashes don't affect lost messages" {
+  expect first_weakness(2, Scope(first_crash_step: 1, last_crash_step: 1), ask_either_server)
+    == ("weakness: [lose ask main, lose ask spare]", 3)
+}
+
+fn need_either_machine(faults: [Fault]) -> Outcome {
+  var lineage = Lineage()
+  done = lineage.any_of([lineage.machine("a", 8), lineage.machine("b", 9)])
+  outcome_of(lineage, done, faults)
+}
+
+test "machines that are only needed after the last step crash at it" {
+  expect first_weakness(2, Scope(last_crash_step: 3), need_either_machine)
+    == ("weakness: [crash a at step 3, crash b at step 3]", 2)
+}
+
+// The backup only takes over if the primary is down from the start.
+fn serve_with_backup(faults: [Fault]) -> Outcome {
+  var lineage = Lineage()
+  server = if faults.has(:crash("primary", 0)) { "backup" } else { "primary" }
+  served = lineage.all_of([lineage.machine(server, 0), lineage.machine(server, 1)])
+  outcome_of(lineage, served, faults)
+}
+
+test "a first step finds the weakness that an early crash would hide" {
+  expect first_weakness(1, Scope(), serve_with_backup) == ("survived", 2)
+  expect first_weakness(1, Scope(first_crash_step: 1), serve_with_backup)
+    == ("weakness: [crash primary at step 1]", 2)
 }
