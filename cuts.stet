@@ -15,6 +15,7 @@ import ./fault_sets { are_same_set }
 import ./lineage { Fault, Node, holds }
 import ./narrow_routes { ways_to_cut_a_route }
 import ./routes { Routes }
+import ./scope { Tally }
 import ./small_cuts { SmallCuts }
 import ./spare_faults { has_spare_fault }
 import ./threats {
@@ -102,7 +103,11 @@ fn Cuts.begin_sweep(edit self, routes: Routes) -> Bool {
   }
 
   if routes.size() == @routes_size {
-    if @size == @limit or not @needs_more_faults { return false }
+    caps = routes.scope.caps
+    if @size == @limit or @size >= caps.crashes + caps.losses or not @needs_more_faults {
+      return false
+    }
+
     @size += 1
   } else if @small_cuts.fewest_faults is some(fewest) {
     // The new routes may have other small cuts, which a large sweep has to know of first.
@@ -187,11 +192,12 @@ fn Cuts.look_below(self, routes: Routes) -> Finding {
 
   if faults.size == @size { return :needs_more_faults }
 
-  is_allowed = @allowed_faults(routes, faults)
+  room = routes.scope.room_after(faults)
+  is_allowed = @allowed_faults(routes, faults, room)
   prove every cut: List<Fault> {
     if @is_above(cut, routes) { is_allowed_cut(cut, routes, standing, is_allowed) }
   } by {
-    rest_is_allowed(routes, @path, faults, standing, is_allowed, cut)
+    rest_is_allowed(routes, @path, faults, room, standing, is_allowed, cut)
   }
 
   spare = @size - faults.size
@@ -259,22 +265,23 @@ fn Cuts.move_on(edit self) {
 }
 
 // Says for each node whether it's a fault that may still join the chosen ones.
-fn Cuts.allowed_faults(self, routes: Routes, chosen: [Fault]) -> List<Bool> {
-  claim are_allowed(result, @path, routes, chosen)
+fn Cuts.allowed_faults(self, routes: Routes, chosen: [Fault], room: Tally) -> List<Bool> {
+  claim are_allowed(result, @path, routes, chosen, room)
 
   nodes = routes.graph.nodes
   var is_allowed = List.filled_by(
     nodes.size,
     leaf => routes.is_in_scope[leaf] and match nodes[leaf] {
-      :message(_) => true
+      :message(_) => room.losses > 0
       // If a machine crashed twice, the later crash could be left out.
-      :machine(name, _) => not chosen.any(fault => fault is :crash(crashed, _) and crashed == name)
+      :machine(name, _) => room.crashes > 0
+        and not chosen.any(fault => fault is :crash(crashed, _) and crashed == name)
       :derived(_, _) => false
     },
   )
 
   for depth, choice in @path {
-    invariant are_allowed(is_allowed, @path[..depth], routes, chosen)
+    invariant are_allowed(is_allowed, @path[..depth], routes, chosen, room)
 
     spec before = is_allowed
     for at, leaf in choice.options[..choice.at + 1] {

@@ -2,9 +2,13 @@
 
 import ./lineage { Fault, Node }
 
+// No limit is higher than this, so it's as good as no cap.
+const no_cap = 1 << 56
+
 pub type Scope {
   protected_machines: Names,
   protected_messages: Names,
+  internal readonly caps: Tally,
   first_crash_step: Int?,
   internal readonly last_crash_step: Int?,
 }
@@ -19,15 +23,20 @@ BadScope is Shown {
   }
 }
 
+// A number of faults of each kind.
+internal data Tally { crashes: Int, losses: Int }
+
 type Names { exact: Set<Text>, prefixes: List<Text> }
 
 // Each part is optional, and they all apply together. A protected machine never crashes, and a
-// protected message is never lost. The steps are inclusive.
+// protected message is never lost. The caps are on one run, and the steps are inclusive.
 pub fn Scope.new(
   protected_machines: [Text] = [],
   protected_machine_prefixes: [Text] = [],
   protected_messages: [Text] = [],
   protected_message_prefixes: [Text] = [],
+  max_crashes: Size? = none,
+  max_losses: Size? = none,
   first_crash_step: Int? = none,
   last_crash_step: Int? = none,
 ) -> Scope fails BadScope {
@@ -45,6 +54,15 @@ pub fn Scope.new(
     }
   }
 
+  claim if succeeds {
+    every faults: List<Fault> {
+      result.allows(faults)
+        == ((every fault in faults { result.allows_fault(fault) })
+          and faults.count(fault => fault is :crash(_, _)) <= (max_crashes else faults.size)
+          and faults.count(fault => fault is :lose(_)) <= (max_losses else faults.size))
+    }
+  }
+
   if first_crash_step is some(first) and last_crash_step is some(last) and first > last {
     fail BadScope { first_crash_step: first, last_crash_step: last }
   }
@@ -52,6 +70,7 @@ pub fn Scope.new(
   Scope {
     protected_machines: Names(protected_machines, protected_machine_prefixes),
     protected_messages: Names(protected_messages, protected_message_prefixes),
+    caps: Tally { crashes: max_crashes else no_cap, losses: max_losses else no_cap },
     first_crash_step,
     last_crash_step,
   }
@@ -64,6 +83,7 @@ pub fn Scope.unrestricted() -> Scope {
   Scope {
     protected_machines: Names([], []),
     protected_messages: Names([], []),
+    caps: Tally { crashes: no_cap, losses: no_cap },
     first_crash_step: none,
     last_crash_step: none,
   }
@@ -88,13 +108,24 @@ internal fn Scope.allows_leaf(self, node: Node) -> Bool {
 
 // Whether one run may have all of these faults, if they're within the limit too.
 pub spec fn Scope.allows(self, faults: [Fault]) -> Bool {
-  every fault in faults { @allows_fault(fault) }
+  (every fault in faults { @allows_fault(fault) })
+    and faults.count(fault => fault is :crash(_, _)) <= @caps.crashes
+    and faults.count(fault => fault is :lose(_)) <= @caps.losses
 }
 
 internal fn Scope.is_allowed(self, faults: [Fault]) -> Bool {
   claim result == @allows(faults)
 
-  faults.all(fault => @allows_fault(fault))
+  room = @room_after(faults)
+  room.crashes >= 0 and room.losses >= 0 and faults.all(fault => @allows_fault(fault))
+}
+
+// How many more faults of each kind could join these.
+internal fn Scope.room_after(self, faults: [Fault]) -> Tally {
+  Tally {
+    crashes: @caps.crashes - faults.count(fault => fault is :crash(_, _)),
+    losses: @caps.losses - faults.count(fault => fault is :lose(_)),
+  }
 }
 
 fn Names.new(exact: [Text], prefixes: [Text]) -> Names {

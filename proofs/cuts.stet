@@ -60,20 +60,25 @@ spec fn is_ruled_out(path: [Choice], leaf: Int) -> Bool {
   }
 }
 
-spec fn is_open(node: Node, chosen: [Fault]) -> Bool {
+spec fn is_open(node: Node, chosen: [Fault], room: Tally) -> Bool {
   match node {
-    :message(_) => true
-    :machine(name, _) => every fault in chosen {
-      not (fault is :crash(crashed, _) and crashed == name)
-    }
+    :message(_) => room.losses > 0
+    :machine(name, _) => room.crashes > 0
+      and every fault in chosen { not (fault is :crash(crashed, _) and crashed == name) }
     :derived(_, _) => false
   }
 }
 
-spec fn are_allowed(is_allowed: [Bool], path: [Choice], routes: Routes, chosen: [Fault]) -> Bool {
+spec fn are_allowed(
+  is_allowed: [Bool],
+  path: [Choice],
+  routes: Routes,
+  chosen: [Fault],
+  room: Tally,
+) -> Bool {
   is_allowed.size == routes.graph.nodes.size and every leaf, node in routes.graph.nodes {
     is_allowed[leaf]
-      == (routes.is_in_scope[leaf] and is_open(node, chosen) and not is_ruled_out(path, leaf))
+      == (routes.is_in_scope[leaf] and is_open(node, chosen, room) and not is_ruled_out(path, leaf))
   }
 }
 
@@ -95,6 +100,7 @@ proof fn rest_is_allowed(
   routes: Routes,
   path: [Choice],
   faults: [Fault],
+  room: Tally,
   standing: [Bool],
   is_allowed: [Bool],
   cut: [Fault],
@@ -102,7 +108,7 @@ proof fn rest_is_allowed(
   require is_candidate(cut, routes), leads_to(path, path.size, cut, routes.graph.nodes)
   require are_chosen(faults, path, routes.graph.nodes),
     are_standing(standing, routes.graph.nodes, faults)
-  require are_allowed(is_allowed, path, routes, faults)
+  require are_allowed(is_allowed, path, routes, faults, room)
   claim is_allowed_cut(cut, routes, standing, is_allowed)
 
   nodes = routes.graph.nodes

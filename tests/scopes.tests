@@ -123,3 +123,48 @@ test "a first step finds the weakness that an early crash would hide" {
   expect first_weakness(1, Scope(first_crash_step: 1), serve_with_backup)
     == ("weakness: [crash primary at step 1]", 2)
 }
+
+fn write_three_of_five(faults: [Fault]) -> Outcome {
+  var lineage = Lineage(), copies = List<Fact>()
+  for to in 0..5 {
+    copies.push(lineage.all_of([lineage.message("write {to}"), lineage.machine("{to}")]))
+  }
+
+  written = lineage.at_least(3, copies)
+  outcome_of(lineage, written, faults)
+}
+
+test "a whole search only finds the weaknesses within the caps" {
+  (scope, count) = each(
+    (Scope(), 80),
+    (Scope(max_crashes: 0), 10),
+    (Scope(max_crashes: 1), 40),
+    (Scope(max_crashes: 1, max_losses: 2), 30),
+    (Scope(protected_machines: ["3"], max_crashes: 1, max_losses: 2), 24),
+  )
+
+  search = whole_search(3, scope, write_three_of_five)
+  expect search.weaknesses().size == count and search.trials.size == 1 + count
+}
+
+test "the caps and the limit all bound a run" {
+  (limit, cap) = each((3, 1), (1 << 56, 1), (2, 9))
+  expect first_weakness(limit, Scope(max_crashes: cap, max_losses: cap), write_three_of_five)
+    == ("survived", 1)
+  expect first_weakness(2, Scope(max_crashes: 1, last_crash_step: 3), need_either_machine)
+    == ("survived", 1)
+}
+
+fn try_four_times(faults: [Fault]) -> Outcome {
+  attempt =
+    [0, 1, 2, 3].first_where(number => not faults.has(:lose("try {number}"))) else return :failed
+  var lineage = Lineage()
+  served = lineage.all_of([lineage.message("try {attempt}"), lineage.machine("server")])
+  outcome_of(lineage, served, faults)
+}
+
+test "four tries survive a cap of three losses, but not of four" {
+  expect first_weakness(5, Scope(max_crashes: 0, max_losses: 3), try_four_times) == ("survived", 4)
+  expect first_weakness(5, Scope(max_crashes: 0, max_losses: 4), try_four_times)
+    == ("weakness: [lose try 0, lose try 1, lose try 2, lose try 3]", 5)
+}
