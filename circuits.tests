@@ -3,7 +3,7 @@
 
 import random
 import ./faultline { Fact, Fault, Lineage, Outcome, Search, Verdict }
-import ./model
+import ./model { Promise }
 
 // A gate's parts are the positions of earlier gates.
 type Gate = message(Text) | machine(Text, Int) | at_least(Size, List<Size>)
@@ -230,4 +230,86 @@ test "a search of an odd system ends, with runs reported late and out of order" 
   expect found.size == expected.size and expected.all(faults => model.includes(found, faults))
   expect search.verdict()
     == if found.first() is some(first) { Verdict.weakness(first) } else { :survived }
+}
+
+fn Circuit.random_of_any_kind(edit rng: random.Rng) -> Circuit {
+  match each(0..3) {
+    0 => Circuit.random(edit rng)
+    1 => Circuit.random_quorums(edit rng)
+    else => Circuit.random_odd(edit rng)
+  }
+}
+
+// The allowed sets that cut all of its goals, and have no fault to spare.
+fn Circuit.candidates(self, limit: Size, promise: Promise) -> List<List<Fault>> {
+  possible = promise.with_last_crashes(@faults_below(@goals))
+  @weaknesses(possible.filter(fault => promise.covers([fault])), limit)
+    .filter(faults => promise.covers(faults))
+}
+
+test "a scoped search proposes all the allowed candidates, and nothing else" (seed: u64) {
+  var rng = random.new(seed)
+  circuit = Circuit.random_of_any_kind(edit rng)
+  promise = Promise.random(edit rng)
+  limit = rng.below(5)
+  var search = Search(limit, promise.scope()), running = List<List<Fault>>()
+  var known = Circuit { gates: circuit.gates, goals: [] }
+  var candidates = known.candidates(limit, promise)
+  loop {
+    if (running.is_empty() or rng.below(3) > 0) and search.propose() is some(faults) {
+      expect model.includes(candidates, faults)
+      running.push(faults)
+      continue
+    }
+
+    if running.is_empty() { break }
+    finished = running.remove(rng.below(running.size))
+    search.report(finished, circuit.run(finished))
+    if circuit.goal_reached(finished) is some(goal) and not known.goals.has(goal) {
+      known.goals.push(goal)
+      candidates = known.candidates(limit, promise)
+    }
+  }
+
+  found = search.weaknesses()
+  expect found.size == candidates.size and candidates.all(faults => model.includes(found, faults))
+  expect (search.verdict() == :survived) == candidates.is_empty()
+}
+
+test "a scoped search shows a smallest allowed weakness, at any allowed steps" (seed: u64) {
+  var rng = random.new(seed)
+  circuit = Circuit.random_of_any_kind(edit rng)
+  promise = Promise.random(edit rng)
+  limit = rng.below(5)
+  verdict = faultline.find_weakness(limit, faults => circuit.run(faults), promise.scope())
+
+  // No crash does more harm than one at the first step, whether or not a lineage mentions that.
+  var worst = List<Fault>()
+  for fault in circuit.faults_below(circuit.goals) {
+    worst.push_unique(match fault {
+      :lose(_) => fault
+      :crash(name, _) => :crash(name, promise.first else Int.min_value())
+    })
+  }
+
+  weaknesses = circuit.weaknesses(worst, limit).filter(faults => promise.covers(faults))
+  if weaknesses.map(faults => faults.size).min() is some(fewest) {
+    expect verdict is :weakness(faults) and faults.size == fewest and promise.covers(faults)
+  } else {
+    expect verdict == :survived
+  }
+}
+
+test "a scope that rules nothing out doesn't change the proposals or their order" (seed: u64) {
+  var rng = random.new(seed)
+  circuit = Circuit.random(edit rng)
+  idle = Promise { messages: ["x"], crashes: 3, losses: 4, first: 0, last: 4 }
+  var search = Search(3), scoped = Search(3, idle.scope())
+  while search.propose() is some(faults) {
+    expect scoped.propose() == faults
+    search.report(faults, circuit.run(faults))
+    scoped.report(faults, circuit.run(faults))
+  }
+
+  expect scoped.propose() is none
 }

@@ -1,8 +1,9 @@
 // A slow, plain model for other tests. It lists routes one by one and tries every set of faults.
-// It only calls the package to hand it a lineage.
+// It only calls the package to hand it a lineage or a scope.
 
 import random
 import ./lineage { Fact, Fault, Lineage }
+import ./scope { Scope }
 
 pub type Formula = message(Text) | machine(Text, Int) | at_least(Size, List<Formula>)
 
@@ -108,4 +109,84 @@ pub fn subsets(faults: [Fault], limit: Size) -> List<List<Fault>> {
 
 pub fn includes(sets: [List<Fault>], faults: [Fault]) -> Bool {
   sets.any(set => Set.of(set) == Set.of(faults))
+}
+
+// What a scope is made from.
+pub data Promise {
+  machines: List<Text> = [],
+  machine_prefixes: List<Text> = [],
+  messages: List<Text> = [],
+  message_prefixes: List<Text> = [],
+  crashes: Size? = none,
+  losses: Size? = none,
+  first: Int? = none,
+  last: Int? = none,
+}
+
+// Its names are those of the random systems, of either kind, and its steps are around theirs.
+pub fn Promise.random(edit rng: random.Rng) -> Promise {
+  var promise = Promise {
+    machines: random_names(edit rng),
+    machine_prefixes: random_names(edit rng),
+    messages: random_names(edit rng),
+    message_prefixes: random_names(edit rng),
+  }
+
+  if rng.below(3) > 0 { promise.crashes = rng.below(4) }
+  if rng.below(3) > 0 { promise.losses = rng.below(4) }
+  first = rng.below(5) - 1
+  if rng.below(3) == 0 { promise.first = first }
+  if rng.below(2) == 0 { promise.last = first + rng.below(3) }
+  promise
+}
+
+fn random_names(edit rng: random.Rng) -> List<Text> {
+  names: List<Text> = ["", "0", "1", "1>", "2>0", "a", "b", "p", "x", "X", "y", "é"]
+  var chosen = List<Text>()
+  while rng.below(4) == 0 { chosen.push(names[rng.below(names.size)]) }
+  chosen
+}
+
+pub fn Promise.scope(self) -> Scope {
+  Scope(
+    @machines, @machine_prefixes, @messages, @message_prefixes, @crashes, @losses, @first, @last,
+  )
+}
+
+pub fn Promise.covers(self, faults: [Fault]) -> Bool {
+  var crashes = 0, losses = 0
+  for fault in faults {
+    match fault {
+      :lose(name) => {
+        losses += 1
+        if is_named(name, @messages, @message_prefixes) { return false }
+        if @losses is some(cap) and losses > cap { return false }
+      }
+      :crash(name, step) => {
+        crashes += 1
+        if is_named(name, @machines, @machine_prefixes) { return false }
+        if @crashes is some(cap) and crashes > cap { return false }
+        if @first is some(first) and step < first { return false }
+        if @last is some(last) and step > last { return false }
+      }
+    }
+  }
+
+  true
+}
+
+fn is_named(name: Str, names: [Text], prefixes: [Text]) -> Bool {
+  names.has(name) or prefixes.any(prefix => name.strip_prefix(prefix) is not none)
+}
+
+// Adds a crash at the last step for each machine that's mentioned after it.
+pub fn Promise.with_last_crashes(self, mentioned: [Fault]) -> List<Fault> {
+  var faults = copy mentioned
+  for fault in mentioned {
+    if fault is :crash(name, step) and @last is some(last) and last < step {
+      faults.push_unique(:crash(name, last))
+    }
+  }
+
+  faults
 }
