@@ -1,0 +1,64 @@
+// What it costs to cut a fact, when crashes and lost messages are counted apart. One number won't
+// do, since a quorum may fall to three crashes, or to two crashes and three losses.
+
+import ./scope { Tally }
+
+// For each number of crashes, the fewest losses that are enough along with them.
+pub type Costs { fewest_losses: List<Int?> = [] }
+
+// The most faults of each kind that the caps have room for, and the most of both together.
+pub data Budget {
+  room: Tally,
+  total: Int,
+  // Whether a cost that the caps have room for has been left out for its total.
+  is_too_small: Bool = false,
+}
+
+// The costs of a fact that can't be cut.
+pub fn Costs.new() -> Costs { Costs {} }
+
+pub fn Costs.of(crashes: Size, losses: Int) -> Costs {
+  var costs = Costs()
+  costs.add(crashes, losses)
+  costs
+}
+
+pub fn Costs.is_empty(self) -> Bool { @fewest_losses.is_empty() }
+
+// What it costs to cut `count` of the parts, if no fault helps with two of them. It leaves out the
+// costs that are over the budget.
+pub fn costs_of_any(parts: [Size], count: Int, costs: [Costs], edit budget: Budget) -> Costs {
+  proved require count >= 1
+
+  // The costs of cutting none of the parts so far, then one of them, and so on.
+  var ways: List<Costs> = [Costs.of(0, 0)]
+  for part in parts {
+    if costs[part].is_empty() { continue }
+    if ways.size <= count and not ways[ways.size - 1].is_empty() { ways.push(Costs()) }
+    for cut in reverse 1..ways.size { ways[cut].add_sums(ways[cut - 1], costs[part], edit budget) }
+  }
+
+  if count < ways.size { ways.remove(count) } else { Costs() }
+}
+
+// Adds each cost of cutting both of two facts.
+fn Costs.add_sums(edit self, first: Costs, second: Costs, edit budget: Budget) {
+  for second_crashes, second_entry in second.fewest_losses {
+    second_losses = second_entry else continue
+    for first_crashes, first_entry in first.fewest_losses {
+      first_losses = first_entry else continue
+      (crashes, losses) = (first_crashes + second_crashes, first_losses + second_losses)
+      if crashes > budget.room.crashes or losses > budget.room.losses { continue }
+      if crashes + losses > budget.total {
+        budget.is_too_small = true
+      } else {
+        @add(crashes, losses)
+      }
+    }
+  }
+}
+
+fn Costs.add(edit self, crashes: Size, losses: Int) {
+  @fewest_losses.grow_to(crashes + 1, none)
+  @fewest_losses[crashes] = min(@fewest_losses[crashes] else losses, losses)
+}
