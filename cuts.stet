@@ -11,6 +11,8 @@ part proofs/cuts
 
 import ./bounds
 import ./candidates { candidate_crashes_a_machine_once, candidate_has_no_smaller_cut, is_candidate }
+import ./caps { mark_faults_within_caps }
+import ./costs { Budget }
 import ./fault_sets { are_same_set }
 import ./lineage { Fault, Node, holds }
 import ./narrow_routes { ways_to_cut_a_route }
@@ -201,8 +203,17 @@ fn Cuts.look_below(self, routes: Routes) -> Finding {
   }
 
   spare = @size - faults.size
-  is_useful = mark_useful_faults(routes, standing, is_allowed, spare)
-  is_any_left_out = is_useful != is_allowed
+
+  // A kind that has no room isn't allowed at all, and one with room for every spare fault is free.
+  is_capped = 0 < room.crashes < spare or 0 < room.losses < spare
+  var budget = Budget { room, total: spare }
+  is_useful = if is_capped {
+    mark_faults_within_caps(routes, standing, is_allowed, edit budget)
+  } else {
+    mark_useful_faults(routes, standing, is_allowed, spare)
+  }
+
+  is_any_left_out = is_useful != is_allowed and (budget.is_too_small or not is_capped)
   prove every cut: List<Fault> {
     if @is_above(cut, routes) and (cut.size <= @size or not is_any_left_out) {
       is_allowed_cut(cut, routes, standing, is_useful)

@@ -1,6 +1,7 @@
 import random
 import ./lineage { Lineage }
 import ./model { Formula, Route }
+import ./scope { Scope }
 import ./tests/logs { Linking, ReplicatedLog }
 
 fn Routes.learn_formula(edit self, formula: Formula) {
@@ -181,4 +182,36 @@ test "one weak quorum doesn't lead to a search of the others" (seed: u64) {
   // Every candidate has one fault, so this lets each sweep try every fault alone.
   leaves = routes.graph.nodes.count(node => node is not :derived(_, _))
   expect cuts.ends_within((limit + 1) * leaves, routes)
+}
+
+test "quorums that the caps and the limit can't cut together aren't searched" (seed: u64) {
+  var rng = random.new(seed)
+  needed = 2 + rng.below(4)
+  log = ReplicatedLog {
+    ..random_log(2 * needed - 1, edit rng),
+    has_acks: false,
+    tries: 1 + rng.below(3),
+  }
+
+  // With every crash that's allowed, this many losses would cut an entry.
+  crashes = rng.below(needed)
+  losses = (needed - crashes) * log.tries
+  (limit, cap) = each<(Size, Size)>((1 << 56, losses - 1), (crashes + losses - 1, losses))
+  var routes = Routes(Scope(max_crashes: crashes, max_losses: cap)), cuts = Cuts(limit)
+  routes.learn_log(log)
+  expect cuts.ends_within(crashes + losses + 1, routes)
+}
+
+test "the caps have to cover the routes of all the runs at once" {
+  var routes = Routes(Scope(max_crashes: 5, max_losses: 8)), cuts = Cuts(20)
+  for path in 0..10 {
+    hops = List.filled_by(20, hop => Formula.at_least(2, [
+      :machine("{path}.{hop}", 0),
+      :at_least(1, [:message("{path}.{hop}.first"), :message("{path}.{hop}.second")]),
+    ]))
+
+    routes.learn_formula(:at_least(hops.size, hops))
+  }
+
+  expect cuts.ends_within(15, routes)
 }

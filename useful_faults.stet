@@ -20,7 +20,7 @@ import ./threats {
 }
 
 // This many nodes are enough for a small quorum within a larger one. It only affects speed.
-const short_walk_per_part = 16
+pub const short_walk_per_part = 16
 
 // Says which of the allowed faults a candidate can have, if it only adds `budget` to those chosen.
 // With a large enough budget, it leaves none out.
@@ -45,17 +45,38 @@ pub fn mark_useful_faults(
 
   nodes = routes.graph.nodes
   is_settled = settled_nodes(routes, standing, is_allowed, budget) else return copy is_allowed
-  var is_useful = List.filled(nodes.size, false)
-  if routes.outcomes.any(outcome => standing[outcome] and is_settled[outcome]) { return is_useful }
+  if routes.outcomes.any(outcome => standing[outcome] and is_settled[outcome]) {
+    return List.filled(nodes.size, false)
+  }
 
+  mark_faults_that_matter(routes, standing, is_settled, is_allowed)
+}
+
+// Leaves out the allowed faults that only weaken settled nodes.
+pub fn mark_faults_that_matter(
+  routes: Routes,
+  standing: [Bool],
+  is_settled: [Bool],
+  is_allowed: [Bool],
+) -> List<Bool> {
+  claim every leaf, is_useful in result {
+    if is_useful { is_marked(is_allowed, leaf) }
+  }
+
+  claim every cut: List<Fault> {
+    if can_ignore_settled(cut, routes, standing, is_settled, is_allowed) {
+      is_allowed_cut(cut, routes, standing, result)
+    }
+  }
+
+  nodes = routes.graph.nodes
   matters = nodes_that_matter(routes, is_settled)
   useful = threats_to(nodes, matters, is_allowed)
+  var is_useful = List.filled(nodes.size, false)
   for leaf in useful { is_useful[leaf] = true }
   prove every leaf in useful { is_marked(is_useful, leaf) }
   prove every cut: List<Fault> {
-    if is_affordable(cut, routes, standing, is_allowed, budget)
-        and routes.need_each_of(cut)
-        and has_chosen_faults(cut, nodes, standing) {
+    if can_ignore_settled(cut, routes, standing, is_settled, is_allowed) {
       every fault in cut {
         if is_threat(fault, nodes, standing) { is_threat(fault, nodes, matters) }
       }

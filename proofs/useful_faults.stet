@@ -41,6 +41,19 @@ spec fn leaves_alone(
   }
 }
 
+spec fn can_ignore_settled(
+  cut: [Fault],
+  routes: Routes,
+  standing: [Bool],
+  is_settled: [Bool],
+  is_allowed: [Bool],
+) -> Bool {
+  is_allowed_cut(cut, routes, standing, is_allowed)
+    and routes.need_each_of(cut)
+    and has_chosen_faults(cut, routes.graph.nodes, standing)
+    and leaves_alone(cut, routes.graph.nodes, standing, is_settled, standing.size)
+}
+
 spec fn helps(fault: Fault, cut: [Fault], nodes: [Node], standing: [Bool], index: Int) -> Bool {
   decreases max(index, 0)
 

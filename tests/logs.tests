@@ -1,4 +1,4 @@
-import faultline { Fact, Fault, Lineage, Outcome, Search, Verdict }
+import faultline { Fact, Fault, Lineage, Outcome, Scope, Search, Verdict }
 
 // What rests on what came before: nothing, each entry on the last entry, each copy on the last
 // entry, or each copy on the same machine's last copy.
@@ -9,6 +9,8 @@ pub data ReplicatedLog {
   machines: Size,
   entries: Size,
   has_acks: Bool = false,
+  // How many times each copy is sent.
+  tries: Size = 1,
   linking: Linking = :unlinked,
   // The entry and the machine of each copy that doesn't count toward a majority.
   missing: List<(Int, Int)> = [],
@@ -20,7 +22,7 @@ pub fn ReplicatedLog.record(self, edit lineage: Lineage) -> Fact {
   for entry in 0..@entries {
     var copies = List<Fact>()
     for to in 0..@machines {
-      var needs: List<Fact> = [lineage.message("{entry}>{to}"), lineage.machine("{to}", entry)]
+      var needs: List<Fact> = [@send("{entry}>{to}", edit lineage), lineage.machine("{to}", entry)]
       if @has_acks { needs.push(lineage.message("{entry}<{to}")) }
       if @linking is :copy_on_entry { needs.push(last_commit) }
       if @linking is :copy_on_copy { needs.push(last_copies[to]) }
@@ -41,15 +43,26 @@ pub fn ReplicatedLog.record(self, edit lineage: Lineage) -> Fact {
   if @linking is :entry_on_entry | :copy_on_entry { last_commit } else { lineage.all_of(commits) }
 }
 
+fn ReplicatedLog.send(self, name: Str, edit lineage: Lineage) -> Fact {
+  if @tries == 1 { return lineage.message(name) }
+  var sent = List<Fact>()
+  for attempt in 0..@tries { sent.push(lineage.message("{name}#{attempt}")) }
+  lineage.any_of(sent)
+}
+
 fn outcome_of(lineage: Lineage, saved: Fact, faults: [Fault]) -> Outcome {
   if lineage.survives(saved, faults) { :succeeded(lineage, saved) } else { :failed }
 }
 
 // Also returns the number of runs.
-fn ReplicatedLog.find_weakness(self, limit: Size) -> (Verdict, Int) {
+fn ReplicatedLog.find_weakness(
+  self,
+  limit: Size,
+  scope: Scope = Scope.unrestricted(),
+) -> (Verdict, Int) {
   var lineage = Lineage(), runs = 0
   saved = @record(edit lineage)
-  verdict = faultline.find_weakness(limit, faults => {
+  verdict = faultline.find_weakness(limit, scope: scope, faults => {
     runs += 1
     outcome_of(lineage, saved, faults)
   })
@@ -82,4 +95,34 @@ test "a whole search of a log finds each way to lose an entry that has no copy t
     expect found.has([:lose("150>{machine}")])
     for step in 0..=150 { expect found.has([:crash("{machine}", step)]) }
   }
+}
+
+test "a log survives any caps that are too low to cut an entry, after one run" {
+  (limit, crashes, losses) =
+    each<(Size, Size?, Size?)>((4, 2, 2), (4, 2, 3), (4, 2, none), (6, 1, 5), (1 << 56, 2, 2))
+
+  log = ReplicatedLog { machines: 5, entries: 100, tries: 3, linking: each(Linking.all) }
+  expect log.find_weakness(limit, Scope(max_crashes: crashes, max_losses: losses)) == (:survived, 1)
+}
+
+test "two crashes and three losses break a log whose copies are sent three times" {
+  log = ReplicatedLog { machines: 5, entries: 100, tries: 3 }
+  (verdict, runs) = log.find_weakness(5, Scope(max_crashes: 2, max_losses: 3))
+  expect runs == 2
+  :weakness([:lose(first), :lose(second), :lose(third), :crash(one, _), :crash(other, _)]) =
+    verdict else panic("{verdict} isn't three losses and two crashes")
+
+  lost_copy = first.trim_suffix("#0")
+  expect second == "{lost_copy}#1" and third == "{lost_copy}#2"
+  expect one != other and not lost_copy.ends_with(">{one}") and not lost_copy.ends_with(">{other}")
+}
+
+test "a search with no limit ends, if just one cap and what's protected keep a log safe" {
+  log = ReplicatedLog { machines: 5, entries: 1000 }
+  scope = each(
+    Scope(protected_message_prefixes: [""], max_crashes: 2),
+    Scope(protected_machine_prefixes: [""], max_losses: 2),
+  )
+
+  expect log.find_weakness(1 << 56, scope) == (:survived, 1)
 }
