@@ -1,6 +1,7 @@
-// Times the search of one large system. For example, give it `quorum 21 10`.
+// Times the search of one large system. For example, give it `quorum 21 10`, or with caps on
+// crashes and on losses, `quorum 21 11 5 5`.
 
-import faultline { Fact, Fault, Lineage, Outcome }
+import faultline { Fact, Fault, Lineage, Outcome, Scope }
 
 // A whole search goes on past the first weakness.
 table Shape      | is_whole_search: Bool {
@@ -14,29 +15,38 @@ table Shape      | is_whole_search: Bool {
   log7           | false
   log9           | false
   weak_log       | true
+  retried_log    | false
 }
 
 fn main() -> u8 {
-  [name, size_text, limit_text] = Env.args() else return usage()
+  args = Env.args()
+  [name, ..] = args else return usage()
   shape = Shape.from_name(name.utf8() else return usage()) else return usage()
-  size = Size.of(size_text.to_int() else return usage()) else return usage()
-  limit = Size.of(limit_text.to_int() else return usage()) else return usage()
+  var numbers = List<Size>()
+  for arg in args[1..] {
+    numbers.push(Size.of(arg.to_int() else return usage()) else return usage())
+  }
+
+  ([size, limit] | [size, limit, _, _]) = numbers else return usage()
+  scope = Scope(max_crashes: numbers.get(2), max_losses: numbers.get(3))
 
   start = Clock.monotonic_micros()
   found = if shape.is_whole_search {
-    find_all(shape, size, limit)
+    find_all(shape, size, limit, scope)
   } else {
-    find_first(shape, size, limit)
+    find_first(shape, size, limit, scope)
   }
 
   milliseconds = (Clock.monotonic_micros() - start) / 1000
-  Console.print("{name} {size} {limit}: {found} and {milliseconds} ms")
+  Console.print(
+    "{name} {numbers.map(number => "{number}").join(" ")}: {found} and {milliseconds} ms"
+  )
   0
 }
 
-fn find_first(shape: Shape, size: Size, limit: Size) -> Text {
+fn find_first(shape: Shape, size: Size, limit: Size, scope: Scope) -> Text {
   var runs = 0
-  verdict = faultline.find_weakness(limit, faults => {
+  verdict = faultline.find_weakness(limit, scope: scope, faults => {
     runs += 1
     run(shape, size, faults)
   })
@@ -45,14 +55,15 @@ fn find_first(shape: Shape, size: Size, limit: Size) -> Text {
   "{found}, after {runs} runs"
 }
 
-fn find_all(shape: Shape, size: Size, limit: Size) -> Text {
-  var search = faultline.Search(limit)
+fn find_all(shape: Shape, size: Size, limit: Size, scope: Scope) -> Text {
+  var search = faultline.Search(limit, scope)
   while search.propose() is some(faults) { search.report(faults, run(shape, size, faults)) }
   "{search.weaknesses().size} weaknesses, after {search.trials.size} runs"
 }
 
 fn usage() -> u8 {
-  Log.line("usage: SHAPE SIZE LIMIT, where SHAPE is one of {Shape.all.map(shape => shape.name)}")
+  shapes = Shape.all.map(shape => shape.name)
+  Log.line("usage: SHAPE SIZE LIMIT [CRASHES LOSSES], where SHAPE is one of {shapes}")
   2
 }
 
@@ -69,6 +80,7 @@ fn run(shape: Shape, size: Size, faults: [Fault]) -> Outcome {
     :log7 => replicated_log(7, size, edit lineage)
     :log9 => replicated_log(9, size, edit lineage)
     :weak_log => replicated_log(5, size, edit lineage, weak_entry: size * 3 / 4)
+    :retried_log => replicated_log(5, size, edit lineage, is_retried: true)
   }
 
   if lineage.survives(outcome, faults) { :succeeded(lineage, outcome) } else { :failed }
@@ -162,12 +174,13 @@ fn reversed_chain(links: Size, edit lineage: Lineage) -> Fact {
 }
 
 // Each entry has to reach a majority of the same machines, at a step of its own. A weak entry is
-// sent to no more of them than that.
+// sent to no more of them than that. In a retried log, each copy is sent three times.
 fn replicated_log(
   machines: Size,
   entries: Size,
   edit lineage: Lineage,
   weak_entry: Int? = none,
+  is_retried: Bool = false,
 ) -> Fact {
   needed = machines / 2 + 1
   var commits = List<Fact>()
@@ -175,7 +188,8 @@ fn replicated_log(
     var copies = List<Fact>()
     receivers = if weak_entry == entry { needed } else { machines }
     for to in 0..receivers {
-      sent = lineage.message("{entry}>{to}")
+      name = "{entry}>{to}"
+      sent = if is_retried { sent_three_times(name, edit lineage) } else { lineage.message(name) }
       copies.push(lineage.all_of([sent, lineage.machine("{to}", entry)]))
     }
 
@@ -183,4 +197,10 @@ fn replicated_log(
   }
 
   lineage.all_of(commits)
+}
+
+fn sent_three_times(name: Str, edit lineage: Lineage) -> Fact {
+  var tries = List<Fact>()
+  for attempt in 0..3 { tries.push(lineage.message("{name}#{attempt}")) }
+  lineage.any_of(tries)
 }

@@ -23,3 +23,5 @@ check "log 200 3" "3 faults broke it, after 2 runs"
 check "weak_log 200 2" "456 weaknesses, after 457 runs"
 check "reversed_chain 30 8" "30 weaknesses, after 31 runs"
 check "reversed_chain 30 12" "30 weaknesses, after 31 runs"
+check "retried_log 100 4 2 2" "survived, after 1 runs"
+check "retried_log 100 5 2 3" "5 faults broke it, after 2 runs"
