@@ -14,6 +14,7 @@ import ./candidates { candidate_crashes_a_machine_once, candidate_has_no_smaller
 import ./caps { mark_faults_within_caps }
 import ./costs { Budget }
 import ./fault_sets { are_same_set }
+import ./kind_bounds { is_over_a_cap }
 import ./lineage { Fault, Node, holds }
 import ./narrow_routes { ways_to_cut_a_route }
 import ./routes { Routes }
@@ -228,6 +229,7 @@ fn Cuts.look_below(self, routes: Routes) -> Finding {
     return dead_end
   }
 
+  if is_capped and is_over_a_cap(routes, standing, is_useful, budget) { return dead_end }
   fewest = bounds.by_shared_cost(routes, standing, is_useful, spare) else return dead_end
   if fewest > spare or bounds.has_more_separate_routes(routes, standing, is_useful, spare) {
     return :needs_more_faults

@@ -1,5 +1,5 @@
 import random
-import ./lineage { Lineage }
+import ./lineage { Fact, Lineage }
 import ./model { Formula, Route }
 import ./scope { Scope }
 import ./tests/logs { Linking, ReplicatedLog }
@@ -214,4 +214,40 @@ test "the caps have to cover the routes of all the runs at once" {
   }
 
   expect cuts.ends_within(15, routes)
+}
+
+// In each of four rounds, a machine hears the news from itself or a neighbor. Any of them can then
+// tell the sink, so there are as many separate routes as machines.
+fn Routes.learn_mesh(edit self, machines: Size) {
+  var run = Lineage(), knows = List<Fact>()
+  for to in 0..machines { knows.push(run.message("source>{to}")) }
+  for round in 1..=4 {
+    var knows_next = List<Fact>()
+    for to in 0..machines {
+      var ways = List<Fact>()
+      for from in max(to - 1, 0)..min(to + 2, machines) {
+        sent = run.message("{from}>{to}@{round}")
+        ways.push(run.all_of([knows[from], run.machine("{from}", round), sent]))
+      }
+
+      knows_next.push(run.any_of(ways))
+    }
+
+    knows = knows_next
+  }
+
+  outcome = run.any_of(knows)
+  @learn(run, outcome)
+}
+
+test "a mesh isn't searched if it has more routes than the one cap that matters" {
+  scope = each(
+    Scope(protected_machine_prefixes: [""], max_losses: 20),
+    Scope(protected_machine_prefixes: ["1"], max_losses: 7),
+    Scope(protected_message_prefixes: [""], max_crashes: 7),
+  )
+
+  var routes = Routes(scope), cuts = Cuts(1 << 56)
+  routes.learn_mesh(30)
+  expect cuts.ends_within(100, routes)
 }

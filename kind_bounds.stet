@@ -1,0 +1,48 @@
+// Applies the bounds of bounds.stet to one kind of fault at a time. Unlike the costs in caps.stet,
+// these still tell something when routes cross often, as in a mesh.
+
+import ./bounds { by_shared_cost, has_more_separate_routes, knock_out }
+import ./costs { Budget }
+import ./lineage { Fault, Node }
+import ./routes { Routes }
+import ./threats { has_route }
+
+type Kind = crash | loss
+
+// Whether it finds that every cut needs more crashes, or more losses, than the caps have room for.
+pub fn is_over_a_cap(routes: Routes, standing: [Bool], is_allowed: [Bool], budget: Budget) -> Bool {
+  proved require has_route(routes, standing)
+
+  // The bounds on the total already cover a kind that has room for all of it.
+  (crashes, losses) = (budget.room.crashes, budget.room.losses)
+  (crashes < budget.total and needs_more_than(crashes, :crash, routes, standing, is_allowed))
+    or (losses < budget.total and needs_more_than(losses, :loss, routes, standing, is_allowed))
+}
+
+// Whether a cut needs more than `room` faults of this kind, even with all the allowed faults of the
+// other.
+fn needs_more_than(
+  room: Int,
+  kind: Kind,
+  routes: Routes,
+  standing: [Bool],
+  is_allowed: [Bool],
+) -> Bool {
+  proved require has_route(routes, standing)
+
+  nodes = routes.graph.nodes
+  var left = copy standing
+  knock_out(nodes, leaves_of_other_kind(kind, nodes, is_allowed), edit left)
+  if not routes.outcomes.any(outcome => left[outcome]) { return false }
+  fewest = by_shared_cost(routes, left, is_allowed, room) else return true
+  fewest > room or has_more_separate_routes(routes, left, is_allowed, room)
+}
+
+fn leaves_of_other_kind(kind: Kind, nodes: [Node], is_allowed: [Bool]) -> List<Size> {
+  var leaves = List<Size>()
+  for index, node in nodes {
+    if is_allowed[index] and (node is :message(_)) != (kind is :loss) { leaves.push(index) }
+  }
+
+  leaves
+}
