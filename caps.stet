@@ -3,7 +3,7 @@
 // It prices each fact by itself, as useful_faults.stet does, but counts crashes and losses apart.
 
 import ./bounds { earliest_crashes }
-import ./costs { Budget, Costs, costs_of_any }
+import ./costs { Budget, Costs, costs_of_any, costs_of_one }
 import ./lineage { Fault, Node }
 import ./overlaps { Overlaps }
 import ./routes { Routes }
@@ -22,11 +22,11 @@ pub fn mark_faults_within_caps(
 
   nodes = routes.graph.nodes
   first_crashes = earliest_crashes(nodes, is_allowed)
-  var costs = List.filled(nodes.size, Costs()), is_settled = List.filled(nodes.size, true)
+  var costs = List<Costs>(), is_settled = List.filled(nodes.size, true)
   var overlaps = Overlaps(nodes)
   for index, node in nodes {
-    if not standing[index] { continue }
-    costs[index] = match node {
+    node_costs = match node {
+      _ if not standing[index] => Costs()
       :message(_) => if is_allowed[index] { Costs.of(0, 1) } else { Costs() }
       :machine(name, step) => if first_crashes.get(name) is some(first) and first <= step {
         Costs.of(1, 0)
@@ -45,7 +45,8 @@ pub fn mark_faults_within_caps(
       )
     }
 
-    is_settled[index] = costs[index].is_empty()
+    is_settled[index] = node_costs.is_empty()
+    costs.push(node_costs)
   }
 
   // Any one of the outcomes is enough for the system, so the caps have to cover them all at once.
@@ -76,10 +77,11 @@ fn costs_of_derived(
 ) -> Costs {
   to_cut = parts.count(part => standing[part]) - needed + 1
   if parts.count(part => not is_settled[part]) < to_cut { return Costs() }
+  if to_cut == 1 { return costs_of_one(parts, costs) }
   total = costs_of_any(parts, to_cut, costs, edit budget)
 
   // A long walk is only made if it could settle the node.
   max_nodes = if total.is_empty() { nodes.size } else { short_walk_per_part * parts.size }
-  may_overlap = to_cut > 1 and overlaps.may_be_among(parts, nodes, is_settled, max_nodes)
-  if may_overlap { costs_of_any(parts, 1, costs, edit budget) } else { total }
+  may_overlap = overlaps.may_be_among(parts, nodes, is_settled, max_nodes)
+  if may_overlap { costs_of_one(parts, costs) } else { total }
 }

@@ -25,6 +25,13 @@ pub fn Costs.of(crashes: Size, losses: Int) -> Costs {
 
 pub fn Costs.is_empty(self) -> Bool { @fewest_losses.is_empty() }
 
+// What it costs to cut any one of the parts.
+pub fn costs_of_one(parts: [Size], costs: [Costs]) -> Costs {
+  var cheapest = Costs()
+  for part in parts { cheapest.add_all(costs[part]) }
+  cheapest
+}
+
 // What it costs to cut `count` of the parts, if no fault helps with two of them. It leaves out the
 // costs that are over the budget.
 pub fn costs_of_any(parts: [Size], count: Int, costs: [Costs], edit budget: Budget) -> Costs {
@@ -55,6 +62,12 @@ fn Costs.add_sums(edit self, first: Costs, second: Costs, edit budget: Budget) {
         @add(crashes, losses)
       }
     }
+  }
+}
+
+fn Costs.add_all(edit self, other: Costs) {
+  for crashes, entry in other.fewest_losses {
+    if entry is some(losses) { @add(crashes, losses) }
   }
 }
 

@@ -23,5 +23,6 @@ test "the cheapest parts are picked, and none is used twice" {
   var budget = Budget { room: Tally { crashes: 9, losses: 9 }, total: 18 }
   costs = [Costs.of(0, 4), Costs(), Costs.of(0, 1), Costs.of(1, 0), Costs.of(0, 2)]
   expect costs_of_any([0, 1, 2, 3, 4], 2, costs, edit budget).fewest_losses == [3, 1]
+  expect costs_of_one([0, 1, 2, 3, 4], costs).fewest_losses == [1, 0]
   expect costs_of_any([0, 1, 2], 3, costs, edit budget).is_empty()
 }
