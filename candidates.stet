@@ -4,6 +4,7 @@
 import ./fault_sets { are_same_set }
 import ./lineage { Fault, Node, holds, is_ordered, removes }
 import ./routes { Routes }
+import ./scope { fewer_are_allowed }
 import ./threats { is_leaf_of }
 
 // A cut within the scope that has no fault to spare, and whose messages and steps are all ones that
@@ -107,6 +108,7 @@ pub proof fn reordered_candidate(candidate: [Fault], faults: [Fault], routes: Ro
   claim routes.scope.allows(faults)
 
   pigeonhole(faults, fault => fault, candidate)
+  fewer_are_allowed(faults, candidate, routes.scope)
   worse_faults_cut_too(candidate, faults, routes)
   prove every at in 0..faults.size { not routes.are_cut_by(faults.without(at)) } by {
     if routes.are_cut_by(faults.without(at)) {

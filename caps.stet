@@ -2,13 +2,24 @@
 //
 // It prices each fact by itself, as useful_faults.stet does, but counts crashes and losses apart.
 
-import ./bounds { earliest_crashes }
-import ./costs { Budget, Costs, costs_of_any, costs_of_one }
-import ./lineage { Fault, Node }
+part proofs/caps
+
+import ./bounds { earliest_crashes, is_taken_down }
+import ./costs {
+  Budget, Costs, Payment, are_enough, are_paid_by, costs_of_any, costs_of_one, crashes_in,
+  losses_in, more_meets_more,
+}
+import ./lineage { Fault, Node, holds, is_ordered, removes }
 import ./overlaps { Overlaps }
 import ./routes { Routes }
-import ./threats { has_route, is_marked }
-import ./useful_faults { mark_faults_that_matter, short_walk_per_part }
+import ./scope { Kind, is_of_kind }
+import ./threats {
+  count_threats, count_threats_of, has_room_for, has_route, is_allowed_cut, is_marked, is_threat,
+}
+import ./useful_faults {
+  can_ignore_settled, has_chosen_faults, helper_is_a_threat, helps, helps_one_part_at_most,
+  leaves_alone, mark_faults_that_matter, short_walk_per_part,
+}
 
 // Says which of the allowed faults a candidate can have, if it only adds the budget to those
 // chosen. Unless the budget turns out too small, a larger total would leave out the same ones.
@@ -19,12 +30,35 @@ pub fn mark_faults_within_caps(
   edit budget: Budget,
 ) -> List<Bool> {
   proved require has_route(routes, standing)
+  claim budget.follows(old budget)
+  claim every leaf, is_useful in result {
+    if is_useful { is_marked(is_allowed, leaf) }
+  }
+
+  claim every cut: List<Fault> {
+    if is_allowed_cut(cut, routes, standing, is_allowed)
+        and fits(cut, routes.graph.nodes, standing, budget)
+        and routes.need_each_of(cut)
+        and has_chosen_faults(cut, routes.graph.nodes, standing) {
+      is_allowed_cut(cut, routes, standing, result)
+    }
+  }
 
   nodes = routes.graph.nodes
   first_crashes = earliest_crashes(nodes, is_allowed)
   var costs = List<Costs>(), is_settled = List.filled(nodes.size, true)
   var overlaps = Overlaps(nodes)
   for index, node in nodes {
+    invariant costs.size == index
+      and is_settled.size == nodes.size
+      and are_settled(is_settled, costs)
+    invariant overlaps.is_for(nodes) and budget.follows(old budget)
+    invariant every cut: List<Fault> {
+      if is_allowed_cut(cut, routes, standing, is_allowed) and fits(cut, nodes, standing, budget) {
+        meets_costs(cut, nodes, standing, costs)
+      }
+    }
+
     node_costs = match node {
       _ if not standing[index] => Costs()
       :message(_) => if is_allowed[index] { Costs.of(0, 1) } else { Costs() }
@@ -43,6 +77,16 @@ pub fn mark_faults_within_caps(
         edit overlaps,
         edit budget,
       )
+    }
+
+    prove every cut: List<Fault> {
+      if is_allowed_cut(cut, routes, standing, is_allowed)
+          and fits(cut, nodes, standing, budget)
+          and is_taken_down(nodes, standing, cut, index) {
+        helpers_meet(node_costs, cut, nodes, standing, index)
+      }
+    } by {
+      node_has_helpers(node_costs, cut, nodes, standing, index)
     }
 
     is_settled[index] = node_costs.is_empty()
@@ -75,13 +119,58 @@ fn costs_of_derived(
   edit overlaps: Overlaps,
   edit budget: Budget,
 ) -> Costs {
-  to_cut = parts.count(part => standing[part]) - needed + 1
-  if parts.count(part => not is_settled[part]) < to_cut { return Costs() }
-  if to_cut == 1 { return costs_of_one(parts, costs) }
-  total = costs_of_any(parts, to_cut, costs, edit budget)
+  proved require overlaps.is_for(nodes) and are_settled(is_settled, costs)
+  proved require every part in parts { part < costs.size }
+  proved require parts.count(part => is_marked(standing, part)) >= needed
+  claim overlaps.is_for(nodes) and budget.follows(old budget)
+  claim every cut: List<Fault> {
+    if fits(cut, nodes, standing, budget)
+        and meets_costs(cut, nodes, standing, costs)
+        and parts.count(part => holds(nodes, part, cut)) < needed {
+      helpers_of_parts_meet(result, cut, nodes, standing, parts)
+    }
+  }
 
-  // A long walk is only made if it could settle the node.
-  max_nodes = if total.is_empty() { nodes.size } else { short_walk_per_part * parts.size }
-  may_overlap = overlaps.may_be_among(parts, nodes, is_settled, max_nodes)
-  if may_overlap { costs_of_one(parts, costs) } else { total }
+  to_cut = parts.count(part => standing[part]) - needed + 1
+  prove every cut: List<Fault> {
+    if parts.count(part => holds(nodes, part, cut)) < needed {
+      parts.count(part => is_taken_down(nodes, standing, cut, part)) >= to_cut
+    }
+  }
+
+  if parts.count(part => not is_settled[part]) < to_cut { return Costs() }
+  if to_cut > 1 {
+    total = costs_of_any(parts, to_cut, costs, edit budget)
+
+    // A long walk is only made if it could settle the node.
+    max_nodes = if total.is_empty() { nodes.size } else { short_walk_per_part * parts.size }
+    if not overlaps.may_be_among(parts, nodes, is_settled, max_nodes) {
+      prove every cut: List<Fault> {
+        if fits(cut, nodes, standing, budget)
+            and meets_costs(cut, nodes, standing, costs)
+            and parts.count(part => is_taken_down(nodes, standing, cut, part)) >= to_cut {
+          helpers_of_parts_meet(total, cut, nodes, standing, parts)
+        }
+      } by {
+        helpers_pay_for_parts(
+          cut, nodes, standing, costs, is_settled, overlaps, parts, to_cut, budget,
+        )
+        prove are_paid_by(total, payments_of(cut, nodes, standing, parts))
+      }
+
+      return total
+    }
+  }
+
+  cheapest = costs_of_one(parts, costs)
+  prove every cut: List<Fault> {
+    if meets_costs(cut, nodes, standing, costs)
+        and parts.count(part => is_taken_down(nodes, standing, cut, part)) >= to_cut {
+      helpers_of_parts_meet(cheapest, cut, nodes, standing, parts)
+    }
+  } by {
+    one_part_is_met(cheapest, cut, nodes, standing, costs, parts)
+  }
+
+  cheapest
 }

@@ -1,6 +1,8 @@
 // What it costs to cut a fact, when crashes and lost messages are counted apart. One number won't
 // do, since a quorum may fall to three crashes, or to two crashes and three losses.
 
+part proofs/costs
+
 import ./scope { Tally }
 
 // For each number of crashes, the fewest losses that are enough along with them.
@@ -18,6 +20,8 @@ pub data Budget {
 pub fn Costs.new() -> Costs { Costs {} }
 
 pub fn Costs.of(crashes: Size, losses: Int) -> Costs {
+  claim result.are_met_by(crashes, losses)
+
   var costs = Costs()
   costs.add(crashes, losses)
   costs
@@ -27,8 +31,15 @@ pub fn Costs.is_empty(self) -> Bool { @fewest_losses.is_empty() }
 
 // What it costs to cut any one of the parts.
 pub fn costs_of_one(parts: [Size], costs: [Costs]) -> Costs {
+  claim every part in parts { part < costs.size and result.includes(costs[part]) }
+
   var cheapest = Costs()
-  for part in parts { cheapest.add_all(costs[part]) }
+  for at, part in parts {
+    invariant every done in parts[..at] { done < costs.size and cheapest.includes(costs[done]) }
+
+    cheapest.add_all(costs[part])
+  }
+
   cheapest
 }
 
@@ -36,23 +47,67 @@ pub fn costs_of_one(parts: [Size], costs: [Costs]) -> Costs {
 // costs that are over the budget.
 pub fn costs_of_any(parts: [Size], count: Int, costs: [Costs], edit budget: Budget) -> Costs {
   proved require count >= 1
+  claim budget.follows(old budget)
+  claim every payments: List<Payment> {
+    if are_enough(payments, parts, count, costs, budget) { are_paid_by(result, payments) }
+  }
 
   // The costs of cutting none of the parts so far, then one of them, and so on.
   var ways: List<Costs> = [Costs.of(0, 0)]
-  for part in parts {
-    if costs[part].is_empty() { continue }
-    if ways.size <= count and not ways[ways.size - 1].is_empty() { ways.push(Costs()) }
-    for cut in reverse 1..ways.size { ways[cut].add_sums(ways[cut - 1], costs[part], edit budget) }
+  for at, part in parts {
+    invariant ways.size >= 1 and budget.follows(old budget)
+    invariant every payments: List<Payment> {
+      if are_enough(payments, parts, count, costs, budget) { have_ways(ways, payments, at, count) }
+    }
+
+    spec before = ways
+    add_part(costs[part], count, edit ways, edit budget)
+    prove every payments: List<Payment> {
+      if are_enough(payments, parts, count, costs, budget) {
+        have_ways(ways, payments, at + 1, count)
+      }
+    } by {
+      one_more_part(payments, parts, count, costs, budget, at, before, ways)
+    }
   }
 
   if count < ways.size { ways.remove(count) } else { Costs() }
 }
 
+fn add_part(part: Costs, count: Int, edit ways: List<Costs>, edit budget: Budget) {
+  proved require ways.size >= 1
+  claim budget.follows(old budget) and have_part_added(ways, old ways, part, count, budget)
+
+  if part.is_empty() { return }
+  if ways.size <= count and not ways[ways.size - 1].is_empty() { ways.push(Costs()) }
+  spec before = ways
+  for cut in reverse 1..ways.size {
+    invariant ways.size == before.size and budget.follows(old budget)
+    invariant every at in 0..cut { identical(ways[at], before[at]) }
+    invariant every at in cut..ways.size {
+      ways[at].includes(before[at]) and ways[at].has_sums(before[at - 1], part, budget)
+    }
+
+    ways[cut].add_sums(ways[cut - 1], part, edit budget)
+  }
+}
+
 // Adds each cost of cutting both of two facts.
 fn Costs.add_sums(edit self, first: Costs, second: Costs, edit budget: Budget) {
+  claim budget.follows(old budget) and @includes(old self) and @has_sums(first, second, budget)
+
   for second_crashes, second_entry in second.fewest_losses {
+    invariant budget.follows(old budget) and @includes(old self)
+    invariant every done in 0..second_crashes {
+      every at in 0..first.fewest_losses.size { @has_sum(first, at, second, done, budget) }
+    }
+
     second_losses = second_entry else continue
+    spec (before, budget_before) = (self, budget)
     for first_crashes, first_entry in first.fewest_losses {
+      invariant budget.follows(budget_before) and @includes(before)
+      invariant every at in 0..first_crashes { @has_sum(first, at, second, second_crashes, budget) }
+
       first_losses = first_entry else continue
       (crashes, losses) = (first_crashes + second_crashes, first_losses + second_losses)
       if crashes > budget.room.crashes or losses > budget.room.losses { continue }
@@ -66,12 +121,18 @@ fn Costs.add_sums(edit self, first: Costs, second: Costs, edit budget: Budget) {
 }
 
 fn Costs.add_all(edit self, other: Costs) {
+  claim @includes(old self) and @includes(other)
+
   for crashes, entry in other.fewest_losses {
+    invariant @includes(old self) and every done in 0..crashes { @has_cost_of(other, done) }
+
     if entry is some(losses) { @add(crashes, losses) }
   }
 }
 
 fn Costs.add(edit self, crashes: Size, losses: Int) {
+  claim @includes(old self) and @has(crashes, losses)
+
   @fewest_losses.grow_to(crashes + 1, none)
   @fewest_losses[crashes] = min(@fewest_losses[crashes] else losses, losses)
 }

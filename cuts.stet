@@ -18,11 +18,12 @@ import ./kind_bounds { is_over_a_cap }
 import ./lineage { Fault, Node, holds }
 import ./narrow_routes { ways_to_cut_a_route }
 import ./routes { Routes }
-import ./scope { Tally }
+import ./scope { Kind, Tally, is_of_kind }
 import ./small_cuts { SmallCuts }
 import ./spare_faults { has_spare_fault }
 import ./threats {
-  are_standing, count_threats, cut_is_a_threat, has_route, is_allowed_cut, is_leaf_of, is_threat,
+  are_standing, count_threats, count_threats_of, has_room_for, cut_is_a_threat, has_route,
+  is_allowed_cut, is_leaf_of, is_threat,
 }
 import ./useful_faults { mark_useful_faults }
 
@@ -196,6 +197,13 @@ fn Cuts.look_below(self, routes: Routes) -> Finding {
   if faults.size == @size { return :needs_more_faults }
 
   room = routes.scope.room_after(faults)
+  prove every cut: List<Fault> {
+    if @is_above(cut, routes) { has_room_for(room, cut, nodes, standing) }
+  } by {
+    threats_of_kind_come_on_top(:crash, nodes, faults, standing, cut)
+    threats_of_kind_come_on_top(:loss, nodes, faults, standing, cut)
+  }
+
   is_allowed = @allowed_faults(routes, faults, room)
   prove every cut: List<Fault> {
     if @is_above(cut, routes) { is_allowed_cut(cut, routes, standing, is_allowed) }

@@ -5,13 +5,20 @@ import ./bounds { by_shared_cost, has_more_separate_routes, knock_out }
 import ./costs { Budget }
 import ./lineage { Fault, Node }
 import ./routes { Routes }
-import ./threats { has_route }
-
-type Kind = crash | loss
+import ./scope { Kind, is_of_kind }
+import ./threats {
+  count_threats, count_threats_of, has_room_for, has_route, is_allowed_cut, is_leaf_of, is_marked,
+  is_threat,
+}
 
 // Whether it finds that every cut needs more crashes, or more losses, than the caps have room for.
 pub fn is_over_a_cap(routes: Routes, standing: [Bool], is_allowed: [Bool], budget: Budget) -> Bool {
   proved require has_route(routes, standing)
+  claim every cut: List<Fault> {
+    if result and is_allowed_cut(cut, routes, standing, is_allowed) {
+      not has_room_for(budget.room, cut, routes.graph.nodes, standing)
+    }
+  }
 
   // The bounds on the total already cover a kind that has room for all of it.
   (crashes, losses) = (budget.room.crashes, budget.room.losses)
@@ -29,16 +36,40 @@ fn needs_more_than(
   is_allowed: [Bool],
 ) -> Bool {
   proved require has_route(routes, standing)
+  claim every cut: List<Fault> {
+    if result and is_allowed_cut(cut, routes, standing, is_allowed) {
+      count_threats_of(kind, cut, routes.graph.nodes, standing) > room
+    }
+  }
 
   nodes = routes.graph.nodes
   var left = copy standing
   knock_out(nodes, leaves_of_other_kind(kind, nodes, is_allowed), edit left)
+  prove every cut: List<Fault> {
+    if is_allowed_cut(cut, routes, standing, is_allowed) {
+      is_allowed_cut(cut, routes, left, is_allowed)
+        and count_threats(cut, nodes, left) <= count_threats_of(kind, cut, nodes, standing)
+    }
+  } by {
+    prove every fault in cut {
+      if is_threat(fault, nodes, left) {
+        is_of_kind(fault, kind) and is_threat(fault, nodes, standing)
+      }
+    }
+  }
+
   if not routes.outcomes.any(outcome => left[outcome]) { return false }
   fewest = by_shared_cost(routes, left, is_allowed, room) else return true
   fewest > room or has_more_separate_routes(routes, left, is_allowed, room)
 }
 
 fn leaves_of_other_kind(kind: Kind, nodes: [Node], is_allowed: [Bool]) -> List<Size> {
+  claim every index, node in nodes {
+    if is_marked(is_allowed, index) and (node is :message(_)) != (kind is :loss) {
+      result.has(index)
+    }
+  }
+
   var leaves = List<Size>()
   for index, node in nodes {
     if is_allowed[index] and (node is :message(_)) != (kind is :loss) { leaves.push(index) }

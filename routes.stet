@@ -44,7 +44,9 @@ pub fn Routes.learn(edit self, run: Lineage, outcome: Fact) {
   first_new = @graph.nodes.size
   index = copy_fact(run, outcome, edit @graph)
   @outcomes.push_unique(index)
+  spec before = @graph.nodes
   if @scope.last_crash_step is some(last) { add_last_crashes(first_new, last, edit @graph) }
+  proof growth_keeps_meaning(before, @graph.nodes)
   for node in @graph.nodes[first_new..] { @is_in_scope.push(@scope.allows_leaf(node)) }
 }
 
@@ -110,7 +112,14 @@ fn add_last_crashes(first_new: Size, last: Int, edit graph: Lineage) {
   claim (old graph.nodes).is_prefix_of(graph.nodes)
   claim has_last_crashes(graph.nodes, graph.nodes.size, last)
 
-  for index in first_new..graph.nodes.size {
+  end = graph.nodes.size
+  for index in first_new..end {
+    invariant (old graph.nodes).is_prefix_of(graph.nodes)
+      and has_last_crashes(graph.nodes, index, last)
+    invariant every at in end..graph.nodes.size {
+      graph.nodes[at] is :machine(_, step) and step == last
+    }
+
     if graph.nodes[index] is :machine(name, step) and step > last {
       _ = graph.add(:machine(name, last))
     }

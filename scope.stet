@@ -23,6 +23,8 @@ BadScope is Shown {
   }
 }
 
+internal type Kind = crash | loss
+
 // A number of faults of each kind.
 internal data Tally { crashes: Int, losses: Int }
 
@@ -134,4 +136,27 @@ fn Names.new(exact: [Text], prefixes: [Text]) -> Names {
 
 fn Names.has(self, name: Str) -> Bool {
   @exact.has(name) or @prefixes.any(prefix => name.starts_with(prefix))
+}
+
+internal spec fn is_of_kind(fault: Fault, kind: Kind) -> Bool {
+  (fault is :lose(_)) == (kind is :loss)
+}
+
+// A scope that allows a set allows any part of it, in any order.
+internal proof fn fewer_are_allowed(fewer: [Fault], faults: [Fault], scope: Scope) {
+  require scope.allows(faults),
+    fewer.all_distinct(fault => fault),
+    every fault in fewer { faults.has(fault) }
+  claim scope.allows(fewer)
+
+  pigeonhole(
+    fewer.filter(fault => fault is :crash(_, _)),
+    fault => fault,
+    faults.filter(fault => fault is :crash(_, _)),
+  )
+  pigeonhole(
+    fewer.filter(fault => fault is :lose(_)),
+    fault => fault,
+    faults.filter(fault => fault is :lose(_)),
+  )
 }

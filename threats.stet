@@ -5,6 +5,7 @@
 
 import ./lineage { Fault, Node, holds, is_ordered, removes }
 import ./routes { Routes }
+import ./scope { Kind, Tally, is_of_kind }
 
 pub spec fn is_marked(marks: [Bool], index: Int) -> Bool {
   0 <= index < marks.size and marks[index]
@@ -36,6 +37,15 @@ pub spec fn is_threat(fault: Fault, nodes: [Node], marks: [Bool]) -> Bool {
 
 pub spec fn count_threats(faults: [Fault], nodes: [Node], marks: [Bool]) -> Int {
   faults.count(fault => is_threat(fault, nodes, marks))
+}
+
+pub spec fn count_threats_of(kind: Kind, faults: [Fault], nodes: [Node], marks: [Bool]) -> Int {
+  faults.count(fault => is_of_kind(fault, kind) and is_threat(fault, nodes, marks))
+}
+
+pub spec fn has_room_for(room: Tally, faults: [Fault], nodes: [Node], marks: [Bool]) -> Bool {
+  count_threats_of(:crash, faults, nodes, marks) <= room.crashes
+    and count_threats_of(:loss, faults, nodes, marks) <= room.losses
 }
 
 // The search names a fault by the index of this leaf.

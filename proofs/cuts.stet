@@ -96,6 +96,28 @@ proof fn threats_come_on_top(routes: Routes, faults: [Fault], standing: [Bool], 
   pigeonhole(faults, fault => fault, cut.filter(fault => not is_threat(fault, nodes, standing)))
 }
 
+proof fn threats_of_kind_come_on_top(
+  kind: Kind,
+  nodes: [Node],
+  faults: [Fault],
+  standing: [Bool],
+  cut: [Fault],
+) {
+  require are_standing(standing, nodes, faults)
+  require faults.all_distinct(fault => fault), every fault in faults { cut.has(fault) }
+  claim count_threats_of(kind, cut, nodes, standing)
+      + faults.count(fault => is_of_kind(fault, kind))
+    <= cut.count(fault => is_of_kind(fault, kind))
+
+  prove every fault in faults { not is_threat(fault, nodes, standing) }
+
+  pigeonhole(
+    faults.filter(fault => is_of_kind(fault, kind)),
+    fault => fault,
+    cut.filter(fault => is_of_kind(fault, kind) and not is_threat(fault, nodes, standing)),
+  )
+}
+
 proof fn rest_is_allowed(
   routes: Routes,
   path: [Choice],
@@ -109,6 +131,7 @@ proof fn rest_is_allowed(
   require are_chosen(faults, path, routes.graph.nodes),
     are_standing(standing, routes.graph.nodes, faults)
   require are_allowed(is_allowed, path, routes, faults, room)
+  require has_room_for(room, cut, routes.graph.nodes, standing)
   claim is_allowed_cut(cut, routes, standing, is_allowed)
 
   nodes = routes.graph.nodes
@@ -124,7 +147,7 @@ proof fn rest_is_allowed(
 
   prove every fault in cut {
     every leaf in 0..nodes.size {
-      if is_leaf_of(fault, nodes, leaf) and not faults.has(fault) { is_allowed[leaf] }
+      if is_leaf_of(fault, nodes, leaf) and is_threat(fault, nodes, standing) { is_allowed[leaf] }
     }
   }
 }

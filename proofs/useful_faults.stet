@@ -18,7 +18,7 @@ spec fn is_affordable(
 }
 
 // Some of the cut's faults leave just these nodes standing.
-spec fn has_chosen_faults(cut: [Fault], nodes: [Node], standing: [Bool]) -> Bool {
+pub spec fn has_chosen_faults(cut: [Fault], nodes: [Node], standing: [Bool]) -> Bool {
   any chosen: List<Fault> {
     are_standing(standing, nodes, chosen) and every fault in chosen { cut.has(fault) }
   }
@@ -29,7 +29,7 @@ spec fn are_unpriced(is_settled: [Bool], prices: [Price?]) -> Bool {
     and every index in 0..prices.size { is_settled[index] == not has_share(prices, index) }
 }
 
-spec fn leaves_alone(
+pub spec fn leaves_alone(
   cut: [Fault],
   nodes: [Node],
   standing: [Bool],
@@ -41,7 +41,7 @@ spec fn leaves_alone(
   }
 }
 
-spec fn can_ignore_settled(
+pub spec fn can_ignore_settled(
   cut: [Fault],
   routes: Routes,
   standing: [Bool],
@@ -54,7 +54,7 @@ spec fn can_ignore_settled(
     and leaves_alone(cut, routes.graph.nodes, standing, is_settled, standing.size)
 }
 
-spec fn helps(fault: Fault, cut: [Fault], nodes: [Node], standing: [Bool], index: Int) -> Bool {
+pub spec fn helps(fault: Fault, cut: [Fault], nodes: [Node], standing: [Bool], index: Int) -> Bool {
   decreases max(index, 0)
 
   0 <= index < nodes.size and is_taken_down(nodes, standing, cut, index) and match nodes[index] {
@@ -84,7 +84,7 @@ spec fn pays_prices(
   }
 }
 
-proof fn helper_is_a_threat(
+pub proof fn helper_is_a_threat(
   fault: Fault,
   cut: [Fault],
   nodes: [Node],
@@ -139,6 +139,34 @@ proof fn helper_has_same_owner(
   }
 }
 
+pub proof fn helps_one_part_at_most(
+  fault: Fault,
+  cut: [Fault],
+  nodes: [Node],
+  standing: [Bool],
+  is_settled: [Bool],
+  overlaps: Overlaps,
+  end: Int,
+  parts: [Size],
+) {
+  require overlaps.is_for(nodes), overlaps.separates(parts, nodes, is_settled)
+  require leaves_alone(cut, nodes, standing, is_settled, end), every part in parts { part < end }
+  claim parts.count(part => helps(fault, cut, nodes, standing, part)) <= 1
+
+  prove every at, part in parts {
+    if helps(fault, cut, nodes, standing, part) {
+      any leaf, node in nodes { removes(fault, node) and overlaps.owner_of(leaf) == at }
+    }
+  } by {
+    helper_has_same_owner(fault, cut, nodes, standing, is_settled, overlaps, part)
+  }
+
+  if parts.find_where(part => helps(fault, cut, nodes, standing, part)) is some(at) {
+    fault_has_one_owner(fault, overlaps, nodes)
+    prove every other, part in parts { other == at or not helps(fault, cut, nodes, standing, part) }
+  }
+}
+
 proof fn helpers_add_up(
   cut: [Fault],
   nodes: [Node],
@@ -159,20 +187,7 @@ proof fn helpers_add_up(
     parts.count(part => helps(fault, cut, nodes, standing, part))
       <= Int(helps(fault, cut, nodes, standing, index))
   } by {
-    prove every at, part in parts {
-      if helps(fault, cut, nodes, standing, part) {
-        any leaf, node in nodes { removes(fault, node) and overlaps.owner_of(leaf) == at }
-      }
-    } by {
-      helper_has_same_owner(fault, cut, nodes, standing, is_settled, overlaps, part)
-    }
-
-    if parts.find_where(part => helps(fault, cut, nodes, standing, part)) is some(at) {
-      fault_has_one_owner(fault, overlaps, nodes)
-      prove every other, part in parts {
-        other == at or not helps(fault, cut, nodes, standing, part)
-      }
-    }
+    helps_one_part_at_most(fault, cut, nodes, standing, is_settled, overlaps, index, parts)
   }
 
   sum_by_rows_or_columns(
