@@ -7,7 +7,7 @@ part proofs/caps
 import ./bounds { earliest_crashes, is_taken_down }
 import ./costs {
   Budget, Costs, Payment, are_enough, are_paid_by, costs_of_any, costs_of_one, crashes_in,
-  losses_in, more_meets_more,
+  losses_in,
 }
 import ./lineage { Fault, Node, holds, is_ordered, removes }
 import ./overlaps { Overlaps }
@@ -155,7 +155,6 @@ fn costs_of_derived(
         helpers_pay_for_parts(
           cut, nodes, standing, costs, is_settled, overlaps, parts, to_cut, budget,
         )
-        prove are_paid_by(total, payments_of(cut, nodes, standing, parts))
       }
 
       return total

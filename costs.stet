@@ -34,12 +34,7 @@ pub fn costs_of_one(parts: [Size], costs: [Costs]) -> Costs {
   claim every part in parts { part < costs.size and result.includes(costs[part]) }
 
   var cheapest = Costs()
-  for at, part in parts {
-    invariant every done in parts[..at] { done < costs.size and cheapest.includes(costs[done]) }
-
-    cheapest.add_all(costs[part])
-  }
-
+  for part in parts { cheapest.add_all(costs[part]) }
   cheapest
 }
 
@@ -55,7 +50,6 @@ pub fn costs_of_any(parts: [Size], count: Int, costs: [Costs], edit budget: Budg
   // The costs of cutting none of the parts so far, then one of them, and so on.
   var ways: List<Costs> = [Costs.of(0, 0)]
   for at, part in parts {
-    invariant ways.size >= 1 and budget.follows(old budget)
     invariant every payments: List<Payment> {
       if are_enough(payments, parts, count, costs, budget) { have_ways(ways, payments, at, count) }
     }
@@ -80,16 +74,9 @@ fn add_part(part: Costs, count: Int, edit ways: List<Costs>, edit budget: Budget
 
   if part.is_empty() { return }
   if ways.size <= count and not ways[ways.size - 1].is_empty() { ways.push(Costs()) }
-  spec before = ways
-  for cut in reverse 1..ways.size {
-    invariant ways.size == before.size and budget.follows(old budget)
-    invariant every at in 0..cut { identical(ways[at], before[at]) }
-    invariant every at in cut..ways.size {
-      ways[at].includes(before[at]) and ways[at].has_sums(before[at - 1], part, budget)
-    }
 
-    ways[cut].add_sums(ways[cut - 1], part, edit budget)
-  }
+  // Going down, each entry is built from one that doesn't use this part yet.
+  for cut in reverse 1..ways.size { ways[cut].add_sums(ways[cut - 1], part, edit budget) }
 }
 
 // Adds each cost of cutting both of two facts.
@@ -97,17 +84,8 @@ fn Costs.add_sums(edit self, first: Costs, second: Costs, edit budget: Budget) {
   claim budget.follows(old budget) and @includes(old self) and @has_sums(first, second, budget)
 
   for second_crashes, second_entry in second.fewest_losses {
-    invariant budget.follows(old budget) and @includes(old self)
-    invariant every done in 0..second_crashes {
-      every at in 0..first.fewest_losses.size { @has_sum(first, at, second, done, budget) }
-    }
-
     second_losses = second_entry else continue
-    spec (before, budget_before) = (self, budget)
     for first_crashes, first_entry in first.fewest_losses {
-      invariant budget.follows(budget_before) and @includes(before)
-      invariant every at in 0..first_crashes { @has_sum(first, at, second, second_crashes, budget) }
-
       first_losses = first_entry else continue
       (crashes, losses) = (first_crashes + second_crashes, first_losses + second_losses)
       if crashes > budget.room.crashes or losses > budget.room.losses { continue }
@@ -124,8 +102,6 @@ fn Costs.add_all(edit self, other: Costs) {
   claim @includes(old self) and @includes(other)
 
   for crashes, entry in other.fewest_losses {
-    invariant @includes(old self) and every done in 0..crashes { @has_cost_of(other, done) }
-
     if entry is some(losses) { @add(crashes, losses) }
   }
 }

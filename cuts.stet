@@ -301,9 +301,7 @@ fn Cuts.allowed_faults(self, routes: Routes, chosen: [Fault], room: Tally) -> Li
     },
   )
 
-  for depth, choice in @path {
-    invariant are_allowed(is_allowed, @path[..depth], routes, chosen, room)
-
+  for choice in @path {
     spec before = is_allowed
     for at, leaf in choice.options[..choice.at + 1] {
       invariant every other in 0..before.size {

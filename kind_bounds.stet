@@ -50,12 +50,6 @@ fn needs_more_than(
       is_allowed_cut(cut, routes, left, is_allowed)
         and count_threats(cut, nodes, left) <= count_threats_of(kind, cut, nodes, standing)
     }
-  } by {
-    prove every fault in cut {
-      if is_threat(fault, nodes, left) {
-        is_of_kind(fault, kind) and is_threat(fault, nodes, standing)
-      }
-    }
   }
 
   if not routes.outcomes.any(outcome => left[outcome]) { return false }

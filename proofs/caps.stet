@@ -94,10 +94,6 @@ proof fn node_has_helpers(costs: Costs, cut: [Fault], nodes: [Node], standing: [
     prove every fault in cut {
       helps_any(fault, cut, nodes, standing, parts) == helps(fault, cut, nodes, standing, index)
     }
-  } else {
-    prove any fault in cut {
-      removes(fault, nodes[index]) and helps(fault, cut, nodes, standing, index)
-    }
   }
 }
 
@@ -114,17 +110,6 @@ proof fn one_part_is_met(
   require every part in parts { part < costs.size and cheapest.includes(costs[part]) }
 
   claim helpers_of_parts_meet(cheapest, cut, nodes, standing, parts)
-
-  if parts.first_where(part => is_taken_down(nodes, standing, cut, part)) is some(fallen) {
-    more_meets_more(
-      costs[fallen],
-      count_helpers_of(:crash, cut, nodes, standing, fallen),
-      count_helpers_of(:loss, cut, nodes, standing, fallen),
-      cheapest,
-      count_helpers_among(:crash, cut, nodes, standing, parts),
-      count_helpers_among(:loss, cut, nodes, standing, parts),
-    )
-  }
 }
 
 proof fn helpers_of_kind_add_up(

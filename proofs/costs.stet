@@ -114,7 +114,7 @@ spec fn have_part_added(
   }
 }
 
-pub proof fn more_meets_more(
+proof fn more_meets_more(
   costs: Costs,
   crashes: Int,
   losses: Int,
@@ -159,9 +159,6 @@ proof fn one_more_part(
 
   (earlier, payment, so_far) = (payments[..at], payments[at], payments[..at + 1])
   (crashes, losses) = (crashes_in(earlier), losses_in(earlier))
-  prove crashes_in(so_far) == crashes + payment.crashes
-    and losses_in(so_far) == losses + payment.losses
-  prove crashes_in(so_far) <= crashes_in(payments) and losses_in(so_far) <= losses_in(payments)
   prove every cut in 0..count + 1 {
     if cut <= so_far.count(each_one => each_one.is_full) {
       cut < ways.size and are_paid_by(ways[cut], so_far)

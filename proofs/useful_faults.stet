@@ -161,6 +161,7 @@ pub proof fn helps_one_part_at_most(
     helper_has_same_owner(fault, cut, nodes, standing, is_settled, overlaps, part)
   }
 
+  // All the leaves that the fault removes have one owner, so that's the only part that it helps.
   if parts.find_where(part => helps(fault, cut, nodes, standing, part)) is some(at) {
     fault_has_one_owner(fault, overlaps, nodes)
     prove every other, part in parts { other == at or not helps(fault, cut, nodes, standing, part) }
