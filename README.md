@@ -50,6 +50,40 @@ fn main() {
 [demo/main.stet](demo/main.stet) finds a stale standby in a replicated store in three runs, and then
 passes the mended store. Build it with `stet build demo/main.stet -o out/demo`.
 
+## Say which faults it should survive
+
+Give either kind of search a `Scope`, as its last argument. This one promises to survive two crashes
+and one lost message, so long as the database stays up. It uses `run` from above.
+
+```stet
+fn main() {
+  scope = faultline.Scope(protected_machines: ["database"], max_crashes: 2, max_losses: 1)
+  Console.print("{faultline.find_weakness(3, run, scope)}")  // survived
+
+  var search = faultline.Search(3, faultline.Scope(max_crashes: 0))
+  while search.propose() is some(faults) { search.report(faults, run(faults)) }
+  Console.print("{search.weaknesses()}")  // [[lose ask main, lose ask spare]]
+}
+```
+
+Each part is optional, and they all apply together. Give them in this order.
+
+| Part | What it says |
+|-|-|
+| `protected_machines`, `protected_machine_prefixes` | Machines with these names, or whose names start with these, never crash. |
+| `protected_messages`, `protected_message_prefixes` | Such messages are never lost. |
+| `max_crashes`, `max_losses` | The most of each in one run. Either may be 0, and the limit still bounds their total. |
+| `first_crash_step`, `last_crash_step` | Machines only crash at these steps or between them. |
+
+Case matters, the empty prefix matches every name, and a name that no run mentions is harmless. Your
+lineages still mention what's protected. A crashed machine stays down, so if an outcome rests on one
+after the last step, its crash at the last step is considered too. `Scope(…)` fails with a `BadScope`,
+which prints, if the first step is after the last.
+
+A set of faults is *allowed* if it's within both the scope and the limit, and no other is proposed.
+**So `:survived` only speaks of allowed sets.** The system above survives its scope, though one crash
+of the database would break it.
+
 ## Describe a run
 
 | A `Lineage` gives you the fact that | It's cut by |
@@ -78,7 +112,9 @@ nothing was promised, as when a write is never acknowledged, report it as `:inco
 For example, a fallback that covers an early crash is trusted to cover a later one. Say that a backup
 takes over if the primary is down from step 0, but not if it dies at step 1. Once the run that crashes
 it at step 0 has reported the backup's route, a crash at step 1 no longer cuts every route. So that
-crash isn't tried, and with a limit of 1 the verdict is `:survived`.
+crash isn't tried, and with a limit of 1 the verdict is `:survived`. To find that weakness, search
+again with `Scope(first_crash_step: 1)`. The crash at step 0 is then ruled out, so the backup's route
+is never reported, and the second run gives `weakness: [crash primary at step 1]`.
 
 ## Speed
 
@@ -98,10 +134,16 @@ times are from [bench/main.stet](bench/main.stet).
 | A log of 1,000 entries, each on five of nine machines | 4 | 1 | 11 ms |
 | All 456 weaknesses of a log of 200 entries, one of which has no copy to spare | 2 | 457 | 0.1 s |
 
+Faults that a scope rules out are left out of the search. Take a log of 100 entries on five machines,
+whose copies are each sent three times. It survives caps of 2 crashes and 2 losses in 2 ms. With caps
+of 2 and 3, and a limit of 5, its weakness takes 6 ms.
+
 These are known to be slow:
 - **Many quorums in which one fault can cut two copies,** as when two replicas share a machine, or one
   is listed twice. A log of 200 such entries takes 5 s at a limit of 2. Twice the entries take eight
   times as long, and a higher limit is worse.
+- **A quorum of hundreds, with caps that are large but below the limit.** A majority of 101 voters takes
+  20 ms with caps of 25 and 26, and one of 301 takes 1 s with caps of 75 and 76.
 - **Going on past hundreds of candidates** that are pending, failed or inconclusive, with a limit above
   their size. All the weaknesses of a chain of 300 links take 1 s, and those of 600 links take 9 s. It's
   worse if some links have more copies than others.
@@ -110,12 +152,13 @@ These are known to be slow:
 
 ## What's proved, and what's tested
 
-These are proved of a `Search`, for lineages of any size and reports in any order:
+These are proved of a `Search`, for any scope, lineages of any size and reports in any order:
 - Every proposal cuts all the routes reported so far, and has no fault that could be left out.
-- No proposal is over the limit, or has the same faults as an earlier one.
-- No candidate is missed. `propose` only returns none once it has proposed every minimal cut within
-  the limit, among the messages and steps that the reported routes mention.
-- It only says `:survived` if every run succeeded, and no faults within the limit, at any steps, would
+- No proposal is over the limit or outside the scope, or has the same faults as an earlier one.
+- No candidate is missed. `propose` only returns none once it has proposed every allowed minimal cut,
+  among the messages and steps that the reported routes mention, and the scope's last step for a
+  machine that they need after it.
+- It only says `:survived` if every run succeeded, and no allowed faults, at any allowed steps, would
   cut all the reported routes.
 - It only reports a weakness for faults that it proposed and you reported as failed.
 - A report of a pending proposal is accepted unless its own faults cut its lineage, or its fact
@@ -124,10 +167,13 @@ These are proved of a `Search`, for lineages of any size and reports in any orde
 The first two hold because each candidate goes through a proved check on every call. The third is
 proved of the search itself, with every rule that it prunes by.
 
+It's proved that a `Scope` allows just the sets that its parts say, that it's refused just when its
+first step is after its last, and that a search with no scope allows every set within its limit.
+
 These are proved of `find_weakness`:
-- It never runs more faults than the limit, or the same faults twice.
+- It never runs a set that isn't allowed, or the same faults twice.
 - It returns a weakness just when a run failed, and gives that run's faults.
-- It only returns `:survived` if every run succeeded, and for any faults within the limit, some run
+- It only returns `:survived` if every run succeeded, and for any allowed faults, some run
   succeeded by a route that they don't cut.
 - If no run failed and some were inconclusive, it returns `:inconclusive` with the faults of just
   those. It never returns `:unfinished`.
@@ -139,11 +185,14 @@ Stet proves those for each function that's passed in: here the demo's, the bench
 The proofs are about the lineages that you report, and can't tell whether those are true of your
 system. They also only cover calls that return. These are only tested:
 - That a search ends, how much work it does, and that it doesn't panic on a valid lineage.
-- That the weakness from `find_weakness` is a smallest one, if no run was inconclusive.
+- That the weakness from `find_weakness` is a smallest allowed one, if no run was inconclusive.
 - That the order in which a run makes its facts doesn't change the search.
-- That a crash is only proposed at a step that a reported outcome rests on.
+- That a crash is only proposed at a step that a reported outcome rests on, or at the scope's last
+  step if one rests on that machine after it.
+- That a scope that rules nothing out doesn't change the order of the proposals.
 - That weaknesses are listed in the order that they were proposed, and the verdict gives the first.
-- Which reason `report` gives for a refusal, and how a verdict prints.
+- Which reason `report` gives for a refusal, and how a verdict or a `BadScope` prints.
 - That fingerprints tell different facts apart. They're compared at run time, wherever a Fact is used.
 
-Whole searches are tested against brute force, on random systems of up to 18 messages and machine steps.
+Whole searches are tested against brute force, on random systems of up to 18 messages and machine steps,
+with random scopes and with none.

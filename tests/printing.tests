@@ -28,3 +28,12 @@ test "an inconclusive verdict is shown with its sets" {
 
   expect "{verdict}" == "inconclusive: [[lose a]]"
 }
+
+test "README.md's example of a scope prints what it says" {
+  scope = faultline.Scope(protected_machines: ["database"], max_crashes: 2, max_losses: 1)
+  expect "{faultline.find_weakness(3, ask_either_server, scope)}" == "survived"
+
+  var search = Search(3, faultline.Scope(max_crashes: 0))
+  while search.propose() is some(faults) { search.report(faults, ask_either_server(faults)) }
+  expect "{search.weaknesses()}" == "[[lose ask main, lose ask spare]]"
+}
