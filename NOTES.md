@@ -1,19 +1,20 @@
 # Notes
 
 ## Open questions about the spec
-None.
+- Should `find_weakness` try a suspect while a smaller candidate is untried? Suspects are meant to go first, but if that one failed, the search would stop at a weakness that may not be a smallest one, against rule 9. For now rule 9 wins, and the suspect waits. A `Search` that I drive has no such wait.
+- Should a suspect be run even if it breaks rule 1 or 2, as one does that loses a retry that no run has shown yet? For now those rules win, and the search doesn't change its own order to reach that retry sooner.
 
 ## What must always hold
-A set of faults is *allowed* if it's within both my scope and my limit. Only allowed sets are candidates.
+A set of faults is *allowed* if it's within both my scope and my limit. Only allowed sets are candidates. These rules hold for my suspects too.
 
 1. Every proposal cuts all the routes to success that have been reported so far.
 2. No proposal has a fault that could be left out.
 3. I'm never asked to try the same faults twice, in any order.
 4. No proposal has more faults than my limit, and I'm never asked to try a set that my scope rules out.
-5. A weakness is only reported after a run with exactly those faults failed.
+5. A weakness is only reported after a run with exactly those faults failed in this search.
 6. I'm only told that my system survived when no candidate is left to try, and no allowed set, at any allowed steps, would cut all the reported routes.
 7. A Fact from another Lineage never stands in for a different fact: `report` refuses it, and Lineage's methods panic.
-8. No allowed candidate is missed, however the search saves time.
+8. No allowed candidate is missed, however the search saves time, and whatever suspects I give.
 9. If no run was inconclusive, the weakness from `find_weakness` is a smallest allowed one.
 
 ## Other rules
@@ -24,9 +25,14 @@ A set of faults is *allowed* if it's within both my scope and my limit. Only all
   - The caps on crashes and on lost messages are on one run. A cap above the limit changes nothing.
   - The first and last steps for crashes are inclusive, and don't affect lost messages. A first step after the last is refused when the scope is made, so starting a search can't fail.
   - A set that the scope rules out never counts as inconclusive, and doesn't stand in the way of survived.
+- Suspects are sets of faults that I list when the search begins. After the run with no faults, each proposal is the first of them that rules 1 to 4 permit, and only if there's none is it the search's own choice.
+  - The order of a suspect's faults doesn't matter, and a fault or a suspect that's listed twice counts once.
+  - A suspect that isn't allowed, or that a reported route gets past, is skipped. That's no error, and it doesn't count as inconclusive or stand in the way of survived.
+  - A suspect with a fault to spare waits until the reported routes need all its faults, which may be never. It's never trimmed, and it doesn't hold up the suspects after it.
+  - In `find_weakness`, a suspect also waits while there's a smaller candidate, unless a run has been inconclusive.
 - Routes of different runs aren't mixed. Only whole routes that one run reported count as known.
 - A proposal is minimal for the routes known when it's made. Later reports don't withdraw one that's pending.
-- A crash is only proposed at a step of that machine that some reported outcome rests on, even if only by an alternative that could never hold. The one exception is the scope's last step, if an outcome rests on that machine after it. Crashes of one machine at two steps are different faults.
+- A suspect's crashes are proposed at the steps that I gave. Any other crash is only proposed at a step of that machine that some reported outcome rests on, even if only by an alternative that could never hold. The one exception is the scope's last step, if an outcome rests on that machine after it. Crashes of one machine at two steps are different faults.
 - The order in which a run makes its facts has no effect on the search.
 - A proposal lists lost messages first and then crashes, each by name.
 - A failed or inconclusive set is never tried again, and while it still cuts every route, no set that contains it is proposed. So a caller with flaky runs retries before reporting.
