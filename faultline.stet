@@ -145,6 +145,8 @@ pub type Search {
   pub readonly trials: Map<List<Fault>, Status>,
   routes: Routes,
   cuts: Cuts,
+  // The caller's suspects, in order, less those that are known to be of no more use.
+  suspects: List<List<Fault>>,
   // Whether `propose` has run out of candidates since a route was last learned.
   is_exhausted: Bool = false,
 }
@@ -163,12 +165,20 @@ pub type Search {
     }
   }
 
-// The limit is the most faults in any one run, and the scope says which faults they may be.
-pub fn Search.new(limit: Size, scope: Scope = Scope.unrestricted()) -> Search {
+// The limit is the most faults in any one run, and the scope says which faults they may be. The
+// suspects are sets of faults to try first, such as the weaknesses of an earlier search.
+pub fn Search.new(
+  limit: Size,
+  scope: Scope = Scope.unrestricted(),
+  suspects: [List<Fault>] = [],
+) -> Search {
   claim result.limit == limit and identical(result.routes.scope, scope) and result.trials.is_empty()
   claim every faults: List<Fault> { result.routes.are_cut_by(faults) }
 
-  Search { limit, trials: Map(), routes: Routes(scope), cuts: Cuts(limit) }
+  allowed = suspects
+    .map(suspect => normalize(suspect))
+    .filter(faults => faults.size <= limit and scope.is_allowed(faults))
+  Search { limit, trials: Map(), routes: Routes(scope), cuts: Cuts(limit), suspects: allowed }
 }
 
 // Returns the next faults to try. The first proposal is empty, since no route is known yet. Several
@@ -188,6 +198,11 @@ pub fn Search.propose(edit self) -> List<Fault>? {
 
   claim every faults: List<Fault> {
     @trials.get(faults) == if result == faults { Status.pending } else { (old @trials).get(faults) }
+  }
+
+  if @next_suspect() is some(faults) {
+    @trials[faults] = :pending
+    return faults
   }
 
   // Cuts leaves no candidate out, but it also returns cuts that are repeated or aren't minimal.
@@ -225,6 +240,25 @@ pub fn Search.propose(edit self) -> List<Fault>? {
   }
 
   @is_exhausted = true
+  none
+}
+
+// Returns the first suspect that's untried and is a minimal cut.
+fn Search.next_suspect(edit self) -> List<Fault>? {
+  var at = 0
+  while at < @suspects.size {
+    suspect = @suspects[at]
+    if @trials.has(suspect) or not @routes.is_cut(suspect) {
+      // No route is ever forgotten, so it can't become a cut again.
+      _ = @suspects.remove(at)
+    } else if @routes.is_minimal_cut(suspect) {
+      return suspect
+    } else {
+      // It has a fault to spare, which a fallback that's still hidden may call for.
+      at += 1
+    }
+  }
+
   none
 }
 

@@ -67,7 +67,7 @@ pub fn Routes.is_minimal_cut(self, faults: [Fault]) -> Bool {
   true
 }
 
-fn Routes.is_cut(self, faults: [Fault]) -> Bool {
+pub fn Routes.is_cut(self, faults: [Fault]) -> Bool {
   claim result == @are_cut_by(faults)
 
   standing = @graph.standing(faults)

@@ -1,0 +1,135 @@
+import faultline { Fact, Fault, Lineage, Outcome, Scope, Search }
+
+fn whole_search(take search: Search, run: fn([Fault]) -> Outcome) -> Search {
+  while search.propose() is some(faults) { search.report(faults, run(faults)) }
+  search
+}
+
+fn outcome_of(lineage: Lineage, goal: Fact, faults: [Fault]) -> Outcome {
+  if lineage.survives(goal, faults) { :succeeded(lineage, goal) } else { :failed }
+}
+
+fn losing(messages: [Str]) -> List<Fault> { messages.map(message => Fault.lose(message)) }
+
+fn crashing(machines: [Str]) -> List<Fault> { machines.map(machine => Fault.crash(machine, 0)) }
+
+// Each hop but the weak one is sent once more if it's lost. A run only reports what got through.
+fn send_along_chain(hops: Size, faults: [Fault], weak_hop: Int? = none) -> Outcome {
+  var lineage = Lineage(), arrivals = List<Fact>()
+  for hop in 0..hops {
+    is_resent = faults.has(:lose("hop {hop}")) and weak_hop != hop
+    arrivals.push(lineage.message(if is_resent { "resend {hop}" } else { "hop {hop}" }))
+  }
+
+  arrived = lineage.all_of(arrivals)
+  outcome_of(lineage, arrived, faults)
+}
+
+fn send_three_hops(faults: [Fault]) -> Outcome { send_along_chain(3, faults) }
+
+fn write_three_of_five(faults: [Fault]) -> Outcome {
+  var lineage = Lineage(), copies = List<Fact>()
+  for to in 0..5 {
+    copies.push(lineage.all_of([lineage.message("copy {to}"), lineage.machine("m{to}")]))
+  }
+
+  written = lineage.at_least(3, copies)
+  outcome_of(lineage, written, faults)
+}
+
+fn ask_both_servers(faults: [Fault]) -> Outcome {
+  var lineage = Lineage()
+  asked = lineage.any_of([lineage.message("ask main"), lineage.message("ask spare")])
+  answered = lineage.all_of([lineage.machine("database"), asked])
+  outcome_of(lineage, answered, faults)
+}
+
+const three_crashes = crashing(["m2", "m3", "m4"])
+const three_losses = losing(["copy 1", "copy 3", "copy 4"])
+
+test "a suspect that succeeds is learned from, and the search goes on" {
+  search = whole_search(Search(1, suspects: [losing(["hop 2"])]), send_three_hops)
+  expect "{search.trials.keys()}" == "[[], [lose hop 2], [lose hop 0], [lose hop 1]]"
+  expect search.verdict() == :survived
+}
+
+test "suspects are proposed in the order that they're listed, and head the weaknesses" {
+  (first, second) = each((three_crashes, three_losses), (three_losses, three_crashes))
+  search = whole_search(Search(3, suspects: [first, second]), write_three_of_five)
+  expect search.trials.size == 81 and search.trials.keys()[..3] == [[], first, second]
+  expect search.weaknesses().size == 80 and search.weaknesses()[..2] == [first, second]
+  expect search.verdict() == :weakness(first)
+}
+
+test "suspects can be pending together, and only one that fails is a weakness" {
+  var search = Search(3, suspects: [three_crashes, three_losses])
+  expect search.propose() == [] and search.propose() is none
+  search.report([], write_three_of_five([]))
+  expect search.propose() == three_crashes and search.propose() == three_losses
+  expect search.propose() is some(other) and other != three_crashes and other != three_losses
+  expect search.weaknesses().is_empty()
+  search.report(three_losses, :failed)
+  search.report(three_crashes, :inconclusive)
+  expect search.weaknesses() == [three_losses]
+}
+
+test "a search in a scope takes suspects too" {
+  scope = Scope(protected_machines: ["m0"], max_crashes: 1)
+  suspect = losing(["copy 0", "copy 1"]) + crashing(["m4"])
+  search = whole_search(Search(3, scope, [suspect]), write_three_of_five)
+  expect search.trials.keys()[1] == suspect
+  expect search.trials.size == 35 and search.weaknesses().size == 34
+}
+
+test "one search's weakness can be the next one's suspect" {
+  found = whole_search(Search(2, suspects: []), ask_both_servers).weaknesses()
+  expect "{found}" == "[[crash database at step 0], [lose ask main, lose ask spare]]"
+  expect "{whole_search(Search(2, suspects: [found[1]]), ask_both_servers).weaknesses()}"
+    == "[[lose ask main, lose ask spare], [crash database at step 0]]"
+}
+
+test "a fault or a suspect that's listed twice counts once, as does the run without faults" {
+  suspects = [[], losing(["hop 2", "hop 2"]), losing(["hop 2"]), losing(["hop 1"])]
+  search = whole_search(Search(1, suspects: suspects), send_three_hops)
+  expect "{search.trials.keys()}" == "[[], [lose hop 2], [lose hop 1], [lose hop 0]]"
+}
+
+test "a suspect that isn't allowed, doesn't cut every route or has a fault to spare isn't run" {
+  scope = Scope(protected_machines: ["m0"], max_crashes: 2, first_crash_step: 0)
+  (limit, suspect) = each(
+    (2, three_losses),
+    (3, three_crashes),
+    (3, losing(["copy 1", "copy 2"]) + crashing(["m0"])),
+    (3, losing(["copy 1", "copy 2"]) + [Fault.crash("m3", -1)]),
+    (3, losing(["copy 1", "copy 2"])),
+    (3, losing(["never sent"])),
+    (4, three_losses + losing(["copy 0"])),
+    (4, three_losses + losing(["never sent"])),
+  )
+
+  plain = whole_search(Search(limit, scope), write_three_of_five)
+  search = whole_search(Search(limit, scope, [suspect]), write_three_of_five)
+  expect search.trials.keys() == plain.trials.keys() and search.verdict() == plain.verdict()
+}
+
+test "a suspect waits until its fallback is known, and doesn't hold up the next" {
+  suspects = [losing(["hop 1", "resend 1"]), losing(["hop 2"])]
+  search = whole_search(Search(2, suspects: suspects), send_three_hops)
+  expect "{search.trials.keys().first_items(5)}"
+    == "[[], [lose hop 2], [lose hop 0], [lose hop 1], [lose hop 1, lose resend 1]]"
+}
+
+test "a suspect is skipped if an earlier one revealed a route that gets past it" {
+  var search = Search(1, suspects: [losing(["hop 2"]), losing(["hop 1"])]), fallback = Lineage()
+  expect search.propose() == []
+  search.report([], send_three_hops([]))
+  expect search.propose() == losing(["hop 2"])
+  direct = fallback.message("direct")
+  search.report(losing(["hop 2"]), :succeeded(fallback, direct))
+  expect search.propose() is none and search.verdict() == :survived
+}
+
+test "a suspect's crash keeps its step, even one that no route mentions" {
+  search = whole_search(Search(1, suspects: [[:crash("database", -5)]]), ask_both_servers)
+  expect "{search.weaknesses()}" == "[[crash database at step -5], [crash database at step 0]]"
+}
