@@ -60,11 +60,13 @@ BadReport is Shown {
   }
 }
 
-// Calls `run` with one proposal after another, until a run fails or no candidate is left.
+// Calls `run` with one proposal after another, until a run fails or no candidate is left. The
+// suspects go first, but not ahead of a smaller candidate, so that the weakness is a smallest one.
 pub fn find_weakness<E>(
   limit: Size,
   run: fn([Fault]) -> Outcome fails E,
   scope: Scope = Scope.unrestricted(),
+  suspects: [List<Fault>] = [],
 ) -> Verdict fails E | BadReport {
   claim before try_faults(faults, _) { faults.size <= limit and scope.allows(faults) }
   claim if succeeds and result is :weakness(faults) {
@@ -107,7 +109,8 @@ pub fn find_weakness<E>(
     every try_faults(earlier, _) returned _ { not are_same_set(earlier, faults) }
   }
 
-  var search = Search(limit, scope)
+  var search = Search(limit, scope, suspects)
+  search.is_smallest_first = true
   while search.propose() is some(faults) {
     invariant every _, status in search.trials { status is :succeeded | :inconclusive }
     invariant every try_faults(tried, _) returned outcome {
@@ -129,6 +132,9 @@ pub fn find_weakness<E>(
     proof one_list_for_each_set(faults, normalize(faults))
     search.report(faults, outcome)
     if outcome is :failed { break }
+
+    // That set may be the smallest weakness, so a suspect has nothing more to wait for.
+    if outcome is :inconclusive { search.is_smallest_first = false }
   }
 
   search.verdict()
@@ -147,6 +153,10 @@ pub type Search {
   cuts: Cuts,
   // The caller's suspects, in order, less those that are known to be of no more use.
   suspects: List<List<Fault>>,
+  // Whether a suspect waits while there's a smaller candidate.
+  is_smallest_first: Bool = false,
+  // The cut that `cuts` gave last. It's kept, since a suspect may be proposed ahead of it.
+  latest_cut: List<Fault>? = none,
   // Whether `propose` has run out of candidates since a route was last learned.
   is_exhausted: Bool = false,
 }
@@ -200,55 +210,26 @@ pub fn Search.propose(edit self) -> List<Fault>? {
     @trials.get(faults) == if result == faults { Status.pending } else { (old @trials).get(faults) }
   }
 
-  if @next_suspect() is some(faults) {
-    @trials[faults] = :pending
-    return faults
+  // While every run succeeds, the search's own choice is a smallest candidate.
+  may_wait = @is_smallest_first and not @suspects.is_empty()
+  largest = if may_wait and @own_choice() is some(own) { own.size } else { @limit }
+  faults = @next_suspect(largest) else @own_choice() else {
+    @is_exhausted = true
+    return none
   }
 
-  // Cuts leaves no candidate out, but it also returns cuts that are repeated or aren't minimal.
-  while @cuts.next(@routes) is some(cut) {
-    invariant @cuts.limit == @limit and @cuts.routes_size <= @routes.size()
-    invariant every candidate: List<Fault> {
-      if is_candidate(candidate, @routes) and candidate.size <= @limit {
-        is_proposed(candidate, @trials)
-          or (not @is_exhausted and @cuts.has_ahead(candidate, @routes))
-      }
-    }
-
-    faults = normalize(cut)
-    prove every candidate: List<Fault> {
-      if is_candidate(candidate, @routes) and are_same_set(cut, candidate) {
-        are_same_set(faults, candidate)
-          and @routes.are_cut_by(faults)
-          and @routes.need_each_of(faults)
-          and @routes.scope.allows(faults)
-          and faults.size <= candidate.size
-      }
-    } by {
-      reordered_candidate(candidate, faults, @routes)
-    }
-
-    is_allowed = faults.size <= @limit and @routes.scope.is_allowed(faults)
-    if is_allowed and not @trials.has(faults) and @routes.is_minimal_cut(faults) {
-      prove every earlier, _ in @trials { not are_same_set(earlier, faults) } by {
-        one_list_for_each_set(earlier, faults)
-      }
-
-      @trials[faults] = :pending
-      return faults
-    }
-  }
-
-  @is_exhausted = true
-  none
+  @trials[faults] = :pending
+  faults
 }
 
-// Returns the first suspect that's untried and is a minimal cut.
-fn Search.next_suspect(edit self) -> List<Fault>? {
+// Returns the first suspect that's an untried minimal cut, and has no more than that many faults.
+fn Search.next_suspect(edit self, largest: Size) -> List<Fault>? {
   var at = 0
   while at < @suspects.size {
     suspect = @suspects[at]
-    if @trials.has(suspect) or not @routes.is_cut(suspect) {
+    if suspect.size > largest {
+      at += 1
+    } else if @trials.has(suspect) or not @routes.is_cut(suspect) {
       // No route is ever forgotten, so it can't become a cut again.
       _ = @suspects.remove(at)
     } else if @routes.is_minimal_cut(suspect) {
@@ -260,6 +241,22 @@ fn Search.next_suspect(edit self) -> List<Fault>? {
   }
 
   none
+}
+
+// Returns the next candidate in the search's own order. It only moves on once that one has been
+// proposed, or is no longer a candidate.
+fn Search.own_choice(edit self) -> List<Fault>? {
+  // Cuts leaves no candidate out, but it also returns cuts that are repeated or aren't minimal.
+  loop {
+    if @latest_cut is some(faults) and @can_propose(faults) { return faults }
+    @latest_cut = @cuts.next(@routes).map(cut => normalize(cut))
+    if @latest_cut is none { return none }
+  }
+}
+
+fn Search.can_propose(self, faults: [Fault]) -> Bool {
+  is_allowed = faults.size <= @limit and @routes.scope.is_allowed(faults)
+  is_allowed and not @trials.has(faults) and @routes.is_minimal_cut(faults)
 }
 
 // Records how a run with a proposal's faults went. They may be given in any order.

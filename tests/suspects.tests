@@ -133,3 +133,62 @@ test "a suspect's crash keeps its step, even one that no route mentions" {
   search = whole_search(Search(1, suspects: [[:crash("database", -5)]]), ask_both_servers)
   expect "{search.weaknesses()}" == "[[crash database at step -5], [crash database at step 0]]"
 }
+
+// Returns the verdict of `find_weakness`, and the faults of each run.
+fn first_weakness(
+  limit: Size,
+  suspects: [List<Fault>],
+  run: fn([Fault]) -> Outcome,
+) -> (Text, List<List<Fault>>) {
+  var tried = List<List<Fault>>()
+  verdict = faultline.find_weakness(limit, suspects: suspects, faults => {
+    tried.push(copy faults)
+    run(faults)
+  })
+
+  ("{verdict}", tried)
+}
+
+test "the hop that failed last time is found on the second run, and not the 152nd" {
+  (suspects, runs) = each<(List<List<Fault>>, Int)>(([losing(["hop 150"])], 2), ([], 152))
+  (verdict, tried) = first_weakness(1, suspects, faults => send_along_chain(200, faults, 150))
+  expect verdict == "weakness: [lose hop 150]" and tried.size == runs
+}
+
+test "a suspect that's been mended is run, and isn't a weakness" {
+  (verdict, tried) = first_weakness(1, [losing(["hop 2"])], send_three_hops)
+  expect verdict == "survived" and "{tried}" == "[[], [lose hop 2], [lose hop 0], [lose hop 1]]"
+}
+
+test "a suspect's faults are listed as any proposal's are" {
+  suspect: List<Fault> = [:crash("m3", 0), :lose("copy 4"), :crash("m2", 0)]
+  (verdict, tried) = first_weakness(3, [suspect], write_three_of_five)
+  expect verdict == "weakness: [lose copy 4, crash m2 at step 0, crash m3 at step 0]"
+  expect tried.size == 2
+}
+
+test "the search that stops takes both a scope and suspects" {
+  suspects = [three_crashes, three_losses]
+  expect faultline.find_weakness(3, write_three_of_five, Scope(max_crashes: 1), suspects)
+    == :weakness(three_losses)
+}
+
+test "a suspect doesn't hide a smaller weakness from the search that stops" {
+  (verdict, tried) = first_weakness(2, [losing(["ask main", "ask spare"])], ask_both_servers)
+  expect verdict == "weakness: [crash database at step 0]" and tried.size == 2
+}
+
+test "in the search that stops, a suspect goes as soon as no smaller candidate is left" {
+  suspects = [losing(["hop 1", "resend 1"]), losing(["hop 1"])]
+  (_, tried) = first_weakness(2, suspects, send_three_hops)
+  expect "{tried}" == "[[], [lose hop 1], [lose hop 0], [lose hop 2], [lose hop 1, lose resend 1]]"
+}
+
+test "after an inconclusive run, a suspect doesn't wait for smaller candidates" {
+  suspects = [losing(["hop 1", "resend 1"]), losing(["hop 1"])]
+  (_, tried) = first_weakness(2, suspects, faults => {
+    if faults.has(:lose("hop 0")) { :inconclusive } else { send_three_hops(faults) }
+  })
+
+  expect "{tried}" == "[[], [lose hop 1], [lose hop 0], [lose hop 1, lose resend 1]]"
+}
