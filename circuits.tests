@@ -1,6 +1,7 @@
 // Searches random systems that are deep and share many facts. Their routes are too many for
 // model.tests to list, so each is judged by running it with every set of faults.
 
+import fnv
 import random
 import ./faultline { Fact, Fault, Lineage, Outcome, Search, Verdict }
 import ./model { Promise }
@@ -122,10 +123,12 @@ fn Circuit.faults_below(self, goals: [Size]) -> List<Fault> {
 
 // The sets of these faults, within the limit, that break it and have none to spare.
 fn Circuit.weaknesses(self, possible: [Fault], limit: Size) -> List<List<Fault>> {
-  model.subsets(possible, limit).filter(faults => {
-    @goal_reached(faults) is none and faults.all(left_out => {
-      @goal_reached(faults.filter(fault => fault != left_out)) is not none
-    })
+  model.subsets(possible, limit).filter(faults => @is_weakness(faults))
+}
+
+fn Circuit.is_weakness(self, faults: [Fault]) -> Bool {
+  @goal_reached(faults) is none and faults.all(left_out => {
+    @goal_reached(faults.filter(fault => fault != left_out)) is not none
   })
 }
 
@@ -312,4 +315,144 @@ test "a scope that rules nothing out doesn't change the proposals or their order
   }
 
   expect scoped.propose() is none
+}
+
+// Minimal cuts of some of its goals, at any limit and in any scope. So some are candidates at once,
+// some later and some never. A few have a fault added, dropped, repeated or moved to another step.
+fn Circuit.random_suspects(self, edit rng: random.Rng) -> List<List<Fault>> {
+  possible = @faults_below(@goals)
+  var suspects = List<List<Fault>>()
+  for _ in 0..rng.below(10) {
+    part = Circuit { gates: @gates, goals: copy @goals[..1 + rng.below(@goals.size)] }
+    var faults = copy possible
+    rng.shuffle(edit faults)
+    for left_out in copy faults {
+      others = faults.filter(fault => fault != left_out)
+      if part.goal_reached(others) is none { faults = others }
+    }
+
+    match rng.below(8) {
+      0 => if rng.choice(possible) is some(fault) { faults.push(fault) }
+      1 => _ = faults.pop()
+      2 => if faults.first() is some(:crash(name, _)) { faults[0] = :crash(name, rng.below(6) - 1) }
+      else => {}
+    }
+
+    suspects.push(faults)
+  }
+
+  suspects
+}
+
+// The suspects that could be proposed now, if these goals are the known ones.
+fn Circuit.due(
+  self,
+  suspects: [List<Fault>],
+  tried: [List<Fault>],
+  limit: Size,
+  promise: Promise,
+) -> List<List<Fault>> {
+  suspects.map(faults => Set.of(faults).keys()).filter(faults => {
+    faults.size <= limit
+      and promise.covers(faults)
+      and not model.includes(tried, faults)
+      and @is_weakness(faults)
+  })
+}
+
+test "each suspect is proposed as soon as it can be, and no candidate is missed" (seed: u64) {
+  var rng = random.new(seed)
+  circuit = Circuit.random_of_any_kind(edit rng)
+  promise = if rng.below(2) == 0 { Promise.random(edit rng) } else { Promise {} }
+  limit = rng.below(5)
+  suspects = circuit.random_suspects(edit rng)
+  var search = Search(limit, promise.scope(), suspects)
+  var tried = List<List<Fault>>(), running = List<List<Fault>>()
+  var known = Circuit { gates: circuit.gates, goals: [] }
+  var candidates = known.candidates(limit, promise)
+  loop {
+    if running.is_empty() or rng.below(3) > 0 {
+      proposal = search.propose()
+      if known.due(suspects, tried, limit, promise).first() is some(suspect) {
+        expect proposal is some(faults) and Set.of(faults) == Set.of(suspect)
+      } else if proposal is some(faults) {
+        expect model.includes(candidates, faults) and not model.includes(tried, faults)
+      }
+
+      if proposal is some(faults) {
+        tried.push(faults)
+        running.push(faults)
+        continue
+      }
+    }
+
+    if running.is_empty() { break }
+    finished = running.remove(rng.below(running.size))
+    search.report(finished, circuit.run(finished))
+    if circuit.goal_reached(finished) is some(goal) and not known.goals.has(goal) {
+      known.goals.push(goal)
+      candidates = known.candidates(limit, promise)
+    }
+  }
+
+  found = search.weaknesses()
+  expect found == tried.filter(faults => circuit.goal_reached(faults) is none)
+  expect candidates.all(faults => model.includes(found, faults))
+  expect (search.verdict() == :survived) == candidates.is_empty()
+}
+
+test "in the search that stops, a suspect only waits for smaller candidates" (seed: u64) {
+  var rng = random.new(seed)
+  circuit = Circuit.random_of_any_kind(edit rng)
+  promise = if rng.below(2) == 0 { Promise.random(edit rng) } else { Promise {} }
+  limit = rng.below(5)
+  suspects = circuit.random_suspects(edit rng)
+  var known = Circuit { gates: circuit.gates, goals: [] }, tried = List<List<Fault>>()
+  verdict = faultline.find_weakness(limit, scope: promise.scope(), suspects: suspects, faults => {
+    expect known.candidates(limit, promise).map(set => set.size).min() == faults.size
+    if known.due(suspects, tried, faults.size, promise).first() is some(suspect) {
+      expect Set.of(faults) == Set.of(suspect)
+    }
+
+    tried.push(copy faults)
+    if circuit.goal_reached(faults) is some(goal) { known.goals.push(goal) }
+    circuit.run(faults)
+  })
+
+  if circuit.candidates(limit, promise).map(faults => faults.size).min() is some(fewest) {
+    expect verdict is :weakness(faults) and faults.size == fewest
+  } else {
+    expect verdict == :survived
+  }
+}
+
+// The hash was recorded before a search could be given suspects.
+test "with no suspects, the proposals and their order are as they always were" {
+  is_list_given = each(true, false)
+  var proposals = ""
+  for seed in 0..1000 {
+    var rng = random.new(u64(seed))
+    circuit = if seed % 2 == 0 { Circuit.random(edit rng) } else { Circuit.random_odd(edit rng) }
+    limit = rng.below(5)
+    _ = faultline.find_weakness(limit, faults => {
+      proposals.add("{faults}")
+      circuit.run(faults)
+    })
+
+    var search = if is_list_given { Search(limit, suspects: []) } else { Search(limit) }
+    var running = List<List<Fault>>()
+    loop {
+      if (running.is_empty() or rng.below(8) > 0) and search.propose() is some(faults) {
+        proposals.add("{faults}")
+        running.push(faults)
+        continue
+      }
+
+      if running.is_empty() { break }
+      finished = running.remove(rng.below(running.size))
+      search.report(finished, circuit.run(finished))
+    }
+  }
+
+  expect fnv.hash_64(proposals) == 9949382205339735123
 }
