@@ -151,8 +151,9 @@ pub type Search {
   pub readonly trials: Map<List<Fault>, Status>,
   routes: Routes,
   cuts: Cuts,
-  // The caller's suspects, in order, less those that are known to be of no more use.
   suspects: List<List<Fault>>,
+  // For each suspect, whether it's known that it can never be proposed from now on.
+  is_ruled_out: List<Bool>,
   // Whether a suspect waits while there's a smaller candidate.
   is_smallest_first: Bool = false,
   // The cut that `cuts` gave last. It's kept, since a suspect may be proposed ahead of it.
@@ -185,10 +186,14 @@ pub fn Search.new(
   claim result.limit == limit and identical(result.routes.scope, scope) and result.trials.is_empty()
   claim every faults: List<Fault> { result.routes.are_cut_by(faults) }
 
-  allowed = suspects
-    .map(suspect => normalize(suspect))
-    .filter(faults => faults.size <= limit and scope.is_allowed(faults))
-  Search { limit, trials: Map(), routes: Routes(scope), cuts: Cuts(limit), suspects: allowed }
+  Search {
+    limit,
+    trials: Map(),
+    routes: Routes(scope),
+    cuts: Cuts(limit),
+    suspects: suspects.map(suspect => normalize(suspect)),
+    is_ruled_out: List.filled(suspects.size, false),
+  }
 }
 
 // Returns the next faults to try. The first proposal is empty, since no route is known yet. Several
@@ -224,19 +229,16 @@ pub fn Search.propose(edit self) -> List<Fault>? {
 
 // Returns the first suspect that's an untried minimal cut, and has no more than that many faults.
 fn Search.next_suspect(edit self, largest: Size) -> List<Fault>? {
-  var at = 0
-  while at < @suspects.size {
+  for at in 0..@suspects.size {
     suspect = @suspects[at]
-    if suspect.size > largest {
-      at += 1
-    } else if @trials.has(suspect) or not @routes.is_cut(suspect) {
-      // No route is ever forgotten, so it can't become a cut again.
-      _ = @suspects.remove(at)
+    if @is_ruled_out[at] or suspect.size > largest { continue }
+
+    // No route is ever forgotten, so a set that isn't a cut never will be. But a fault that's spare
+    // now may be needed once a fallback is known.
+    if not @is_allowed_and_untried(suspect) or not @routes.is_cut(suspect) {
+      @is_ruled_out[at] = true
     } else if @routes.is_minimal_cut(suspect) {
       return suspect
-    } else {
-      // It has a fault to spare, which a fallback that's still hidden may call for.
-      at += 1
     }
   }
 
@@ -248,15 +250,19 @@ fn Search.next_suspect(edit self, largest: Size) -> List<Fault>? {
 fn Search.own_choice(edit self) -> List<Fault>? {
   // Cuts leaves no candidate out, but it also returns cuts that are repeated or aren't minimal.
   loop {
-    if @latest_cut is some(faults) and @can_propose(faults) { return faults }
+    if @latest_cut is some(faults)
+        and @is_allowed_and_untried(faults)
+        and @routes.is_minimal_cut(faults) {
+      return faults
+    }
+
     @latest_cut = @cuts.next(@routes).map(cut => normalize(cut))
     if @latest_cut is none { return none }
   }
 }
 
-fn Search.can_propose(self, faults: [Fault]) -> Bool {
-  is_allowed = faults.size <= @limit and @routes.scope.is_allowed(faults)
-  is_allowed and not @trials.has(faults) and @routes.is_minimal_cut(faults)
+fn Search.is_allowed_and_untried(self, faults: [Fault]) -> Bool {
+  faults.size <= @limit and @routes.scope.is_allowed(faults) and not @trials.has(faults)
 }
 
 // Records how a run with a proposal's faults went. They may be given in any order.
