@@ -172,8 +172,13 @@ pub type Search {
   // Each candidate has been proposed, unless the search isn't exhausted and has yet to come to it.
   claim every faults: List<Fault> {
     if is_candidate(faults, @routes) and faults.size <= @limit {
-      is_proposed(faults, @trials) or (not @is_exhausted and @cuts.has_ahead(faults, @routes))
+      is_proposed(faults, @trials) or (not @is_exhausted and @has_ahead(faults))
     }
+  }
+  claim if @latest_cut is some(faults) { is_normal(faults) }
+  claim every suspect in @suspects { is_normal(suspect) }
+  claim @is_ruled_out.size == @suspects.size and every at, suspect in @suspects {
+    if @is_ruled_out[at] { not @is_untried_cut(suspect) }
   }
 
 // The limit is the most faults in any one run, and the scope says which faults they may be. The
@@ -185,6 +190,8 @@ pub fn Search.new(
 ) -> Search {
   claim result.limit == limit and identical(result.routes.scope, scope) and result.trials.is_empty()
   claim every faults: List<Fault> { result.routes.are_cut_by(faults) }
+  claim not result.is_smallest_first and result.suspects.size == suspects.size
+  claim every at, suspect in suspects { are_same_set(result.suspects[at], suspect) }
 
   Search {
     limit,
@@ -201,6 +208,7 @@ pub fn Search.new(
 // none.
 pub fn Search.propose(edit self) -> List<Fault>? {
   claim @limit == old @limit and identical(@routes, old @routes)
+  claim @suspects == old @suspects and @is_smallest_first == old @is_smallest_first
   claim if result is some(faults) {
     @routes.are_cut_by(faults) and @routes.need_each_of(faults) and faults.size <= @limit
   }
@@ -215,6 +223,13 @@ pub fn Search.propose(edit self) -> List<Fault>? {
     @trials.get(faults) == if result == faults { Status.pending } else { (old @trials).get(faults) }
   }
 
+  // If a suspect can be proposed, then it is, or one that was listed before it.
+  claim every at, suspect in @suspects {
+    if not @is_smallest_first and (old self).can_propose(suspect) {
+      any earlier in 0..=at { result == @suspects[earlier] }
+    }
+  }
+
   // While every run succeeds, the search's own choice is a smallest candidate.
   may_wait = @is_smallest_first and not @suspects.is_empty()
   largest = if may_wait and @own_choice() is some(own) { own.size } else { @limit }
@@ -223,13 +238,30 @@ pub fn Search.propose(edit self) -> List<Fault>? {
     return none
   }
 
+  prove every earlier, _ in @trials { not are_same_set(earlier, faults) } by {
+    one_list_for_each_set(earlier, faults)
+  }
+
   @trials[faults] = :pending
   faults
 }
 
 // Returns the first suspect that's an untried minimal cut, and has no more than that many faults.
 fn Search.next_suspect(edit self, largest: Size) -> List<Fault>? {
+  claim identical(self, Search { ..old self, is_ruled_out: @is_ruled_out })
+  claim if result is some(faults) { is_normal(faults) and @can_propose(faults) }
+  claim every at, suspect in @suspects {
+    if suspect.size <= largest and @can_propose(suspect) {
+      any earlier in 0..=at { result == @suspects[earlier] }
+    }
+  }
+
   for at in 0..@suspects.size {
+    invariant identical(self, Search { ..old self, is_ruled_out: @is_ruled_out })
+    invariant every earlier in 0..at {
+      @suspects[earlier].size > largest or not @can_propose(@suspects[earlier])
+    }
+
     suspect = @suspects[at]
     if @is_ruled_out[at] or suspect.size > largest { continue }
 
@@ -248,12 +280,27 @@ fn Search.next_suspect(edit self, largest: Size) -> List<Fault>? {
 // Returns the next candidate in the search's own order. It only moves on once that one has been
 // proposed, or is no longer a candidate.
 fn Search.own_choice(edit self) -> List<Fault>? {
+  claim identical(self, Search { ..old self, cuts: @cuts, latest_cut: @latest_cut })
+  claim if result is some(faults) { is_normal(faults) and @can_propose(faults) }
+  claim if result is none { @has_proposed_every_candidate() }
+
   // Cuts leaves no candidate out, but it also returns cuts that are repeated or aren't minimal.
   loop {
     if @latest_cut is some(faults)
         and @is_allowed_and_untried(faults)
         and @routes.is_minimal_cut(faults) {
       return faults
+    }
+
+    prove every candidate: List<Fault> {
+      if @latest_cut is some(faults)
+          and is_candidate(candidate, @routes)
+          and candidate.size <= @limit
+          and are_same_set(faults, candidate) {
+        @trials.has(faults)
+      }
+    } by {
+      if @latest_cut is some(faults) { reordered_candidate(candidate, faults, @routes) }
     }
 
     @latest_cut = @cuts.next(@routes).map(cut => normalize(cut))
@@ -272,6 +319,7 @@ pub fn Search.report(edit self, faults: [Fault], outcome: Outcome) fails BadRepo
   claim succeeds == ((old @trials).get(proposal) == :pending and outcome.is_possible_with(proposal))
   claim if fails { identical(self, old self) }
   claim @limit == old @limit and identical(@routes.scope, old @routes.scope)
+  claim @suspects == old @suspects and @is_smallest_first == old @is_smallest_first
   claim if succeeds {
     every other: List<Fault> {
       @trials.get(other)
@@ -368,6 +416,21 @@ spec fn Outcome.is_possible_with(self, faults: [Fault]) -> Bool {
 
 spec fn is_proposed(faults: [Fault], trials: Map<List<Fault>, Status>) -> Bool {
   any tried, _ in trials { are_same_set(tried, faults) }
+}
+
+spec fn Search.has_ahead(self, faults: [Fault]) -> Bool {
+  @cuts.has_ahead(faults, @routes) or (@latest_cut is some(cut) and are_same_set(cut, faults))
+}
+
+spec fn Search.is_untried_cut(self, faults: [Fault]) -> Bool {
+  faults.size <= @limit
+    and @routes.scope.allows(faults)
+    and not @trials.has(faults)
+    and @routes.are_cut_by(faults)
+}
+
+spec fn Search.can_propose(self, faults: [Fault]) -> Bool {
+  @is_untried_cut(faults) and @routes.need_each_of(faults)
 }
 
 spec fn Search.has_proposed_every_candidate(self) -> Bool {
