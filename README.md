@@ -52,8 +52,8 @@ passes the mended store. Build it with `stet build demo/main.stet -o out/demo`.
 
 ## Say which faults it should survive
 
-Give either kind of search a `Scope`, as its last argument. This one promises to survive two crashes
-and one lost message, so long as the database stays up. It uses `run` from above.
+Give either kind of search a `Scope`. This one promises to survive two crashes and one lost message,
+so long as the database stays up. It uses `run` from above.
 
 ```stet
 fn main() {
@@ -83,6 +83,57 @@ which prints, if the first step is after the last.
 A set of faults is *allowed* if it's within both the scope and the limit, and no other is proposed.
 **So `:survived` only speaks of allowed sets.** The system above survives its scope, though one crash
 of the database would break it.
+
+## Try your suspects first
+
+Give either kind of search a list of `suspects`, after any scope. Each is a set of faults, in any
+order. They're proposed after the run with no faults, in your order, and ahead of the search's own
+choices. Here the weaknesses of `run` are given to a search of the mended system.
+
+```stet
+// A replica now stands in for the database.
+fn run_mended(faults: [Fault]) -> Outcome {
+  for server in ["main", "spare"] {
+    for store in ["database", "replica"] {
+      if faults.has(:lose("ask {server}")) or faults.has(:crash(store, 0)) { continue }
+      var lineage = Lineage()
+      answered = lineage.all_of([lineage.message("ask {server}"), lineage.machine(store)])
+      return :succeeded(lineage, answered)
+    }
+  }
+
+  :failed
+}
+
+fn main() {
+  var earlier = faultline.Search(2)
+  while earlier.propose() is some(faults) { earlier.report(faults, run(faults)) }
+
+  verdict = faultline.find_weakness(2, suspects: earlier.weaknesses(), faults => {
+    Console.print("{faults}")
+    run_mended(faults)
+  })
+
+  Console.print("{verdict}")
+  // []
+  // [crash database at step 0]
+  // [lose ask main]
+  // [lose ask main, lose ask spare]
+  // weakness: [lose ask main, lose ask spare]
+}
+```
+
+To drive it yourself, write `faultline.Search(2, suspects: earlier.weaknesses())`. A suspect is held to
+the same rules as any proposal, so **it may be run late, or not at all.** A Search's `trials` has
+every set that was proposed, and how its run went.
+
+- It's skipped if it isn't allowed, was already proposed, or doesn't cut every known route. In that
+  last case, a run has already shown a route that gets past it.
+- It waits while it has a fault to spare, and later suspects go ahead. Above, losing `ask spare` means
+  nothing until a run has used it. To get there sooner, list `[lose ask main]` as a suspect too.
+- In `find_weakness`, it also waits while there's a smaller candidate, so that the weakness is still a
+  smallest one. That wait ends if a run is inconclusive. **To try a large suspect at once, drive a
+  `Search`.**
 
 ## Describe a run
 
@@ -147,17 +198,22 @@ These are known to be slow:
 - **Going on past hundreds of candidates** that are pending, failed or inconclusive, with a limit above
   their size. All the weaknesses of a chain of 300 links take 1 s, and those of 600 links take 9 s. It's
   worse if some links have more copies than others.
+- **Hundreds of suspects that have a fault to spare,** since each is checked again for every proposal.
+  With 456 of them, a log of 200 entries takes 20 ms a proposal.
 - **Calling `propose` after every report when it has nothing to give,** since it searches everything
   again. If you have more workers than candidates, report a batch before you ask for more.
 
 ## What's proved, and what's tested
 
-These are proved of a `Search`, for any scope, lineages of any size and reports in any order:
+These are proved of a `Search`, for any scope, any suspects, lineages of any size and reports in any
+order:
 - Every proposal cuts all the routes reported so far, and has no fault that could be left out.
 - No proposal is over the limit or outside the scope, or has the same faults as an earlier one.
 - No candidate is missed. `propose` only returns none once it has proposed every allowed minimal cut,
   among the messages and steps that the reported routes mention, and the scope's last step for a
   machine that they need after it.
+- If any suspects are allowed, untried and minimal cuts of the routes so far, `propose` gives the first
+  of those that you listed.
 - It only says `:survived` if every run succeeded, and no allowed faults, at any allowed steps, would
   cut all the reported routes.
 - It only reports a weakness for faults that it proposed and you reported as failed.
@@ -170,7 +226,7 @@ proved of the search itself, with every rule that it prunes by.
 It's proved that a `Scope` allows just the sets that its parts say, that it's refused just when its
 first step is after its last, and that a search with no scope allows every set within its limit.
 
-These are proved of `find_weakness`:
+These are proved of `find_weakness`, for any scope and any suspects:
 - It never runs a set that isn't allowed, or the same faults twice.
 - It returns a weakness just when a run failed, and gives that run's faults.
 - It only returns `:survived` if every run succeeded, and for any allowed faults, some run
@@ -186,13 +242,16 @@ The proofs are about the lineages that you report, and can't tell whether those 
 system. They also only cover calls that return. These are only tested:
 - That a search ends, how much work it does, and that it doesn't panic on a valid lineage.
 - That the weakness from `find_weakness` is a smallest allowed one, if no run was inconclusive.
+- That `find_weakness` takes your suspects in order, and only holds one back for a smaller candidate.
+- That a search with no suspects makes the same proposals, in the same order, as it did before searches
+  took suspects.
 - That the order in which a run makes its facts doesn't change the search.
-- That a crash is only proposed at a step that a reported outcome rests on, or at the scope's last
-  step if one rests on that machine after it.
+- That a crash, unless it's in a suspect, is only proposed at a step that a reported outcome rests on,
+  or at the scope's last step if one rests on that machine after it.
 - That a scope that rules nothing out doesn't change the order of the proposals.
 - That weaknesses are listed in the order that they were proposed, and the verdict gives the first.
 - Which reason `report` gives for a refusal, and how a verdict or a `BadScope` prints.
 - That fingerprints tell different facts apart. They're compared at run time, wherever a Fact is used.
 
 Whole searches are tested against brute force, on random systems of up to 18 messages and machine steps,
-with random scopes and with none.
+with random scopes and suspects, and with none.
