@@ -209,11 +209,10 @@ These are proved of a `Search`, for any scope, any suspects, lineages of any siz
 order:
 - Every proposal cuts all the routes reported so far, and has no fault that could be left out.
 - No proposal is over the limit or outside the scope, or has the same faults as an earlier one.
-- No candidate is missed. `propose` only returns none once it has proposed every allowed minimal cut,
-  among the messages and steps that the reported routes mention, and the scope's last step for a
-  machine that they need after it.
-- If any suspects are allowed, untried and minimal cuts of the routes so far, `propose` gives the first
-  of those that you listed.
+- No candidate is missed. `propose` only returns none once it has proposed every allowed set that still
+  cuts all the routes and has no fault to spare. For crashes, that's at the steps that the search has
+  recorded.
+- If any untried suspects are such sets, `propose` gives the first of them that you listed.
 - It only says `:survived` if every run succeeded, and no allowed faults, at any allowed steps, would
   cut all the reported routes.
 - It only reports a weakness for faults that it proposed and you reported as failed.
@@ -235,19 +234,25 @@ These are proved of `find_weakness`, for any scope and any suspects:
   those. It never returns `:unfinished`.
 - It only fails if your function does, or gives a lineage that `report` refuses.
 
-Stet proves those for each function that's passed in: here the demo's, the benchmark's and one in
-[proved.stet](proved.stet) that can answer each run in any way.
+Those hold however your function answers, since they're proved for one in [proved.stet](proved.stet)
+that can answer each run in any way.
 
 The proofs are about the lineages that you report, and can't tell whether those are true of your
-system. They also only cover calls that return. These are only tested:
+system. **So `:survived` doesn't prove that your suspects are mended.** Once a reported route gets past
+a set of faults, that set is never run, even if it would fail. A suspect's run can report such a route,
+and hide a weakness that a search with no suspects would find. To be sure of an old weakness, run your
+system with those faults yourself.
+
+The proofs also only cover calls that return. These are only tested:
 - That a search ends, how much work it does, and that it doesn't panic on a valid lineage.
 - That the weakness from `find_weakness` is a smallest allowed one, if no run was inconclusive.
 - That `find_weakness` takes your suspects in order, and only holds one back for a smaller candidate.
 - That a search with no suspects makes the same proposals, in the same order, as it did before searches
   took suspects.
 - That the order in which a run makes its facts doesn't change the search.
-- That a crash, unless it's in a suspect, is only proposed at a step that a reported outcome rests on,
-  or at the scope's last step if one rests on that machine after it.
+- Which steps the search records, and that it only crashes machines at those, except in your suspects.
+  They're the steps at which a reported outcome needs the machine, and the scope's last step if it's
+  needed after that.
 - That a scope that rules nothing out doesn't change the order of the proposals.
 - That weaknesses are listed in the order that they were proposed, and the verdict gives the first.
 - Which reason `report` gives for a refusal, and how a verdict or a `BadScope` prints.
