@@ -1,8 +1,7 @@
 # Notes
 
 ## Open questions about the spec
-- Should `find_weakness` try a suspect while a smaller candidate is untried? Suspects are meant to go first, but if that one failed, the search would stop at a weakness that may not be a smallest one, against rule 9. For now rule 9 wins, and the suspect waits. A `Search` that I drive has no such wait.
-- Should a suspect be run even if it breaks rule 1 or 2, as one does that loses a retry that no run has shown yet? For now those rules win, and the search doesn't change its own order to reach that retry sooner.
+None.
 
 ## What must always hold
 A set of faults is *allowed* if it's within both my scope and my limit. Only allowed sets are candidates. These rules hold for my suspects too.
@@ -16,6 +15,7 @@ A set of faults is *allowed* if it's within both my scope and my limit. Only all
 7. A Fact from another Lineage never stands in for a different fact: `report` refuses it, and Lineage's methods panic.
 8. No allowed candidate is missed, however the search saves time, and whatever suspects I give.
 9. If no run was inconclusive, the weakness from `find_weakness` is a smallest allowed one.
+10. Each of my suspects has either been proposed or is among a Search's `unproposed_suspects()`, and never both.
 
 ## Other rules
 - A fault is a lost message, or a machine that crashes at a step and stays down. There are no restarts, delays or partitions.
@@ -30,6 +30,7 @@ A set of faults is *allowed* if it's within both my scope and my limit. Only all
   - A suspect that isn't allowed, or that a reported route gets past, is skipped. That's no error, and it doesn't count as inconclusive or stand in the way of survived.
   - A suspect with a fault to spare waits until the reported routes need all its faults, which may be never. It's never trimmed, and it doesn't hold up the suspects after it.
   - In `find_weakness`, a suspect also waits while there's a smaller candidate, unless a run has been inconclusive.
+  - I can ask a Search at any time for the suspects that it hasn't proposed, whatever the reason, and asking changes nothing. They come in the order that I first listed them, each once, with their faults listed as a proposal's are. A pending suspect counts as proposed.
 - Routes of different runs aren't mixed. Only whole routes that one run reported count as known.
 - A proposal is minimal for the routes known when it's made. Later reports don't withdraw one that's pending.
 - A suspect's crashes are proposed at the steps that I gave. Any other crash is only proposed at a step of that machine that some reported outcome rests on, even if only by an alternative that could never hold. The one exception is the scope's last step, if an outcome rests on that machine after it. Crashes of one machine at two steps are different faults.
@@ -38,6 +39,7 @@ A set of faults is *allowed* if it's within both my scope and my limit. Only all
 - A failed or inconclusive set is never tried again, and while it still cuts every route, no set that contains it is proposed. So a caller with flaky runs retries before reporting.
 - A Fact from another Lineage is accepted if this one has the same fact in the same position, as a copy of a Lineage does.
 - Lineages can't be merged, and callers can't compare Facts.
+- The package gives faults no form for saving.
 - `propose` has no limit on its work. But these searches take two seconds at most in a built program:
   - A replicated log with any minority as the limit, on 5 machines with 1,000 entries, 7 with 50 or 9 with 10. Its copies may need acknowledgements, and each entry may rest on the one before.
   - A log of 5 machines and 200 entries, with limit 3. Also a whole Search of it with limit 2, if one entry has no copy to spare.
