@@ -360,6 +360,20 @@ fn Circuit.due(
   })
 }
 
+// The first listing of each untried suspect, with its lost messages and then its crashes by name.
+fn left_to_run(suspects: [List<Fault>], tried: [List<Fault>]) -> List<List<Fault>> {
+  var left = List<List<Fault>>()
+  for faults in suspects {
+    if model.includes(tried, faults) or model.includes(left, faults) { continue }
+    left.push(Set.of(faults).keys().sorted_by(fault => match fault {
+      :lose(name) => (0, copy name, 0)
+      :crash(name, step) => (1, copy name, step)
+    }))
+  }
+
+  left
+}
+
 test "each suspect is proposed as soon as it can be, and no candidate is missed" (seed: u64) {
   var rng = random.new(seed)
   circuit = Circuit.random_of_any_kind(edit rng)
@@ -371,6 +385,7 @@ test "each suspect is proposed as soon as it can be, and no candidate is missed"
   var known = Circuit { gates: circuit.gates, goals: [] }
   var candidates = known.candidates(limit, promise)
   loop {
+    expect search.unproposed_suspects() == left_to_run(suspects, tried)
     if running.is_empty() or rng.below(3) > 0 {
       proposal = search.propose()
       if known.due(suspects, tried, limit, promise).first() is some(suspect) {

@@ -354,6 +354,34 @@ pub fn Search.weaknesses(self) -> List<List<Fault>> {
   @trials_with(:failed)
 }
 
+// The suspects that haven't been proposed, whatever the reason, in the order that they were first
+// listed. No verdict shows that a run with one of these would succeed.
+pub fn Search.unproposed_suspects(self) -> List<List<Fault>> {
+  // Each suspect has either been proposed, in some order of its faults, or is listed. Never both.
+  claim every suspect in @suspects { result.has(suspect) != is_proposed(suspect, @trials) }
+  claim every faults in result { @suspects.has(faults) and is_normal(faults) }
+  claim are_in_first_order(result, @suspects)
+
+  var unproposed = Set<List<Fault>>()
+  for at, suspect in @suspects {
+    invariant every faults: List<Fault> {
+      unproposed.has(faults) == (@suspects[..at].has(faults) and not @trials.has(faults))
+    }
+
+    invariant are_in_first_order(unproposed.keys(), @suspects)
+
+    if not @trials.has(suspect) { unproposed.add(suspect) }
+  }
+
+  prove every suspect in @suspects {
+    every tried, _ in @trials { are_same_set(tried, suspect) == (tried == suspect) }
+  } by {
+    one_list_for_each_set(tried, suspect)
+  }
+
+  unproposed.keys()
+}
+
 // Says what the search has shown so far. Of several weaknesses, it gives the first.
 pub fn Search.verdict(self) -> Verdict {
   claim (result is :weakness(_)) == any _, status in @trials { status is :failed }
@@ -416,6 +444,15 @@ spec fn Outcome.is_possible_with(self, faults: [Fault]) -> Bool {
 
 spec fn is_proposed(faults: [Fault], trials: Map<List<Fault>, Status>) -> Bool {
   any tried, _ in trials { are_same_set(tried, faults) }
+}
+
+// The sets are in the order of their first places in the list, so none of them comes twice.
+spec fn are_in_first_order(sets: [List<Fault>], listed: [List<Fault>]) -> Bool {
+  every later in 0..sets.size {
+    every earlier in 0..later {
+      (listed.find(sets[earlier]) else listed.size) < (listed.find(sets[later]) else listed.size)
+    }
+  }
 }
 
 spec fn Search.has_ahead(self, faults: [Fault]) -> Bool {

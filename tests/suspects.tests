@@ -192,3 +192,69 @@ test "after an inconclusive run, a suspect doesn't wait for smaller candidates" 
 
   expect "{tried}" == "[[], [lose hop 1], [lose hop 0], [lose hop 1, lose resend 1]]"
 }
+
+// The backup only takes over if the primary is down from the start.
+fn serve_half_mended(faults: [Fault]) -> Outcome {
+  var lineage = Lineage()
+  served = lineage.machine(if faults.has(:crash("primary", 0)) { "backup" } else { "primary" }, 1)
+  outcome_of(lineage, served, faults)
+}
+
+const early_crash: List<Fault> = [:crash("primary", 0)]
+const late_crash: List<Fault> = [:crash("primary", 1)]
+
+test "a suspect that another one's run hid is listed as not proposed" {
+  search = whole_search(Search(1, suspects: [early_crash, late_crash]), serve_half_mended)
+  expect search.verdict() == :survived and search.trials.size == 2
+  expect search.unproposed_suspects() == [late_crash]
+  expect serve_half_mended(late_crash) is :failed
+}
+
+test "no suspect is listed if each was proposed, or there were none" {
+  (suspects, runs) = each<(List<List<Fault>>, Int)>(([late_crash, early_crash], 3), ([], 2))
+  search = whole_search(Search(1, suspects: suspects), serve_half_mended)
+  expect search.verdict() == :weakness(late_crash) and search.trials.size == runs
+  expect search.unproposed_suspects().is_empty()
+}
+
+fn send_main_and_spare(faults: [Fault]) -> Outcome {
+  var lineage = Lineage()
+  sent = lineage.any_of([lineage.message("main"), lineage.message("spare")])
+  saved = lineage.all_of([lineage.machine("database"), sent])
+  outcome_of(lineage, saved, faults)
+}
+
+const six_suspects: List<List<Fault>> = [
+  [:crash("database", 0), :lose("main")],
+  [:lose("spare"), :lose("main")],
+  [:lose("spare")],
+  [:lose("main"), :crash("database", 0), :lose("main")],
+  [],
+  [:crash("database", 0)],
+]
+
+test "a suspect is listed once, until it's pending" {
+  var search = Search(2, suspects: six_suspects)
+  expect "{search.unproposed_suspects()}"
+    == "[[lose main, crash database at step 0], [lose main, lose spare], [lose spare], [], "
+      + "[crash database at step 0]]"
+
+  expect search.propose() == []
+  search.report([], send_main_and_spare([]))
+  second = search.propose() else panic("there's a cut")
+  expect "{search.unproposed_suspects()}"
+    == "[[lose main, crash database at step 0], [lose spare], [crash database at step 0]]"
+
+  search.report(second, send_main_and_spare(second))
+  search = whole_search(search, send_main_and_spare)
+  expect search.trials.size == 3
+  expect "{search.unproposed_suspects()}" == "[[lose main, crash database at step 0], [lose spare]]"
+}
+
+test "a suspect that the scope rules out is listed too" {
+  scope = Scope(protected_machines: ["database"])
+  search = whole_search(Search(2, scope, six_suspects), send_main_and_spare)
+  expect search.trials.size == 2
+  expect "{search.unproposed_suspects()}"
+    == "[[lose main, crash database at step 0], [lose spare], [crash database at step 0]]"
+}
