@@ -135,6 +135,35 @@ every set that was proposed, and how its run went.
   smallest one. That wait ends if a run is inconclusive. **To try a large suspect at once, drive a
   `Search`.**
 
+### Run the rest yourself
+
+A Search's `unproposed_suspects()` lists the suspects that it hasn't proposed, whatever the reason. They
+come in the order that you first listed them, each once, with their faults listed as a proposal's are.
+A pending suspect counts as proposed. You can ask at any time, and that changes nothing. Here it shows
+that a mend is only half done, though the verdict is `:survived`.
+
+```stet
+import scope/faultline { Fault, Lineage, Outcome }
+
+// A backup takes over if the primary is down from step 0, but not if it dies at step 1.
+fn run_half_mended(faults: [Fault]) -> Outcome {
+  var lineage = Lineage()
+  served = lineage.machine(if faults.has(:crash("primary", 0)) { "backup" } else { "primary" }, 1)
+  if lineage.survives(served, faults) { :succeeded(lineage, served) } else { :failed }
+}
+
+fn main() {
+  var search = faultline.Search(1, suspects: [[:crash("primary", 0)], [:crash("primary", 1)]])
+  while search.propose() is some(faults) { search.report(faults, run_half_mended(faults)) }
+  Console.print("{search.verdict()}")  // survived
+
+  for faults in search.unproposed_suspects() {
+    if run_half_mended(faults) is :failed { Console.print("{faults} still fails") }
+    // [crash primary at step 1] still fails
+  }
+}
+```
+
 ## Describe a run
 
 | A `Lineage` gives you the fact that | It's cut by |
@@ -213,6 +242,8 @@ order:
   cuts all the routes and has no fault to spare. For crashes, that's at the steps that the search has
   recorded.
 - If any untried suspects are such sets, `propose` gives the first of them that you listed.
+- Each suspect has either been proposed or is among `unproposed_suspects()`, and never both. That list
+  has nothing else, and has each once, in the order that you first listed them.
 - It only says `:survived` if every run succeeded, and no allowed faults, at any allowed steps, would
   cut all the reported routes.
 - It only reports a weakness for faults that it proposed and you reported as failed.
@@ -240,8 +271,8 @@ that can answer each run in any way.
 The proofs are about the lineages that you report, and can't tell whether those are true of your
 system. **So `:survived` doesn't prove that your suspects are mended.** Once a reported route gets past
 a set of faults, that set is never run, even if it would fail. A suspect's run can report such a route,
-and hide a weakness that a search with no suspects would find. To be sure of an old weakness, run your
-system with those faults yourself.
+and hide a weakness that a search with no suspects would find. To be sure of your old weaknesses, drive
+a `Search`, and run your system yourself with each of its `unproposed_suspects()`.
 
 The proofs also only cover calls that return. These are only tested:
 - That a search ends, how much work it does, and that it doesn't panic on a valid lineage.
