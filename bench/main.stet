@@ -2,6 +2,7 @@
 // crashes and on losses, `quorum 21 11 5 5`.
 
 import faultline { Fact, Fault, Lineage, Outcome, Scope }
+import ./live_logs { LiveLog }
 
 // A whole search goes on past the first weakness.
 table Shape      | is_whole_search: Bool {
@@ -16,6 +17,8 @@ table Shape      | is_whole_search: Bool {
   log9           | false
   weak_log       | true
   retried_log    | false
+  standby        | false
+  standby5       | false
 }
 
 fn main() -> u8 {
@@ -81,6 +84,8 @@ fn run(shape: Shape, size: Size, faults: [Fault]) -> Outcome {
     :log9 => replicated_log(9, size, edit lineage)
     :weak_log => replicated_log(5, size, edit lineage, weak_entry: size * 3 / 4)
     :retried_log => replicated_log(5, size, edit lineage, is_retried: true)
+    :standby => return LiveLog { machines: 3, entries: size, clusters: 2 }.run(faults)
+    :standby5 => return LiveLog { machines: 5, entries: size, clusters: 2 }.run(faults)
   }
 
   if lineage.survives(outcome, faults) { :succeeded(lineage, outcome) } else { :failed }
