@@ -1,4 +1,5 @@
 import random
+import ./bench/live_logs { LiveLog }
 import ./lineage { Fact, Lineage }
 import ./model { Formula, Route }
 import ./scope { Scope }
@@ -126,21 +127,27 @@ test "the work follows the candidates, and not the sets that contain one" (seed:
   }
 }
 
-// Whether the whole search looks at no more than this many sets of faults.
-fn Cuts.ends_within(edit self, sets: Int, routes: Routes) -> Bool {
-  var seen = 0
-  while seen <= sets {
+// Does what `next` does, but counts off each set of faults that it looks at, and gives up below 0.
+fn Cuts.next_within(edit self, edit sets_left: Int, routes: Routes) -> List<Fault>? {
+  while sets_left >= 0 {
     match @progress {
       :arrived => {
-        seen += 1
-        _ = @visit(routes)
+        sets_left -= 1
+        if @visit(routes) is some(cut) { return cut }
       }
       :visited => @move_on()
-      :swept => if not @begin_sweep(routes) { return true }
+      :swept => if not @begin_sweep(routes) { return none }
     }
   }
 
-  false
+  none
+}
+
+// Whether the whole search looks at no more than this many sets of faults.
+fn Cuts.ends_within(edit self, sets: Int, routes: Routes) -> Bool {
+  var sets_left = sets
+  while @next_within(edit sets_left, routes) is not none {}
+  sets_left >= 0
 }
 
 fn Routes.learn_log(edit self, log: ReplicatedLog) {
@@ -250,4 +257,39 @@ test "a mesh isn't searched if it has more routes than the one cap that matters"
   var routes = Routes(scope), cuts = Cuts(1 << 56)
   routes.learn_mesh(30)
   expect cuts.ends_within(100, routes)
+}
+
+// Searches a log up to its first weakness, and returns the size of that. It may only look at so
+// many sets of faults, and make so many runs.
+fn search_within(log: LiveLog, limit: Size, scope: Scope, sets: Int, runs: Int) -> Size? {
+  var routes = Routes(scope), cuts = Cuts(limit), sets_left = sets, runs_left = runs
+  loop {
+    found = cuts.next_within(edit sets_left, routes)
+    expect sets_left >= 0
+    cut = try found
+    runs_left -= 1
+    expect runs_left >= 0
+    :succeeded(run, outcome) = log.run(cut) else return cut.size
+    routes.learn(run, outcome)
+  }
+}
+
+fn random_live_log(machines: Size, edit rng: random.Rng) -> LiveLog {
+  LiveLog {
+    machines,
+    entries: 4 + rng.below(40),
+    has_acks: rng.below(2) == 0,
+    lists_newest_first: rng.below(2) == 0,
+    has_scrambled_names: rng.below(2) == 0,
+  }
+}
+
+test "the work on a log with standbys doesn't grow with its entries" (seed: u64) {
+  var rng = random.new(seed)
+  (majority, clusters) = (1 + rng.below(3), 2 + rng.below(2))
+  log = LiveLog { ..random_live_log(2 * majority - 1, edit rng), clusters }
+  needed = clusters * majority
+  limit = needed - rng.below(2)
+  found = search_within(log, limit, Scope.unrestricted(), 70 * clusters * limit, clusters + 1)
+  expect found == if limit == needed { needed } else { none }
 }
