@@ -284,6 +284,17 @@ fn random_live_log(machines: Size, edit rng: random.Rng) -> LiveLog {
   }
 }
 
+test "logs that share nothing aren't searched unless the limit covers them all" {
+  log = LiveLog { machines: 3, entries: 20, clusters: 2 }
+  var routes = Routes(), cuts = Cuts(3)
+  for faults in [List<Fault>(), [:crash("0.0", 0), :crash("0.1", 0)]] {
+    :succeeded(run, outcome) = log.run(faults) else panic("the standby is intact")
+    routes.learn(run, outcome)
+  }
+
+  expect cuts.ends_within(5, routes)
+}
+
 test "the work on a log with standbys doesn't grow with its entries" (seed: u64) {
   var rng = random.new(seed)
   (majority, clusters) = (1 + rng.below(3), 2 + rng.below(2))

@@ -88,8 +88,8 @@ pub fn mark_faults_that_matter(
   is_useful
 }
 
-// Marks the nodes that have fallen already, or that no faults within the budget would cut. It
-// returns none if it finds no node that's over the budget.
+// Marks the nodes that have fallen already, or that no cut within the budget takes down. It
+// returns none if it finds nothing that's over the budget.
 fn settled_nodes(routes: Routes, standing: [Bool], is_allowed: [Bool], budget: Int) -> List<Bool>? {
   proved require has_route(routes, standing)
   claim every cut: List<Fault> {
@@ -154,7 +154,46 @@ fn settled_nodes(routes: Routes, standing: [Bool], is_allowed: [Bool], budget: I
     }
   }
 
+  if are_outcomes_too_dear(routes, standing, prices, is_settled, budget, edit overlaps) {
+    return List.filled(nodes.size, true)
+  }
+
   if is_any_too_dear { is_settled } else { none }
+}
+
+// A cut has to take down the outcomes of all the runs, so their prices can add up too.
+fn are_outcomes_too_dear(
+  routes: Routes,
+  standing: [Bool],
+  prices: [Price?],
+  is_settled: [Bool],
+  budget: Int,
+  edit overlaps: Overlaps,
+) -> Bool {
+  proved require overlaps.is_for(routes.graph.nodes) and are_unpriced(is_settled, prices)
+  proved require prices.size == routes.graph.nodes.size
+  claim every cut: List<Fault> {
+    if result
+        and routes.are_cut_by(cut)
+        and pays_prices(cut, routes.graph.nodes, standing, prices, prices.size) {
+      count_threats(cut, routes.graph.nodes, standing) > budget
+    }
+  }
+
+  nodes = routes.graph.nodes
+  outcomes = routes.outcomes.filter(outcome => standing[outcome])
+  if outcomes.sum(outcome => prices[outcome] else 0) <= budget { return false }
+  if overlaps.may_be_among(outcomes, nodes, is_settled, nodes.size) { return false }
+
+  prove every cut: List<Fault> {
+    if routes.are_cut_by(cut) and pays_prices(cut, nodes, standing, prices, prices.size) {
+      outcomes.sum(outcome => share_at(prices, outcome)) <= count_threats(cut, nodes, standing)
+    }
+  } by {
+    threats_pay_for_all(cut, nodes, standing, prices, is_settled, overlaps, outcomes)
+  }
+
+  true
 }
 
 // The prices of a node's parts only add up if no fault could help to cut two of them. It's none if

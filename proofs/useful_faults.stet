@@ -200,6 +200,42 @@ proof fn helpers_add_up(
   )
 }
 
+proof fn threats_pay_for_all(
+  cut: [Fault],
+  nodes: [Node],
+  standing: [Bool],
+  prices: [Price?],
+  is_settled: [Bool],
+  overlaps: Overlaps,
+  parts: [Size],
+) {
+  require overlaps.is_for(nodes), overlaps.separates(parts, nodes, is_settled)
+  require are_unpriced(is_settled, prices), pays_prices(cut, nodes, standing, prices, prices.size)
+  require every part in parts {
+    part < prices.size and is_taken_down(nodes, standing, cut, part)
+  }
+
+  claim parts.sum(part => share_at(prices, part)) <= count_threats(cut, nodes, standing)
+
+  prove every fault in cut {
+    parts.count(part => helps(fault, cut, nodes, standing, part))
+      <= Int(is_threat(fault, nodes, standing))
+  } by {
+    helps_one_part_at_most(fault, cut, nodes, standing, is_settled, overlaps, prices.size, parts)
+    if parts.first_where(part => helps(fault, cut, nodes, standing, part)) is some(helped) {
+      helper_is_a_threat(fault, cut, nodes, standing, helped)
+    }
+  }
+
+  sum_by_rows_or_columns(
+    cut,
+    parts,
+    (fault, part) => Int(helps(fault, cut, nodes, standing, part)),
+    fault => parts.count(part => helps(fault, cut, nodes, standing, part)),
+    part => count_helpers(cut, nodes, standing, part),
+  )
+}
+
 proof fn pays_for_parts(
   cut: [Fault],
   nodes: [Node],
