@@ -44,6 +44,30 @@ pub fn mark_faults_within_caps(
     }
   }
 
+  is_settled = settled_within_caps(routes, standing, is_allowed, edit budget)
+    else return List.filled(standing.size, false)
+
+  mark_faults_that_matter(routes, standing, is_settled, is_allowed)
+}
+
+// Marks the nodes that have fallen already, or that no faults within the budget would cut. It
+// returns none if no such faults would cut every route.
+pub fn settled_within_caps(
+  routes: Routes,
+  standing: [Bool],
+  is_allowed: [Bool],
+  edit budget: Budget,
+) -> List<Bool>? {
+  proved require has_route(routes, standing)
+  claim budget.follows(old budget)
+  claim every cut: List<Fault> {
+    if is_allowed_cut(cut, routes, standing, is_allowed)
+        and fits(cut, routes.graph.nodes, standing, budget) {
+      result is some(is_settled)
+        and leaves_alone(cut, routes.graph.nodes, standing, is_settled, standing.size)
+    }
+  }
+
   nodes = routes.graph.nodes
   first_crashes = earliest_crashes(nodes, is_allowed)
   var costs = List<Costs>(), is_settled = List.filled(nodes.size, true)
@@ -104,8 +128,7 @@ pub fn mark_faults_within_caps(
     edit overlaps,
     edit budget,
   )
-  if whole.is_empty() { return List.filled(nodes.size, false) }
-  mark_faults_that_matter(routes, standing, is_settled, is_allowed)
+  if whole.is_empty() { none } else { is_settled }
 }
 
 // The costs of the parts only add up if no fault could help to cut two of them.

@@ -16,6 +16,9 @@ pub data Budget {
   is_too_small: Bool = false,
 }
 
+// A kind that has no room isn't allowed at all, and one with room for the whole total is free.
+pub fn Budget.is_capped(self) -> Bool { 0 < @room.crashes < @total or 0 < @room.losses < @total }
+
 // The costs of a fact that can't be cut.
 pub fn Costs.new() -> Costs { Costs {} }
 

@@ -13,6 +13,7 @@ import ./bounds
 import ./candidates { candidate_crashes_a_machine_once, candidate_has_no_smaller_cut, is_candidate }
 import ./caps { mark_faults_within_caps }
 import ./costs { Budget }
+import ./dead_ends { is_fitting_cut, is_over_budget }
 import ./fault_sets { are_same_set }
 import ./kind_bounds { is_over_a_cap }
 import ./lineage { Fault, Node, holds }
@@ -27,6 +28,10 @@ import ./threats {
 }
 import ./useful_faults { mark_useful_faults }
 
+// A check for a dead end takes as long as a few points of a sweep do. Making it wait for this many
+// keeps the checks that fail to a small part of the time. It only affects speed.
+const points_per_check = 64
+
 pub type Cuts {
   pub readonly limit: Size,
   // The most faults that this sweep puts together.
@@ -37,6 +42,8 @@ pub type Cuts {
   needs_more_faults: Bool = false,
   path: List<Choice> = [],
   progress: Progress = :arrived,
+  // How many points have been visited or dropped.
+  points: Size = 0,
   // The cuts found so far. They're forgotten after a sweep during which a route was learned.
   small_cuts: SmallCuts = SmallCuts(),
 }
@@ -51,7 +58,14 @@ type Progress = arrived | visited | swept
 type Finding = cut(List<Fault>) | no_cut | needs_more_faults | options(List<Size>, Bool)
 
 // The options before `at` are ruled out further down, so a sweep reaches no set twice.
-type Choice { options: List<Size>, at: Size = 0 }
+type Choice {
+  options: List<Size>,
+  at: Size = 0,
+  // The count of points when this choice was made.
+  first_point: Size,
+  // How many points have to be below it before the rest of it is checked for a dead end.
+  next_check: Int = points_per_check,
+}
 
 pub fn Cuts.new(limit: Size) -> Cuts {
   claim result.limit == limit and result.routes_size == 0
@@ -93,7 +107,10 @@ pub fn Cuts.next(edit self, routes: Routes) -> List<Fault>? {
 
     match @progress {
       :arrived => if @visit(routes) is some(cut) { return cut }
-      :visited => @move_on()
+      :visited => {
+        @drop_dead_end(routes)
+        @move_on()
+      }
       :swept => if not @begin_sweep(routes) { return none }
     }
   }
@@ -135,6 +152,7 @@ fn Cuts.visit(edit self, routes: Routes) -> List<Fault>? {
   }
 
   @progress = :visited
+  @points += 1
   match @look_below(routes) {
     :cut(faults) => {
       @small_cuts.add(@chosen_leaves())
@@ -145,7 +163,7 @@ fn Cuts.visit(edit self, routes: Routes) -> List<Fault>? {
     :options(options, is_any_left_out) => {
       if is_any_left_out { @needs_more_faults = true }
       latest = @chosen_leaves().last()
-      @path.push(Choice { options: @small_cuts.in_order(options, latest) })
+      @path.push(Choice { options: @small_cuts.in_order(options, latest), first_point: @points })
       @progress = :arrived
     }
   }
@@ -212,10 +230,8 @@ fn Cuts.look_below(self, routes: Routes) -> Finding {
   }
 
   spare = @size - faults.size
-
-  // A kind that has no room isn't allowed at all, and one with room for every spare fault is free.
-  is_capped = 0 < room.crashes < spare or 0 < room.losses < spare
   var budget = Budget { room, total: spare }
+  is_capped = budget.is_capped()
   is_useful = if is_capped {
     mark_faults_within_caps(routes, standing, is_allowed, edit budget)
   } else {
@@ -261,6 +277,68 @@ fn Cuts.chosen_faults(self, nodes: [Node]) -> List<Fault> {
   faults = sorted.map(leaf => fault_at(nodes[leaf]))
   prove every at, fault in faults { is_leaf_of(fault, nodes, sorted[at]) }
   faults
+}
+
+// Drops the rest of the latest choice if that leads to no cut, as it may not once more routes are
+// known. A long log has thousands of options, so this is asked again each time the work doubles.
+fn Cuts.drop_dead_end(edit self, routes: Routes) {
+  claim @limit == old @limit and @routes_size == old @routes_size and @progress == old @progress
+  claim every cut: List<Fault> {
+    if (old self).owes(cut, routes) { @has_ahead(cut, routes) }
+  }
+
+  // The options may still lead to larger cuts, so a larger sweep has to be due already.
+  if not @needs_more_faults { return }
+  var choice = @path.pop() else return
+  points_below = @points - choice.first_point
+  untried = choice.options.size - choice.at - 1
+  if untried > 0 and points_below >= choice.next_check {
+    choice.next_check = 2 * points_below
+    if @is_dead_end_without(choice.options[..choice.at + 1], routes) {
+      choice.options.truncate(choice.at + 1)
+      @points += untried
+    }
+  }
+
+  @path.push(choice)
+}
+
+// Whether it finds that each candidate of this sweep, below this point, has one of those leaves.
+fn Cuts.is_dead_end_without(self, tried: [Size], routes: Routes) -> Bool {
+  claim every cut: List<Fault> {
+    if result and @is_above(cut, routes) and cut.size <= @size {
+      any leaf in tried { is_among(cut, routes.graph.nodes, leaf) }
+    }
+  }
+
+  nodes = routes.graph.nodes
+  faults = @chosen_faults(nodes)
+  standing = routes.graph.standing(faults)
+  if not routes.outcomes.any(outcome => standing[outcome]) { return false }
+
+  budget = Budget { room: routes.scope.room_after(faults), total: @size - faults.size }
+  var is_allowed = @allowed_faults(routes, faults, budget.room)
+  prove every cut: List<Fault> {
+    if @is_above(cut, routes) and cut.size <= @size {
+      is_fitting_cut(cut, routes, standing, is_allowed, budget)
+    }
+  } by {
+    threats_come_on_top(routes, faults, standing, cut)
+    threats_of_kind_come_on_top(:crash, nodes, faults, standing, cut)
+    threats_of_kind_come_on_top(:loss, nodes, faults, standing, cut)
+    rest_is_allowed(routes, @path, faults, budget.room, standing, is_allowed, cut)
+  }
+
+  spec before = is_allowed
+  for at, leaf in tried {
+    invariant every other in 0..before.size {
+      is_allowed[other] == (before[other] and not tried[..at].has(other))
+    }
+
+    is_allowed[leaf] = false
+  }
+
+  is_over_budget(routes, standing, is_allowed, budget)
 }
 
 fn Cuts.move_on(edit self) {

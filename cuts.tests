@@ -135,7 +135,10 @@ fn Cuts.next_within(edit self, edit sets_left: Int, routes: Routes) -> List<Faul
         sets_left -= 1
         if @visit(routes) is some(cut) { return cut }
       }
-      :visited => @move_on()
+      :visited => {
+        @drop_dead_end(routes)
+        @move_on()
+      }
       :swept => if not @begin_sweep(routes) { return none }
     }
   }

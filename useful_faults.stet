@@ -90,7 +90,12 @@ pub fn mark_faults_that_matter(
 
 // Marks the nodes that have fallen already, or that no cut within the budget takes down. It
 // returns none if it finds nothing that's over the budget.
-fn settled_nodes(routes: Routes, standing: [Bool], is_allowed: [Bool], budget: Int) -> List<Bool>? {
+pub fn settled_nodes(
+  routes: Routes,
+  standing: [Bool],
+  is_allowed: [Bool],
+  budget: Int,
+) -> List<Bool>? {
   proved require has_route(routes, standing)
   claim every cut: List<Fault> {
     if result is some(is_settled) and is_affordable(cut, routes, standing, is_allowed, budget) {
