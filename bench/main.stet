@@ -19,6 +19,14 @@ table Shape      | is_whole_search: Bool {
   retried_log    | false
   standby        | false
   standby5       | false
+  majority | false
+  majority7 | false
+  majority9 | false
+  leader | false
+  leader7 | false
+  leader9 | false
+  sends | false
+  stepped_sends | false
 }
 
 fn main() -> u8 {
@@ -86,9 +94,23 @@ fn run(shape: Shape, size: Size, faults: [Fault]) -> Outcome {
     :retried_log => replicated_log(5, size, edit lineage, is_retried: true)
     :standby => return LiveLog { machines: 3, entries: size, clusters: 2 }.run(faults)
     :standby5 => return LiveLog { machines: 5, entries: size, clusters: 2 }.run(faults)
+    :majority => return majority_log(5, size).run(faults)
+    :majority7 => return majority_log(7, size).run(faults)
+    :majority9 => return majority_log(9, size).run(faults)
+    :leader => return LiveLog { machines: 5, entries: size, has_leader: true }.run(faults)
+    :leader7 => return LiveLog { machines: 7, entries: size, has_leader: true }.run(faults)
+    :leader9 => return LiveLog { machines: 9, entries: size, has_leader: true }.run(faults)
+    :sends | :stepped_sends => {
+      has_step_per_send = shape is :stepped_sends
+      return LiveLog { machines: 5, entries: size, sends: 3, has_step_per_send }.run(faults)
+    }
   }
 
   if lineage.survives(outcome, faults) { :succeeded(lineage, outcome) } else { :failed }
+}
+
+fn majority_log(machines: Size, entries: Size) -> LiveLog {
+  LiveLog { machines, entries, stops_at_majority: true }
 }
 
 // Each hop is retried until it gets through, so every set of losses reveals a new route.

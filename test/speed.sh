@@ -32,3 +32,15 @@ check "standby 1000 3" "survived, after 2 runs"
 check "standby 1000 4" "4 faults broke it, after 3 runs"
 check "standby5 100 5" "survived, after 2 runs"
 check "standby5 100 6" "6 faults broke it, after 3 runs"
+check "majority 1000 2" "survived, after 10 runs"
+check "majority7 50 3" "survived, after 35 runs"
+check "majority9 10 4" "survived, after 126 runs"
+check "majority 200 3" "3 faults broke it, after 11 runs"
+check "leader 1000 2" "survived, after 3 runs"
+check "leader7 50 3" "survived, after 4 runs"
+check "leader9 10 4" "survived, after 5 runs"
+check "leader 200 3" "3 faults broke it, after 4 runs"
+check "sends 100 4 2 2" "survived, after 1 runs"
+check "sends 100 5 2 3" "5 faults broke it, after 2 runs"
+check "stepped_sends 100 4 2 2" "survived, after 1 runs"
+check "stepped_sends 100 5 2 3" "5 faults broke it, after 2 runs"

@@ -19,3 +19,37 @@ test "a log with a standby survives unless both clusters lose a majority" {
   (verdict, runs) = search(log, machines + 1)
   expect verdict is :weakness(faults) and faults.size == machines + 1 and runs == 3
 }
+
+// Either a run reports only the majority that it waited for, or the log has a leader.
+fn each_changing_log(machines: Size, entries: Size) -> LiveLog {
+  has_leader = each(false, true)
+  LiveLog { machines, entries, stops_at_majority: not has_leader, has_leader }
+}
+
+test "a log whose majority or leader changes survives the loss of any minority" {
+  set_time_limit(120s)
+  (machines, entries) = each((5, 1000), (7, 50), (9, 10))
+  expect search(each_changing_log(machines, entries), machines / 2).0 == :survived
+}
+
+test "three faults break a log of five machines whose majority or leader changes" {
+  expect search(each_changing_log(5, 200), 3).0 is :weakness(faults) and faults.size == 3
+}
+
+fn each_retried_log() -> LiveLog {
+  LiveLog { machines: 5, entries: 100, sends: 3, has_step_per_send: each(false, true) }
+}
+
+test "a log whose retries each name their receiver survives two crashes and two losses" {
+  expect search(each_retried_log(), 4, Scope(max_crashes: 2, max_losses: 2)) == (:survived, 1)
+}
+
+test "two crashes and the three sends of one copy break a log whose retries name their receiver" {
+  (verdict, runs) = search(each_retried_log(), 5, Scope(max_crashes: 2, max_losses: 3))
+  expect runs == 2
+  :weakness([:lose(first), :lose(second), :lose(third), :crash(_, _), :crash(_, _)]) =
+    verdict else panic("{verdict} isn't three losses and two crashes")
+
+  lost_copy = first.trim_suffix("#0")
+  expect second == "{lost_copy}#1" and third == "{lost_copy}#2"
+}
