@@ -307,3 +307,22 @@ test "the work on a log with standbys doesn't grow with its entries" (seed: u64)
   found = search_within(log, limit, Scope.unrestricted(), 70 * clusters * limit, clusters + 1)
   expect found == if limit == needed { needed } else { none }
 }
+
+test "the work on a log doesn't grow with its entries, however it shares machines" (seed: u64) {
+  var rng = random.new(seed)
+  log = LiveLog {
+    ..random_live_log(3, edit rng),
+    stops_at_majority: rng.below(2) == 0,
+    has_leader: rng.below(2) == 0,
+    sends: 1 + rng.below(3),
+    has_step_per_send: rng.below(2) == 0,
+  }
+
+  // It takes two crashes, or else one crash and all the sends of another copy.
+  (scope, needed) = each((Scope.unrestricted(), 2), (Scope(max_crashes: 1), 1 + log.sends))
+  limit = needed - rng.below(2)
+
+  // A run for each of the three majorities is enough, and one more for the weakness.
+  found = search_within(log, limit, scope, 1000, 4)
+  expect found == if limit == needed { needed } else { none }
+}
