@@ -272,7 +272,7 @@ pub fn knock_out(nodes: [Node], leaves: [Size], edit standing: List<Bool>) {
 }
 
 // Counts how often each standing node is used on the way to a standing outcome.
-fn count_uses(routes: Routes, standing: [Bool]) -> List<Int> {
+pub fn count_uses(routes: Routes, standing: [Bool]) -> List<Int> {
   proved require standing.size == routes.graph.nodes.size
   claim are_uses_from(routes, standing, result, 0)
   claim every weights: Weights {
@@ -329,7 +329,7 @@ fn add_uses(used: [Size], standing: [Bool], edit uses: List<Int>) {
   }
 }
 
-fn count_machine_uses(nodes: [Node], uses: [Int]) -> Map<Text, Int> {
+pub fn count_machine_uses(nodes: [Node], uses: [Int]) -> Map<Text, Int> {
   claim every name: Text {
     (result.get(name) else 0) == uses_of_machine(nodes, uses, name, nodes.size)
   }

@@ -3,7 +3,7 @@
 
 part proofs/costs
 
-import ./scope { Tally }
+import ./scope { Kind, Tally }
 
 // For each number of crashes, the fewest losses that are enough along with them.
 pub type Costs { fewest_losses: List<Int?> = [] }
@@ -18,6 +18,17 @@ pub data Budget {
 
 // A kind that has no room isn't allowed at all, and one with room for the whole total is free.
 pub fn Budget.is_capped(self) -> Bool { 0 < @room.crashes < @total or 0 < @room.losses < @total }
+
+pub fn Budget.room_for(self, kind: Kind) -> Int {
+  if kind is :crash { @room.crashes } else { @room.losses }
+}
+
+// What's left after one fault of this kind.
+pub fn Budget.after(self, kind: Kind) -> Budget {
+  crashes = @room.crashes - Int(kind is :crash)
+  losses = @room.losses - Int(kind is :loss)
+  Budget { room: Tally { crashes, losses }, total: @total - 1 }
+}
 
 // The costs of a fact that can't be cut.
 pub fn Costs.new() -> Costs { Costs {} }

@@ -13,7 +13,7 @@ import ./bounds
 import ./candidates { candidate_crashes_a_machine_once, candidate_has_no_smaller_cut, is_candidate }
 import ./caps { mark_faults_within_caps }
 import ./costs { Budget }
-import ./dead_ends { is_fitting_cut, is_over_budget }
+import ./dead_ends { is_dead_end, is_fitting_cut }
 import ./fault_sets { are_same_set }
 import ./kind_bounds { is_over_a_cap }
 import ./lineage { Fault, Node, holds }
@@ -28,8 +28,8 @@ import ./threats {
 }
 import ./useful_faults { mark_useful_faults }
 
-// A check for a dead end takes as long as a few points of a sweep do. Making it wait for this many
-// keeps the checks that fail to a small part of the time. It only affects speed.
+// A check for a dead end takes as long as a few points of a sweep do, and so does each split in it.
+// Allowing one for this many points keeps those that fail cheap. It only affects speed.
 const points_per_check = 64
 
 pub type Cuts {
@@ -294,7 +294,8 @@ fn Cuts.drop_dead_end(edit self, routes: Routes) {
   untried = choice.options.size - choice.at - 1
   if untried > 0 and points_below >= choice.next_check {
     choice.next_check = 2 * points_below
-    if @is_dead_end_without(choice.options[..choice.at + 1], routes) {
+    max_splits = points_below / points_per_check
+    if @is_dead_end_without(choice.options[..choice.at + 1], routes, max_splits) {
       choice.options.truncate(choice.at + 1)
       @points += untried
     }
@@ -304,7 +305,7 @@ fn Cuts.drop_dead_end(edit self, routes: Routes) {
 }
 
 // Whether it finds that each candidate of this sweep, below this point, has one of those leaves.
-fn Cuts.is_dead_end_without(self, tried: [Size], routes: Routes) -> Bool {
+fn Cuts.is_dead_end_without(self, tried: [Size], routes: Routes, max_splits: Size) -> Bool {
   claim every cut: List<Fault> {
     if result and @is_above(cut, routes) and cut.size <= @size {
       any leaf in tried { is_among(cut, routes.graph.nodes, leaf) }
@@ -338,7 +339,8 @@ fn Cuts.is_dead_end_without(self, tried: [Size], routes: Routes) -> Bool {
     is_allowed[leaf] = false
   }
 
-  is_over_budget(routes, standing, is_allowed, budget)
+  var splits_left = max_splits
+  is_dead_end(routes, standing, is_allowed, budget, edit splits_left)
 }
 
 fn Cuts.move_on(edit self) {

@@ -323,6 +323,6 @@ test "the work on a log doesn't grow with its entries, however it shares machine
   limit = needed - rng.below(2)
 
   // A run for each of the three majorities is enough, and one more for the weakness.
-  found = search_within(log, limit, scope, 1000, 4)
+  found = search_within(log, limit, scope, 1200, 4)
   expect found == if limit == needed { needed } else { none }
 }

@@ -128,6 +128,30 @@ pub fn threats_to(nodes: [Node], is_on_route: [Bool], is_allowed: [Bool]) -> Lis
   options
 }
 
+// Says for each node whether it's one of `threats_to` the route.
+pub fn mark_threats(nodes: [Node], is_on_route: [Bool], is_allowed: [Bool]) -> List<Bool> {
+  proved require nodes.all_distinct(node => node)
+  claim result.size == nodes.size and every leaf, threatens in result {
+    if threatens { is_marked(is_allowed, leaf) }
+  }
+
+  claim every fault: Fault {
+    every leaf in 0..nodes.size {
+      if is_marked(is_allowed, leaf)
+          and is_leaf_of(fault, nodes, leaf)
+          and is_threat(fault, nodes, is_on_route) {
+        result[leaf]
+      }
+    }
+  }
+
+  leaves = threats_to(nodes, is_on_route, is_allowed)
+  var threatens = List.filled(nodes.size, false)
+  for leaf in leaves { threatens[leaf] = true }
+  prove every leaf in leaves { is_marked(threatens, leaf) }
+  threatens
+}
+
 // Estimates for each node how many allowed faults its narrowest route has. A node that doesn't
 // stand is infinitely wide. A shared fact counts once for each use, so a width can be astronomical,
 // and is capped to keep it apart from those.

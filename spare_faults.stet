@@ -49,7 +49,7 @@ pub fn has_spare_fault(
   true
 }
 
-fn marked_nodes(marks: [Bool]) -> List<Size> {
+pub fn marked_nodes(marks: [Bool]) -> List<Size> {
   claim every index, is_on in marks {
     if is_on { result.has(index) }
   }

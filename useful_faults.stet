@@ -11,7 +11,7 @@ import ./bounds {
 }
 import ./candidates { worse_faults_help_nothing }
 import ./lineage { Fault, Node, holds, is_ordered, removes }
-import ./narrow_routes { threats_to }
+import ./narrow_routes { mark_threats }
 import ./overlaps { Overlaps, fault_has_one_owner }
 import ./routes { Routes }
 import ./spare_faults { are_parts_marked, can_be_left_out, fall_alike, nodes_that_matter }
@@ -71,10 +71,6 @@ pub fn mark_faults_that_matter(
 
   nodes = routes.graph.nodes
   matters = nodes_that_matter(routes, is_settled)
-  useful = threats_to(nodes, matters, is_allowed)
-  var is_useful = List.filled(nodes.size, false)
-  for leaf in useful { is_useful[leaf] = true }
-  prove every leaf in useful { is_marked(is_useful, leaf) }
   prove every cut: List<Fault> {
     if can_ignore_settled(cut, routes, standing, is_settled, is_allowed) {
       every fault in cut {
@@ -85,7 +81,7 @@ pub fn mark_faults_that_matter(
     needed_faults_matter(cut, routes, standing, is_settled, matters)
   }
 
-  is_useful
+  mark_threats(nodes, matters, is_allowed)
 }
 
 // Marks the nodes that have fallen already, or that no cut within the budget takes down. It

@@ -19,14 +19,14 @@ table Shape      | is_whole_search: Bool {
   retried_log    | false
   standby        | false
   standby5       | false
-  majority | false
-  majority7 | false
-  majority9 | false
-  leader | false
-  leader7 | false
-  leader9 | false
-  sends | false
-  stepped_sends | false
+  majority       | false
+  majority7      | false
+  majority9      | false
+  leader         | false
+  leader7        | false
+  leader9        | false
+  sends          | false
+  stepped_sends  | false
 }
 
 fn main() -> u8 {
