@@ -15,6 +15,7 @@ import ./caps { mark_faults_within_caps }
 import ./costs { Budget }
 import ./dead_ends { is_dead_end, is_fitting_cut }
 import ./fault_sets { are_same_set }
+import ./first_crashes { first_crashes_first }
 import ./kind_bounds { is_over_a_cap }
 import ./lineage { Fault, Node, holds }
 import ./narrow_routes { ways_to_cut_a_route }
@@ -162,13 +163,24 @@ fn Cuts.visit(edit self, routes: Routes) -> List<Fault>? {
     :needs_more_faults => @needs_more_faults = true
     :options(options, is_any_left_out) => {
       if is_any_left_out { @needs_more_faults = true }
-      latest = @chosen_leaves().last()
-      @path.push(Choice { options: @small_cuts.in_order(options, latest), first_point: @points })
+      ordered = @in_order(options, routes.graph.nodes)
+      @path.push(Choice { options: ordered, first_point: @points })
       @progress = :arrived
     }
   }
 
   none
+}
+
+// Getting past the smaller cuts of a chain is only quick from its first link on. So while there are
+// any, no crash is moved ahead.
+fn Cuts.in_order(self, options: [Size], nodes: [Node]) -> List<Size> {
+  claim every option in options { result.has(option) }
+  claim every option in result { options.has(option) }
+
+  latest = @chosen_leaves().last()
+  if @small_cuts.has_one_below(@size) { return @small_cuts.in_order(options, latest) }
+  @small_cuts.in_order(first_crashes_first(options, nodes), latest)
 }
 
 // Says what there is at the point that the path leads to.

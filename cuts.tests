@@ -326,3 +326,20 @@ test "the work on a log doesn't grow with its entries, however it shares machine
   found = search_within(log, limit, scope, 1200, 4)
   expect found == if limit == needed { needed } else { none }
 }
+
+test "a chain is searched from its first link on, though its machines have many steps" {
+  var run = Lineage(), routes = Routes(), cuts = Cuts(6)
+  var reached = run.all_of([])
+  for link in 0..20 {
+    var ways = List<Fact>()
+    for relay in 0..2 {
+      up = run.machine("{link / 5}.{relay}", link)
+      ways.push(run.all_of([reached, run.message("{link}.{relay}"), up]))
+    }
+
+    reached = run.any_of(ways)
+  }
+
+  routes.learn(run, reached)
+  expect cuts.ends_within(2500, routes)
+}

@@ -36,6 +36,16 @@ test "three faults break a log of five machines whose majority or leader changes
   expect search(each_changing_log(5, 200), 3).0 is :weakness(faults) and faults.size == 3
 }
 
+test "a log takes one run for each majority or leader, whatever its names and order of entries" {
+  log = LiveLog {
+    ..each_changing_log(5, 30),
+    lists_newest_first: each(false, true),
+    has_scrambled_names: each(false, true),
+  }
+
+  expect search(log, 2) == (:survived, if log.has_leader { 3 } else { 10 })
+}
+
 fn each_retried_log() -> LiveLog {
   LiveLog { machines: 5, entries: 100, sends: 3, has_step_per_send: each(false, true) }
 }
