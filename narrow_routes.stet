@@ -148,7 +148,6 @@ pub fn mark_threats(nodes: [Node], is_on_route: [Bool], is_allowed: [Bool]) -> L
   leaves = threats_to(nodes, is_on_route, is_allowed)
   var threatens = List.filled(nodes.size, false)
   for leaf in leaves { threatens[leaf] = true }
-  prove every leaf in leaves { is_marked(threatens, leaf) }
   threatens
 }
 

@@ -107,6 +107,7 @@ pub fn settled_nodes(
   var prices = List<Price?>.filled(nodes.size, none), is_settled = List.filled(nodes.size, true)
   var overlaps = Overlaps(nodes), scratch = List<Price>(), is_any_too_dear = false
   for index, node in nodes {
+    // The settled nodes are just those that have no price.
     invariant overlaps.is_for(nodes)
       and are_unpriced(is_settled, prices)
       and prices.size == nodes.size

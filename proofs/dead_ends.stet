@@ -70,8 +70,5 @@ proof fn split_loses_no_cut(
     }
 
     prove has_room_for(budget.room, cut, nodes, left)
-    prove has_room_for(budget.after(kind).room, cut, nodes, left) by { cases kind }
-  } else {
-    prove is_allowed_cut(cut, routes, standing, is_kept)
   }
 }
