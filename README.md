@@ -213,20 +213,33 @@ times are from [bench/main.stet](bench/main.stet).
 | A log of 1,000 entries, each on three of five machines | 2 | 1 | 4 ms |
 | A log of 1,000 entries, each on five of nine machines | 4 | 1 | 11 ms |
 | All 456 weaknesses of a log of 200 entries, one of which has no copy to spare | 2 | 457 | 0.1 s |
+| A log of 1,000 entries on three machines, which falls back to a standby cluster | 3 | 2 | 30 ms |
+| A log of 1,000 entries on five machines, whose leader fails over | 2 | 3 | 0.1 s |
+| A log of 1,000 entries on five machines, whose runs report only a majority | 2 | 10 | 0.4 s |
+| The same, with 10 entries on nine machines | 4 | 126 | 1 s |
 
 Faults that a scope rules out are left out of the search. Take a log of 100 entries on five machines,
 whose copies are each sent three times. It survives caps of 2 crashes and 2 losses in 2 ms. With caps
-of 2 and 3, and a limit of 5, its weakness takes 6 ms.
+of 2 and 3, and a limit of 5, its weakness takes 6 ms. If each send names its receiver, either takes
+0.2 s.
 
 These are known to be slow:
-- **Many quorums in which one fault can cut two copies,** as when two replicas share a machine, or one
-  is listed twice. A log of 200 such entries takes 5 s at a limit of 2. Twice the entries take eight
-  times as long, and a higher limit is worse.
+- **Many machines that each count toward several alternatives,** since the search may go through every
+  set of them within the limit. A log of 10 entries whose runs report only a majority takes 30 s on
+  eleven machines. A quorum of 30 copies on 10 shared racks takes 0.5 s, at limit 10 with a cap of 2
+  crashes. But one of 60 on 20 racks gave no answer in 40 s, at limit 22 with a cap of 4.
+- **A log whose runs report only a majority, if the scope rules out the crashes** that would reveal the
+  other majorities. Each set of lost messages then needs a run. With no crashes, 50 entries on five
+  machines take 11,476 runs and 25 s at limit 2.
 - **A quorum of hundreds, with caps that are large but below the limit.** A majority of 101 voters takes
   20 ms with caps of 25 and 26, and one of 301 takes 1 s with caps of 75 and 76.
 - **Going on past hundreds of candidates** that are pending, failed or inconclusive, with a limit above
-  their size. All the weaknesses of a chain of 300 links take 1 s, and those of 600 links take 9 s. It's
-  worse if some links have more copies than others.
+  their size. All the weaknesses of a chain of 300 links take 1 s, and those of 600 links take 9 s.
+- **Going on past thousands, even if the limit is their size.** A chain with 2,000 weaknesses takes 20 s
+  at limit 2, and minutes at limit 3.
+- **Going on past a few dozen, if their sizes differ.** Take a chain whose links are sent two, three or
+  four times. At limit 12, a whole Search of 30 links takes 20 s, and one of 60 doesn't end in minutes.
+  At limit 4, it finds the same 60 weaknesses and ends in 0.2 s.
 - **Hundreds of suspects that have a fault to spare,** since each is checked again for every proposal.
   With 456 of them, a log of 200 entries takes 20 ms a proposal.
 - **Calling `propose` after every report when it has nothing to give,** since it searches everything
@@ -279,7 +292,7 @@ The proofs also only cover calls that return. These are only tested:
 - That the weakness from `find_weakness` is a smallest allowed one, if no run was inconclusive.
 - That `find_weakness` takes your suspects in order, and only holds one back for a smaller candidate.
 - That a search with no suspects makes the same proposals, in the same order, as it did before searches
-  took suspects.
+  took suspects, so long as no machine has more than three recorded steps.
 - That the order in which a run makes its facts doesn't change the search.
 - Which steps the search records, and that it only crashes machines at those, except in your suspects.
   They're the steps at which a reported outcome needs the machine, and the scope's last step if it's
