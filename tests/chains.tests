@@ -1,5 +1,6 @@
 import faultline { Fact, Fault, Lineage, Search }
 import random
+import ./searches { outcome_of, whole_search }
 
 // Each link is sent twice, and rests on the one before. The messages are named first.
 fn doubled_chain(links: Size, names: [Text], edit lineage: Lineage) -> Fact {
@@ -26,14 +27,7 @@ test "a whole search of a chain finds each link and ends, however its messages a
   }
 
   reached = doubled_chain(30, names, edit lineage)
-  var search = Search(each(8, 12))
-  while search.propose() is some(faults) {
-    search.report(
-      faults,
-      if lineage.survives(reached, faults) { :succeeded(lineage, reached) } else { :failed },
-    )
-  }
-
+  search = whole_search(Search(each(8, 12)), faults => outcome_of(lineage, reached, faults))
   expect search.trials.size == 31 and search.weaknesses().size == 30
   for link in 0..30 {
     both: List<Fault> = [:lose("{link}.first"), :lose("{link}.second")]

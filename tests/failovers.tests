@@ -1,23 +1,13 @@
-import faultline { Scope, Verdict }
+import faultline { Scope }
 import ../bench/live_logs { LiveLog }
-
-// Also returns the number of runs.
-fn search(log: LiveLog, limit: Size, scope: Scope = Scope.unrestricted()) -> (Verdict, Int) {
-  var runs = 0
-  verdict = faultline.find_weakness(limit, scope: scope, faults => {
-    runs += 1
-    log.run(faults)
-  })
-
-  (verdict, runs)
-}
+import ./searches { first_weakness }
 
 test "a log with a standby survives unless both clusters lose a majority" {
   (machines, entries) = each((3, 1000), (5, 100))
   log = LiveLog { machines, entries, clusters: 2, has_scrambled_names: each(false, true) }
-  expect search(log, machines) == (:survived, 2)
-  (verdict, runs) = search(log, machines + 1)
-  expect verdict is :weakness(faults) and faults.size == machines + 1 and runs == 3
+  expect first_weakness(machines, faults => log.run(faults)).summary() == ("survived", 2)
+  found = first_weakness(machines + 1, faults => log.run(faults))
+  expect found.verdict is :weakness(faults) and faults.size == machines + 1 and found.runs.size == 3
 }
 
 // Either a run reports only the majority that it waited for, or the log has a leader.
@@ -29,11 +19,14 @@ fn each_changing_log(machines: Size, entries: Size) -> LiveLog {
 test "a log whose majority or leader changes survives the loss of any minority" {
   set_time_limit(120s)
   (machines, entries) = each((5, 1000), (7, 50), (9, 10))
-  expect search(each_changing_log(machines, entries), machines / 2).0 == :survived
+  log = each_changing_log(machines, entries)
+  expect first_weakness(machines / 2, faults => log.run(faults)).verdict == :survived
 }
 
 test "three faults break a log of five machines whose majority or leader changes" {
-  expect search(each_changing_log(5, 200), 3).0 is :weakness(faults) and faults.size == 3
+  log = each_changing_log(5, 200)
+  expect first_weakness(3, faults => log.run(faults)).verdict is :weakness(faults)
+    and faults.size == 3
 }
 
 test "a log takes one run for each majority or leader, whatever its names and order of entries" {
@@ -43,7 +36,8 @@ test "a log takes one run for each majority or leader, whatever its names and or
     has_scrambled_names: each(false, true),
   }
 
-  expect search(log, 2) == (:survived, if log.has_leader { 3 } else { 10 })
+  runs = if log.has_leader { 3 } else { 10 }
+  expect first_weakness(2, faults => log.run(faults)).summary() == ("survived", runs)
 }
 
 fn each_retried_log() -> LiveLog {
@@ -51,14 +45,17 @@ fn each_retried_log() -> LiveLog {
 }
 
 test "a log whose retries each name their receiver survives two crashes and two losses" {
-  expect search(each_retried_log(), 4, Scope(max_crashes: 2, max_losses: 2)) == (:survived, 1)
+  log = each_retried_log()
+  found = first_weakness(4, faults => log.run(faults), Scope(max_crashes: 2, max_losses: 2))
+  expect found.summary() == ("survived", 1)
 }
 
 test "two crashes and the three sends of one copy break a log whose retries name their receiver" {
-  (verdict, runs) = search(each_retried_log(), 5, Scope(max_crashes: 2, max_losses: 3))
-  expect runs == 2
+  log = each_retried_log()
+  found = first_weakness(5, faults => log.run(faults), Scope(max_crashes: 2, max_losses: 3))
+  expect found.runs.size == 2
   :weakness([:lose(first), :lose(second), :lose(third), :crash(_, _), :crash(_, _)]) =
-    verdict else panic("{verdict} isn't three losses and two crashes")
+    found.verdict else panic("{found.verdict} isn't three losses and two crashes")
 
   lost_copy = first.trim_suffix("#0")
   expect second == "{lost_copy}#1" and third == "{lost_copy}#2"

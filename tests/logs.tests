@@ -1,4 +1,5 @@
-import faultline { Fact, Fault, Lineage, Outcome, Scope, Search, Verdict }
+import faultline { Fact, Fault, Lineage, Outcome, Scope, Search }
+import ./searches { first_weakness, outcome_of, whole_search }
 
 // What rests on what came before: nothing, each entry on the last entry, each copy on the last
 // entry, or each copy on the same machine's last copy.
@@ -50,45 +51,29 @@ fn ReplicatedLog.send(self, name: Str, edit lineage: Lineage) -> Fact {
   lineage.any_of(sent)
 }
 
-fn outcome_of(lineage: Lineage, saved: Fact, faults: [Fault]) -> Outcome {
-  if lineage.survives(saved, faults) { :succeeded(lineage, saved) } else { :failed }
-}
-
-// Also returns the number of runs.
-fn ReplicatedLog.find_weakness(
-  self,
-  limit: Size,
-  scope: Scope = Scope.unrestricted(),
-) -> (Verdict, Int) {
-  var lineage = Lineage(), runs = 0
+fn ReplicatedLog.run(self, faults: [Fault]) -> Outcome {
+  var lineage = Lineage()
   saved = @record(edit lineage)
-  verdict = faultline.find_weakness(limit, scope: scope, faults => {
-    runs += 1
-    outcome_of(lineage, saved, faults)
-  })
-
-  (verdict, runs)
+  outcome_of(lineage, saved, faults)
 }
 
 test "a log survives the loss of any minority, after one run" {
   (machines, entries) = each((5, 200), (5, 1000), (7, 50), (9, 10))
   log = ReplicatedLog { machines, entries, has_acks: each(false, true), linking: each(Linking.all) }
-  expect log.find_weakness(machines / 2) == (:survived, 1)
+  expect first_weakness(machines / 2, faults => log.run(faults)).summary() == ("survived", 1)
 }
 
 test "three faults break a log of five machines, on the second run" {
-  (verdict, runs) = ReplicatedLog { machines: 5, entries: 200 }.find_weakness(3)
-  expect verdict is :weakness(faults) and faults.size == 3 and runs == 2
+  log = ReplicatedLog { machines: 5, entries: 200 }
+  found = first_weakness(3, faults => log.run(faults))
+  expect found.verdict is :weakness(faults) and faults.size == 3 and found.runs.size == 2
 }
 
 test "a whole search of a log finds each way to lose an entry that has no copy to spare" {
-  var lineage = Lineage(), search = Search(2)
+  var lineage = Lineage()
   log = ReplicatedLog { machines: 5, entries: 200, missing: [(150, 3), (150, 4)] }
   saved = log.record(edit lineage)
-  while search.propose() is some(faults) {
-    search.report(faults, outcome_of(lineage, saved, faults))
-  }
-
+  search = whole_search(Search(2), faults => outcome_of(lineage, saved, faults))
   found = search.weaknesses()
   expect search.trials.size == 457 and found.size == 456
   for machine in 0..3 {
@@ -102,15 +87,16 @@ test "a log survives any caps that are too low to cut an entry, after one run" {
     each<(Size, Size?, Size?)>((4, 2, 2), (4, 2, 3), (4, 2, none), (6, 1, 5), (1 << 56, 2, 2))
 
   log = ReplicatedLog { machines: 5, entries: 100, tries: 3, linking: each(Linking.all) }
-  expect log.find_weakness(limit, Scope(max_crashes: crashes, max_losses: losses)) == (:survived, 1)
+  scope = Scope(max_crashes: crashes, max_losses: losses)
+  expect first_weakness(limit, faults => log.run(faults), scope).summary() == ("survived", 1)
 }
 
 test "two crashes and three losses break a log whose copies are sent three times" {
   log = ReplicatedLog { machines: 5, entries: 100, tries: 3 }
-  (verdict, runs) = log.find_weakness(5, Scope(max_crashes: 2, max_losses: 3))
-  expect runs == 2
+  found = first_weakness(5, faults => log.run(faults), Scope(max_crashes: 2, max_losses: 3))
+  expect found.runs.size == 2
   :weakness([:lose(first), :lose(second), :lose(third), :crash(one, _), :crash(other, _)]) =
-    verdict else panic("{verdict} isn't three losses and two crashes")
+    found.verdict else panic("{found.verdict} isn't three losses and two crashes")
 
   lost_copy = first.trim_suffix("#0")
   expect second == "{lost_copy}#1" and third == "{lost_copy}#2"
@@ -124,5 +110,5 @@ test "a search with no limit ends, if just one cap and what's protected keep a l
     Scope(protected_machine_prefixes: [""], max_losses: 2),
   )
 
-  expect log.find_weakness(1 << 56, scope) == (:survived, 1)
+  expect first_weakness(1 << 56, faults => log.run(faults), scope).summary() == ("survived", 1)
 }

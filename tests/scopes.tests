@@ -1,25 +1,5 @@
 import faultline { BadScope, Fact, Fault, Lineage, Outcome, Scope, Search }
-
-// Also returns the number of runs.
-fn first_weakness(limit: Size, scope: Scope, run: fn([Fault]) -> Outcome) -> (Text, Int) {
-  var runs = 0
-  verdict = faultline.find_weakness(limit, scope: scope, faults => {
-    runs += 1
-    run(faults)
-  })
-
-  ("{verdict}", runs)
-}
-
-fn whole_search(limit: Size, scope: Scope, run: fn([Fault]) -> Outcome) -> Search {
-  var search = Search(limit, scope)
-  while search.propose() is some(faults) { search.report(faults, run(faults)) }
-  search
-}
-
-fn outcome_of(lineage: Lineage, goal: Fact, faults: [Fault]) -> Outcome {
-  if lineage.survives(goal, faults) { :succeeded(lineage, goal) } else { :failed }
-}
+import ./searches { first_weakness, outcome_of, whole_search }
 
 fn ask_either_server(faults: [Fault]) -> Outcome {
   server =
@@ -31,8 +11,8 @@ fn ask_either_server(faults: [Fault]) -> Outcome {
 
 test "a protected machine never crashes, and a protected message is never lost" {
   database = Scope(protected_machines: ["database"])
-  expect first_weakness(1, database, ask_either_server) == ("survived", 2)
-  expect first_weakness(2, database, ask_either_server)
+  expect first_weakness(1, ask_either_server, database).summary() == ("survived", 2)
+  expect first_weakness(2, ask_either_server, database).summary()
     == ("weakness: [lose ask main, lose ask spare]", 3)
 
   spare_too = each(
@@ -40,22 +20,22 @@ test "a protected machine never crashes, and a protected message is never lost" 
     Scope(protected_machines: ["database"], protected_messages: ["ask spare"]),
   )
 
-  expect first_weakness(2, spare_too, ask_either_server) == ("survived", 2)
+  expect first_weakness(2, ask_either_server, spare_too).summary() == ("survived", 2)
 }
 
 test "the empty prefix protects every name" {
   scope = Scope(protected_machine_prefixes: ["data"], protected_message_prefixes: [""])
-  expect first_weakness(2, scope, ask_either_server) == ("survived", 1)
+  expect first_weakness(2, ask_either_server, scope).summary() == ("survived", 1)
 }
 
 test "an exact name isn't a prefix, case matters, and a machine isn't a message" {
   scope = Scope(protected_machine_prefixes: ["Data"], protected_messages: ["ask", "database"])
-  expect "{whole_search(2, scope, ask_either_server).weaknesses()}"
+  expect "{whole_search(Search(2, scope), ask_either_server).weaknesses()}"
     == "[[crash database at step 0], [lose ask main, lose ask spare]]"
 }
 
 test "a set that the scope rules out can't be reported" {
-  var search = whole_search(1, Scope(protected_machines: ["database"]), ask_either_server)
+  var search = whole_search(Search(1, Scope(protected_machines: ["database"])), ask_either_server)
   expect search.report([:crash("database", 0)], :inconclusive) fails :not_proposed
   expect search.verdict() == :survived
 }
@@ -77,14 +57,17 @@ test "a machine crashes at the steps that it's needed at, and at the last if it'
     (none, -1, [-1]),
   )
 
-  search = whole_search(1, Scope(first_crash_step: first, last_crash_step: last), need_four_steps)
+  search =
+    whole_search(Search(1, Scope(first_crash_step: first, last_crash_step: last)), need_four_steps)
   expect search.weaknesses() == steps.map(step => List.filled(1, Fault.crash("m", step)))
   expect search.trials.size == 1 + steps.size
 }
 
 test "a machine is always up before the first step" {
-  expect first_weakness(1, Scope(first_crash_step: 10), need_four_steps) == ("survived", 1)
-  expect first_weakness(2, Scope(first_crash_step: 9), need_either_machine) == ("survived", 1)
+  expect first_weakness(1, need_four_steps, Scope(first_crash_step: 10)).summary()
+    == ("survived", 1)
+  expect first_weakness(2, need_either_machine, Scope(first_crash_step: 9)).summary()
+    == ("survived", 1)
 }
 
 test "a first step after the last is refused, with an error that prints" {
@@ -95,7 +78,8 @@ test "a first step after the last is refused, with an error that prints" {
 }
 
 test "the steps for crashes don't affect lost messages" {
-  expect first_weakness(2, Scope(first_crash_step: 1, last_crash_step: 1), ask_either_server)
+  expect first_weakness(2, ask_either_server, Scope(first_crash_step: 1, last_crash_step: 1))
+      .summary()
     == ("weakness: [lose ask main, lose ask spare]", 3)
 }
 
@@ -106,7 +90,7 @@ fn need_either_machine(faults: [Fault]) -> Outcome {
 }
 
 test "machines that are only needed after the last step crash at it" {
-  expect first_weakness(2, Scope(last_crash_step: 3), need_either_machine)
+  expect first_weakness(2, need_either_machine, Scope(last_crash_step: 3)).summary()
     == ("weakness: [crash a at step 3, crash b at step 3]", 2)
 }
 
@@ -119,8 +103,8 @@ fn serve_with_backup(faults: [Fault]) -> Outcome {
 }
 
 test "a first step finds the weakness that an early crash would hide" {
-  expect first_weakness(1, Scope(), serve_with_backup) == ("survived", 2)
-  expect first_weakness(1, Scope(first_crash_step: 1), serve_with_backup)
+  expect first_weakness(1, serve_with_backup, Scope()).summary() == ("survived", 2)
+  expect first_weakness(1, serve_with_backup, Scope(first_crash_step: 1)).summary()
     == ("weakness: [crash primary at step 1]", 2)
 }
 
@@ -143,15 +127,16 @@ test "a whole search only finds the weaknesses within the caps" {
     (Scope(protected_machines: ["3"], max_crashes: 1, max_losses: 2), 24),
   )
 
-  search = whole_search(3, scope, write_three_of_five)
+  search = whole_search(Search(3, scope), write_three_of_five)
   expect search.weaknesses().size == count and search.trials.size == 1 + count
 }
 
 test "the caps and the limit all bound a run" {
   (limit, cap) = each((3, 1), (1 << 56, 1), (2, 9))
-  expect first_weakness(limit, Scope(max_crashes: cap, max_losses: cap), write_three_of_five)
+  expect first_weakness(limit, write_three_of_five, Scope(max_crashes: cap, max_losses: cap))
+      .summary()
     == ("survived", 1)
-  expect first_weakness(2, Scope(max_crashes: 1, last_crash_step: 3), need_either_machine)
+  expect first_weakness(2, need_either_machine, Scope(max_crashes: 1, last_crash_step: 3)).summary()
     == ("survived", 1)
 }
 
@@ -164,7 +149,8 @@ fn try_four_times(faults: [Fault]) -> Outcome {
 }
 
 test "four tries survive a cap of three losses, but not of four" {
-  expect first_weakness(5, Scope(max_crashes: 0, max_losses: 3), try_four_times) == ("survived", 4)
-  expect first_weakness(5, Scope(max_crashes: 0, max_losses: 4), try_four_times)
+  expect first_weakness(5, try_four_times, Scope(max_crashes: 0, max_losses: 3)).summary()
+    == ("survived", 4)
+  expect first_weakness(5, try_four_times, Scope(max_crashes: 0, max_losses: 4)).summary()
     == ("weakness: [lose try 0, lose try 1, lose try 2, lose try 3]", 5)
 }

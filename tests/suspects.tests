@@ -1,13 +1,5 @@
 import faultline { Fact, Fault, Lineage, Outcome, Scope, Search }
-
-fn whole_search(take search: Search, run: fn([Fault]) -> Outcome) -> Search {
-  while search.propose() is some(faults) { search.report(faults, run(faults)) }
-  search
-}
-
-fn outcome_of(lineage: Lineage, goal: Fact, faults: [Fault]) -> Outcome {
-  if lineage.survives(goal, faults) { :succeeded(lineage, goal) } else { :failed }
-}
+import ./searches { first_weakness, outcome_of, whole_search }
 
 fn losing(messages: [Str]) -> List<Fault> { messages.map(message => Fault.lose(message)) }
 
@@ -134,37 +126,22 @@ test "a suspect's crash keeps its step, even one that no route mentions" {
   expect "{search.weaknesses()}" == "[[crash database at step -5], [crash database at step 0]]"
 }
 
-// Returns the verdict of `find_weakness`, and the faults of each run.
-fn first_weakness(
-  limit: Size,
-  suspects: [List<Fault>],
-  run: fn([Fault]) -> Outcome,
-) -> (Text, List<List<Fault>>) {
-  var tried = List<List<Fault>>()
-  verdict = faultline.find_weakness(limit, suspects: suspects, faults => {
-    tried.push(copy faults)
-    run(faults)
-  })
-
-  ("{verdict}", tried)
-}
-
 test "the hop that failed last time is found on the second run, and not the 152nd" {
   (suspects, runs) = each<(List<List<Fault>>, Int)>(([losing(["hop 150"])], 2), ([], 152))
-  (verdict, tried) = first_weakness(1, suspects, faults => send_along_chain(200, faults, 150))
-  expect verdict == "weakness: [lose hop 150]" and tried.size == runs
+  found = first_weakness(1, faults => send_along_chain(200, faults, 150), suspects: suspects)
+  expect found.summary() == ("weakness: [lose hop 150]", runs)
 }
 
 test "a suspect that's been mended is run, and isn't a weakness" {
-  (verdict, tried) = first_weakness(1, [losing(["hop 2"])], send_three_hops)
-  expect verdict == "survived" and "{tried}" == "[[], [lose hop 2], [lose hop 0], [lose hop 1]]"
+  found = first_weakness(1, send_three_hops, suspects: [losing(["hop 2"])])
+  expect found.verdict == :survived
+  expect "{found.runs}" == "[[], [lose hop 2], [lose hop 0], [lose hop 1]]"
 }
 
 test "a suspect's faults are listed as any proposal's are" {
   suspect: List<Fault> = [:crash("m3", 0), :lose("copy 4"), :crash("m2", 0)]
-  (verdict, tried) = first_weakness(3, [suspect], write_three_of_five)
-  expect verdict == "weakness: [lose copy 4, crash m2 at step 0, crash m3 at step 0]"
-  expect tried.size == 2
+  expect first_weakness(3, write_three_of_five, suspects: [suspect]).summary()
+    == ("weakness: [lose copy 4, crash m2 at step 0, crash m3 at step 0]", 2)
 }
 
 test "the search that stops takes both a scope and suspects" {
@@ -174,23 +151,24 @@ test "the search that stops takes both a scope and suspects" {
 }
 
 test "a suspect doesn't hide a smaller weakness from the search that stops" {
-  (verdict, tried) = first_weakness(2, [losing(["ask main", "ask spare"])], ask_both_servers)
-  expect verdict == "weakness: [crash database at step 0]" and tried.size == 2
+  found = first_weakness(2, ask_both_servers, suspects: [losing(["ask main", "ask spare"])])
+  expect found.summary() == ("weakness: [crash database at step 0]", 2)
 }
 
 test "in the search that stops, a suspect goes as soon as no smaller candidate is left" {
   suspects = [losing(["hop 1", "resend 1"]), losing(["hop 1"])]
-  (_, tried) = first_weakness(2, suspects, send_three_hops)
-  expect "{tried}" == "[[], [lose hop 1], [lose hop 0], [lose hop 2], [lose hop 1, lose resend 1]]"
+  found = first_weakness(2, send_three_hops, suspects: suspects)
+  expect "{found.runs}"
+    == "[[], [lose hop 1], [lose hop 0], [lose hop 2], [lose hop 1, lose resend 1]]"
 }
 
 test "after an inconclusive run, a suspect doesn't wait for smaller candidates" {
   suspects = [losing(["hop 1", "resend 1"]), losing(["hop 1"])]
-  (_, tried) = first_weakness(2, suspects, faults => {
+  found = first_weakness(2, suspects: suspects, faults => {
     if faults.has(:lose("hop 0")) { :inconclusive } else { send_three_hops(faults) }
   })
 
-  expect "{tried}" == "[[], [lose hop 1], [lose hop 0], [lose hop 1, lose resend 1]]"
+  expect "{found.runs}" == "[[], [lose hop 1], [lose hop 0], [lose hop 1, lose resend 1]]"
 }
 
 // The backup only takes over if the primary is down from the start.
