@@ -1,5 +1,7 @@
 import sim
 import tasks
+import ./tests/searches { first_weakness, outcome_of }
+import ./tests/small_systems { serve_with_backup }
 
 // A success that needed all of these messages.
 fn delivered_by(messages: [Str]) -> Outcome {
@@ -115,13 +117,11 @@ test "three tries survive two losses, but not three" {
 }
 
 test "the search stops at the first run that fails" {
-  var runs = 0
-  verdict = find_weakness(1, faults => {
-    runs += 1
+  found = first_weakness(1, faults => {
     if faults.is_empty() { delivered_by(["a", "b"]) } else { :failed }
   })
 
-  expect verdict == :weakness([:lose("a")]) and runs == 2
+  expect found.verdict == :weakness([:lose("a")]) and found.runs.size == 2
 }
 
 test "the search goes on past an inconclusive run, to a weakness or to its end" {
@@ -143,18 +143,6 @@ test "the search goes on past an inconclusive run, to a weakness or to its end" 
 
 test "if the run without faults is inconclusive, there's nothing more to try" {
   expect find_weakness(3, _ => :inconclusive) == :inconclusive([[]])
-}
-
-// The backup only takes over if the primary is down from the start.
-fn serve_with_backup(faults: [Fault]) -> Outcome {
-  var run = Lineage()
-  served = if faults.has(:crash("primary", 0)) {
-    run.machine("backup")
-  } else {
-    run.all_of([run.machine("primary", 0), run.machine("primary", 1)])
-  }
-
-  if run.survives(served, faults) { :succeeded(run, served) } else { :failed }
 }
 
 test "a backup that covers an early crash is trusted to cover a later one" {
@@ -214,7 +202,7 @@ test "a route of astronomical width isn't mistaken for an alternative that's alr
     var run = Lineage()
     ways = [run.message("a"), doubled_often("b", edit run), doubled_often("c", edit run)]
     outcome = run.at_least(needed, ways)
-    if run.survives(outcome, faults) { :succeeded(run, outcome) } else { :failed }
+    outcome_of(run, outcome, faults)
   })
 
   all_lost: List<Fault> = [:lose("a"), :lose("b"), :lose("c")]

@@ -1,16 +1,5 @@
 import faultline { Fault, Lineage, Outcome, Search }
-
-// README.md's first example.
-fn ask_either_server(faults: [Fault]) -> Outcome {
-  for server in ["main", "spare"] {
-    if faults.has(:lose("ask {server}")) or faults.has(:crash("database", 0)) { continue }
-    var lineage = Lineage()
-    answered = lineage.all_of([lineage.message("ask {server}"), lineage.machine("database")])
-    return :succeeded(lineage, answered)
-  }
-
-  :failed
-}
+import ./small_systems { ask_either_server }
 
 test "a verdict is shown in words" {
   expect "{faultline.find_weakness(1, ask_either_server)}" == "weakness: [crash database at step 0]"

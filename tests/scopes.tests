@@ -1,13 +1,6 @@
 import faultline { BadScope, Fact, Fault, Lineage, Outcome, Scope, Search }
 import ./searches { first_weakness, outcome_of, whole_search }
-
-fn ask_either_server(faults: [Fault]) -> Outcome {
-  server =
-    ["main", "spare"].first_where(name => not faults.has(:lose("ask {name}"))) else return :failed
-  var lineage = Lineage()
-  answered = lineage.all_of([lineage.message("ask {server}"), lineage.machine("database")])
-  outcome_of(lineage, answered, faults)
-}
+import ./small_systems { ask_either_server, serve_with_backup, write_three_of_five }
 
 test "a protected machine never crashes, and a protected message is never lost" {
   database = Scope(protected_machines: ["database"])
@@ -94,28 +87,10 @@ test "machines that are only needed after the last step crash at it" {
     == ("weakness: [crash a at step 3, crash b at step 3]", 2)
 }
 
-// The backup only takes over if the primary is down from the start.
-fn serve_with_backup(faults: [Fault]) -> Outcome {
-  var lineage = Lineage()
-  server = if faults.has(:crash("primary", 0)) { "backup" } else { "primary" }
-  served = lineage.all_of([lineage.machine(server, 0), lineage.machine(server, 1)])
-  outcome_of(lineage, served, faults)
-}
-
 test "a first step finds the weakness that an early crash would hide" {
   expect first_weakness(1, serve_with_backup, Scope()).summary() == ("survived", 2)
   expect first_weakness(1, serve_with_backup, Scope(first_crash_step: 1)).summary()
     == ("weakness: [crash primary at step 1]", 2)
-}
-
-fn write_three_of_five(faults: [Fault]) -> Outcome {
-  var lineage = Lineage(), copies = List<Fact>()
-  for to in 0..5 {
-    copies.push(lineage.all_of([lineage.message("write {to}"), lineage.machine("{to}")]))
-  }
-
-  written = lineage.at_least(3, copies)
-  outcome_of(lineage, written, faults)
 }
 
 test "a whole search only finds the weaknesses within the caps" {
@@ -124,7 +99,7 @@ test "a whole search only finds the weaknesses within the caps" {
     (Scope(max_crashes: 0), 10),
     (Scope(max_crashes: 1), 40),
     (Scope(max_crashes: 1, max_losses: 2), 30),
-    (Scope(protected_machines: ["3"], max_crashes: 1, max_losses: 2), 24),
+    (Scope(protected_machines: ["m3"], max_crashes: 1, max_losses: 2), 24),
   )
 
   search = whole_search(Search(3, scope), write_three_of_five)

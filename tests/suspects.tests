@@ -1,5 +1,6 @@
 import faultline { Fact, Fault, Lineage, Outcome, Scope, Search }
 import ./searches { first_weakness, outcome_of, whole_search }
+import ./small_systems { serve_half_mended, write_three_of_five }
 
 fn losing(messages: [Str]) -> List<Fault> { messages.map(message => Fault.lose(message)) }
 
@@ -18,16 +19,6 @@ fn send_along_chain(hops: Size, faults: [Fault], weak_hop: Int? = none) -> Outco
 }
 
 fn send_three_hops(faults: [Fault]) -> Outcome { send_along_chain(3, faults) }
-
-fn write_three_of_five(faults: [Fault]) -> Outcome {
-  var lineage = Lineage(), copies = List<Fact>()
-  for to in 0..5 {
-    copies.push(lineage.all_of([lineage.message("copy {to}"), lineage.machine("m{to}")]))
-  }
-
-  written = lineage.at_least(3, copies)
-  outcome_of(lineage, written, faults)
-}
 
 fn ask_both_servers(faults: [Fault]) -> Outcome {
   var lineage = Lineage()
@@ -171,13 +162,6 @@ test "after an inconclusive run, a suspect doesn't wait for smaller candidates" 
   expect "{found.runs}" == "[[], [lose hop 1], [lose hop 0], [lose hop 1, lose resend 1]]"
 }
 
-// The backup only takes over if the primary is down from the start.
-fn serve_half_mended(faults: [Fault]) -> Outcome {
-  var lineage = Lineage()
-  served = lineage.machine(if faults.has(:crash("primary", 0)) { "backup" } else { "primary" }, 1)
-  outcome_of(lineage, served, faults)
-}
-
 const early_crash: List<Fault> = [:crash("primary", 0)]
 const late_crash: List<Fault> = [:crash("primary", 1)]
 
@@ -195,18 +179,11 @@ test "no suspect is listed if each was proposed, or there were none" {
   expect search.unproposed_suspects().is_empty()
 }
 
-fn send_main_and_spare(faults: [Fault]) -> Outcome {
-  var lineage = Lineage()
-  sent = lineage.any_of([lineage.message("main"), lineage.message("spare")])
-  saved = lineage.all_of([lineage.machine("database"), sent])
-  outcome_of(lineage, saved, faults)
-}
-
 const six_suspects: List<List<Fault>> = [
-  [:crash("database", 0), :lose("main")],
-  [:lose("spare"), :lose("main")],
-  [:lose("spare")],
-  [:lose("main"), :crash("database", 0), :lose("main")],
+  [:crash("database", 0), :lose("ask main")],
+  [:lose("ask spare"), :lose("ask main")],
+  [:lose("ask spare")],
+  [:lose("ask main"), :crash("database", 0), :lose("ask main")],
   [],
   [:crash("database", 0)],
 ]
@@ -214,25 +191,26 @@ const six_suspects: List<List<Fault>> = [
 test "a suspect is listed once, until it's pending" {
   var search = Search(2, suspects: six_suspects)
   expect "{search.unproposed_suspects()}"
-    == "[[lose main, crash database at step 0], [lose main, lose spare], [lose spare], [], "
-      + "[crash database at step 0]]"
+    == "[[lose ask main, crash database at step 0], [lose ask main, lose ask spare], "
+      + "[lose ask spare], [], [crash database at step 0]]"
 
   expect search.propose() == []
-  search.report([], send_main_and_spare([]))
+  search.report([], ask_both_servers([]))
   second = search.propose() else panic("there's a cut")
   expect "{search.unproposed_suspects()}"
-    == "[[lose main, crash database at step 0], [lose spare], [crash database at step 0]]"
+    == "[[lose ask main, crash database at step 0], [lose ask spare], [crash database at step 0]]"
 
-  search.report(second, send_main_and_spare(second))
-  search = whole_search(search, send_main_and_spare)
+  search.report(second, ask_both_servers(second))
+  search = whole_search(search, ask_both_servers)
   expect search.trials.size == 3
-  expect "{search.unproposed_suspects()}" == "[[lose main, crash database at step 0], [lose spare]]"
+  expect "{search.unproposed_suspects()}"
+    == "[[lose ask main, crash database at step 0], [lose ask spare]]"
 }
 
 test "a suspect that the scope rules out is listed too" {
   scope = Scope(protected_machines: ["database"])
-  search = whole_search(Search(2, scope, six_suspects), send_main_and_spare)
+  search = whole_search(Search(2, scope, six_suspects), ask_both_servers)
   expect search.trials.size == 2
   expect "{search.unproposed_suspects()}"
-    == "[[lose main, crash database at step 0], [lose spare], [crash database at step 0]]"
+    == "[[lose ask main, crash database at step 0], [lose ask spare], [crash database at step 0]]"
 }
