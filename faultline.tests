@@ -51,6 +51,16 @@ test "proposals can be pending together, and a late report leads to more" {
   expect search.propose() is none
 }
 
+test "a pending proposal can still fail, after a route has got past it" {
+  var search = Search(1)
+  search.expect_proposal([], delivered_by(["a", "b"]))
+  expect search.propose() == [:lose("a")] and search.propose() == [:lose("b")]
+  search.report([:lose("a")], delivered_by(["c"]))
+  expect search.propose() is none and search.verdict() == :unfinished
+  search.report([:lose("b")], :failed)
+  expect search.verdict() == :weakness([:lose("b")])
+}
+
 test "only a pending proposal can be reported" {
   var search = Search(1)
   expect search.report([], :failed) fails :not_proposed

@@ -1,4 +1,4 @@
-import faultline { Lineage, Search }
+import faultline { BadReport, Lineage, Search }
 import ./small_systems { ask_either_server }
 
 test "a verdict is shown in words" {
@@ -16,4 +16,12 @@ test "an inconclusive verdict is shown with its sets" {
   })
 
   expect "{verdict}" == "inconclusive: [[lose a]]"
+}
+
+test "each refusal of a report is shown in words" {
+  expect "{BadReport.not_proposed}" == "those faults were never proposed"
+  expect "{BadReport.already_reported}" == "a run with those faults has already been reported"
+  expect "{BadReport.foreign_fact}" == "the Fact belongs to another Lineage"
+  expect "{BadReport.impossible_lineage}"
+    == "the run succeeded, but its faults cut every route in its lineage"
 }

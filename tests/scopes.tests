@@ -1,6 +1,8 @@
 import faultline { BadScope, Fact, Fault, Lineage, Outcome, Scope, Search }
 import ./searches { first_weakness, outcome_of, whole_search }
-import ./small_systems { ask_either_server, serve_with_backup, write_three_of_five }
+import ./small_systems {
+  ask_either_server, crashes_at, need_steps, serve_with_backup, write_three_of_five,
+}
 
 test "a protected machine never crashes, and a protected message is never lost" {
   database = Scope(protected_machines: ["database"])
@@ -33,12 +35,7 @@ test "a set that the scope rules out can't be reported" {
   expect search.verdict() == :survived
 }
 
-fn need_four_steps(faults: [Fault]) -> Outcome {
-  var lineage = Lineage(), steps = List<Fact>()
-  for step in [0, 2, 5, 9] { steps.push(lineage.machine("m", step)) }
-  done = lineage.all_of(steps)
-  outcome_of(lineage, done, faults)
-}
+fn need_four_steps(faults: [Fault]) -> Outcome { need_steps([0, 2, 5, 9], faults) }
 
 test "a machine crashes at the steps that it's needed at, and at the last if it's needed later" {
   (first, last, steps) = each<(Int?, Int?, List<Int>)>(
@@ -52,7 +49,7 @@ test "a machine crashes at the steps that it's needed at, and at the last if it'
 
   search =
     whole_search(Search(1, Scope(first_crash_step: first, last_crash_step: last)), need_four_steps)
-  expect search.weaknesses() == steps.map(step => List.filled(1, Fault.crash("m", step)))
+  expect search.weaknesses() == crashes_at(steps)
   expect search.trials.size == 1 + steps.size
 }
 

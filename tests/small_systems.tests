@@ -40,3 +40,16 @@ pub fn serve_half_mended(faults: [Fault]) -> Outcome {
   served = lineage.machine(if faults.has(:crash("primary", 0)) { "backup" } else { "primary" }, 1)
   outcome_of(lineage, served, faults)
 }
+
+// It needs the machine m at each of these steps.
+pub fn need_steps(steps: [Int], faults: [Fault]) -> Outcome {
+  var lineage = Lineage(), needs = List<Fact>()
+  for step in steps { needs.push(lineage.machine("m", step)) }
+  done = lineage.all_of(needs)
+  outcome_of(lineage, done, faults)
+}
+
+// For each step, the set that just crashes m then.
+pub fn crashes_at(steps: [Int]) -> List<List<Fault>> {
+  steps.map(step => List.filled(1, Fault.crash("m", step)))
+}

@@ -214,3 +214,23 @@ test "a suspect that the scope rules out is listed too" {
   expect "{search.unproposed_suspects()}"
     == "[[lose ask main, crash database at step 0], [lose ask spare], [crash database at step 0]]"
 }
+
+test "a suspect that contains an inconclusive one stays listed, and can't be reported" {
+  var search = Search(2, suspects: [losing(["b", "a"]), losing(["b"])]), lineage = Lineage()
+  both = lineage.all_of([lineage.message("a"), lineage.message("b")])
+  expect search.propose() == []
+  search.report([], :succeeded(lineage, both))
+  expect search.propose() == losing(["b"])
+  search.report(losing(["b"]), :inconclusive)
+  expect search.report(losing(["a", "b"]), :failed) fails :not_proposed
+  expect search.weaknesses().is_empty() and search.verdict() == :unfinished
+  expect search.unproposed_suspects() == [losing(["a", "b"])]
+}
+
+test "every suspect is listed if the run without faults fails" {
+  var search = Search(2, suspects: [[:lose("a")], [:crash("m", 2), :crash("m", 1)]])
+  expect search.propose() == []
+  search.report([], :failed)
+  expect search.propose() is none and search.verdict() == :weakness([])
+  expect "{search.unproposed_suspects()}" == "[[lose a], [crash m at step 1, crash m at step 2]]"
+}
