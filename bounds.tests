@@ -1,17 +1,6 @@
 import random
-import ./lineage { Lineage }
+import ./formula_routes { routes_from }
 import ./model { Formula }
-
-fn routes_from(formulas: [Formula]) -> Routes {
-  var routes = Routes()
-  for formula in formulas {
-    var run = Lineage()
-    outcome = model.record(formula, edit run)
-    routes.learn(run, outcome)
-  }
-
-  routes
-}
 
 fn Routes.leaves(self) -> List<Bool> { @graph.nodes.map(node => node is not :derived(_, _)) }
 

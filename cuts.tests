@@ -1,15 +1,10 @@
 import random
 import ./bench/live_logs { LiveLog }
+import ./formula_routes { learn_formula, routes_from }
 import ./lineage { Fact, Lineage }
 import ./model { Formula, Route }
 import ./scope { Scope }
 import ./tests/logs { Linking, ReplicatedLog }
-
-fn Routes.learn_formula(edit self, formula: Formula) {
-  var run = Lineage()
-  outcome = model.record(formula, edit run)
-  @learn(run, outcome)
-}
 
 fn Cuts.drain(edit self, routes: Routes) -> List<List<Fault>> {
   var found = List<List<Fault>>()
@@ -18,9 +13,8 @@ fn Cuts.drain(edit self, routes: Routes) -> List<List<Fault>> {
 }
 
 fn cuts_of(formula: Formula, limit: Size) -> List<List<Fault>> {
-  var routes = Routes(), cuts = Cuts(limit)
-  routes.learn_formula(formula)
-  cuts.drain(routes)
+  var cuts = Cuts(limit)
+  cuts.drain(routes_from([formula]))
 }
 
 test "with no routes, breaking nothing is the only cut" {
@@ -54,7 +48,7 @@ test "every minimal cut is found, whenever the routes are learned" (seed: u64) {
     }
 
     formula = model.random_formula(edit rng, 2)
-    routes.learn_formula(formula)
+    learn_formula(formula, edit routes)
     listed.append(model.routes_of(formula))
   }
 
@@ -83,8 +77,7 @@ test "a quorum that the limit can't cut isn't searched, however it's shared" (se
 
   rng.shuffle(edit ways)
   if rng.below(2) == 0 { ways = [:at_least(1, ways)] }
-  var routes = Routes()
-  for way in ways { routes.learn_formula(way) }
+  routes = routes_from(ways)
   expect Cuts { limit, size: limit }.look_below(routes) is :needs_more_faults
 }
 
@@ -113,7 +106,7 @@ test "the work follows the candidates, and not the sets that contain one" (seed:
       parts.insert(rng.below(parts.size + 1), :at_least(21, votes))
     }
 
-    routes.learn_formula(:at_least(parts.size, parts))
+    learn_formula(:at_least(parts.size, parts), edit routes)
 
     // This lets each sweep return every candidate, and once more with each node to spare.
     var budget = candidates * (limit + routes.size()), minimal = Set<List<Fault>>()
@@ -220,7 +213,7 @@ test "the caps have to cover the routes of all the runs at once" {
       :at_least(1, [:message("{path}.{hop}.first"), :message("{path}.{hop}.second")]),
     ]))
 
-    routes.learn_formula(:at_least(hops.size, hops))
+    learn_formula(:at_least(hops.size, hops), edit routes)
   }
 
   expect cuts.ends_within(15, routes)

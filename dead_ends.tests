@@ -1,16 +1,11 @@
 import random
-import ./lineage { Lineage }
+import ./formula_routes { routes_from }
 import ./model { Formula, Promise }
 import ./scope { Scope }
 
 fn finds_dead_end(formulas: [Formula], limit: Size, scope: Scope, splits: Size) -> Bool {
-  var routes = Routes(scope), splits_left = splits
-  for formula in formulas {
-    var run = Lineage()
-    outcome = model.record(formula, edit run)
-    routes.learn(run, outcome)
-  }
-
+  routes = routes_from(formulas, scope)
+  var splits_left = splits
   budget = Budget { room: scope.caps, total: limit }
   is_dead_end(routes, routes.graph.standing([]), routes.is_in_scope, budget, edit splits_left)
 }
