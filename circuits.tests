@@ -208,29 +208,73 @@ fn Circuit.random_odd(edit rng: random.Rng) -> Circuit {
   Circuit { gates, goals }
 }
 
+// The allowed sets that cut all of its goals, and have no fault to spare.
+fn Circuit.candidates(self, limit: Size, promise: Promise) -> List<List<Fault>> {
+  possible = promise.with_last_crashes(@faults_below(@goals))
+  @weaknesses(possible.filter(fault => promise.covers([fault])), limit)
+    .filter(faults => promise.covers(faults))
+}
+
+// What `propose` has just returned, or the faults whose run has just been reported.
+type Event = proposed(List<Fault>?) | reported(List<Fault>)
+
+// Drives a whole search, and reports its runs late and in a random order. While any are pending,
+// about one turn in `turns_per_report` reports one, and the others ask for a proposal first.
+fn Circuit.search_out_of_order(
+  self,
+  edit search: Search,
+  edit rng: random.Rng,
+  watch: fn(Event, Search),
+  turns_per_report: Size = 3,
+) {
+  var running = List<List<Fault>>()
+  loop {
+    if running.is_empty() or rng.below(turns_per_report) > 0 {
+      proposal = search.propose()
+      watch(:proposed(proposal), search)
+      if proposal is some(faults) {
+        running.push(faults)
+        continue
+      }
+    }
+
+    if running.is_empty() { return }
+    finished = running.remove(rng.below(running.size))
+    search.report(finished, @run(finished))
+    watch(:reported(finished), search)
+  }
+}
+
+// A circuit with just the goals that its runs have revealed so far, and the candidates of that.
+type Known { circuit: Circuit, limit: Size, promise: Promise, candidates: List<List<Fault>> }
+
+fn Known.new(gates: [Gate], limit: Size, promise: Promise = Promise {}) -> Known {
+  circuit = Circuit { gates: copy gates, goals: [] }
+  Known { circuit, limit, promise, candidates: circuit.candidates(limit, promise) }
+}
+
+fn Known.learn(edit self, reached: Size?) {
+  if reached is some(goal) and not @circuit.goals.has(goal) {
+    @circuit.goals.push(goal)
+    @candidates = @circuit.candidates(@limit, @promise)
+  }
+}
+
 test "a search of an odd system ends, with runs reported late and out of order" (seed: u64) {
   var rng = random.new(seed)
   circuit = Circuit.random_odd(edit rng)
   limit = if rng.below(2) == 0 { 1 << 56 } else { rng.below(5) }
-  var search = Search(limit), running = List<List<Fault>>()
-  var known = Circuit { gates: circuit.gates, goals: [] }
-  loop {
-    if (running.is_empty() or rng.below(3) > 0) and search.propose() is some(faults) {
-      // So it's a minimal cut, and only crashes machines at steps that were mentioned.
-      expect model.includes(known.weaknesses(known.faults_below(known.goals), limit), faults)
-      running.push(faults)
-      continue
-    }
+  var search = Search(limit), known = Known(circuit.gates, limit)
+  circuit.search_out_of_order(edit search, edit rng, (event, _) => match event {
+    // So it's a minimal cut, and only crashes machines at steps that were mentioned.
+    :proposed(some(faults)) => expect model.includes(known.candidates, faults)
+    :proposed(none) => {}
+    :reported(faults) => known.learn(circuit.goal_reached(faults))
+  })
 
-    if running.is_empty() { break }
-    finished = running.remove(rng.below(running.size))
-    search.report(finished, circuit.run(finished))
-    if circuit.goal_reached(finished) is some(goal) { known.goals.push_unique(goal) }
-  }
-
-  expected = known.weaknesses(known.faults_below(known.goals), limit)
   found = search.weaknesses()
-  expect found.size == expected.size and expected.all(faults => model.includes(found, faults))
+  expect found.size == known.candidates.size
+  expect known.candidates.all(faults => model.includes(found, faults))
   expect search.verdict()
     == if found.first() is some(first) { Verdict.weakness(first) } else { :survived }
 }
@@ -243,40 +287,22 @@ fn Circuit.random_of_any_kind(edit rng: random.Rng) -> Circuit {
   }
 }
 
-// The allowed sets that cut all of its goals, and have no fault to spare.
-fn Circuit.candidates(self, limit: Size, promise: Promise) -> List<List<Fault>> {
-  possible = promise.with_last_crashes(@faults_below(@goals))
-  @weaknesses(possible.filter(fault => promise.covers([fault])), limit)
-    .filter(faults => promise.covers(faults))
-}
-
 test "a scoped search proposes all the allowed candidates, and nothing else" (seed: u64) {
   var rng = random.new(seed)
   circuit = Circuit.random_of_any_kind(edit rng)
   promise = Promise.random(edit rng)
   limit = rng.below(5)
-  var search = Search(limit, promise.scope()), running = List<List<Fault>>()
-  var known = Circuit { gates: circuit.gates, goals: [] }
-  var candidates = known.candidates(limit, promise)
-  loop {
-    if (running.is_empty() or rng.below(3) > 0) and search.propose() is some(faults) {
-      expect model.includes(candidates, faults)
-      running.push(faults)
-      continue
-    }
-
-    if running.is_empty() { break }
-    finished = running.remove(rng.below(running.size))
-    search.report(finished, circuit.run(finished))
-    if circuit.goal_reached(finished) is some(goal) and not known.goals.has(goal) {
-      known.goals.push(goal)
-      candidates = known.candidates(limit, promise)
-    }
-  }
+  var search = Search(limit, promise.scope()), known = Known(circuit.gates, limit, promise)
+  circuit.search_out_of_order(edit search, edit rng, (event, _) => match event {
+    :proposed(some(faults)) => expect model.includes(known.candidates, faults)
+    :proposed(none) => {}
+    :reported(faults) => known.learn(circuit.goal_reached(faults))
+  })
 
   found = search.weaknesses()
-  expect found.size == candidates.size and candidates.all(faults => model.includes(found, faults))
-  expect (search.verdict() == :survived) == candidates.is_empty()
+  expect found.size == known.candidates.size
+  expect known.candidates.all(faults => model.includes(found, faults))
+  expect (search.verdict() == :survived) == known.candidates.is_empty()
 }
 
 test "a scoped search shows a smallest allowed weakness, at any allowed steps" (seed: u64) {
@@ -381,39 +407,29 @@ test "each suspect is proposed as soon as it can be, and no candidate is missed"
   limit = rng.below(5)
   suspects = circuit.random_suspects(edit rng)
   var search = Search(limit, promise.scope(), suspects)
-  var tried = List<List<Fault>>(), running = List<List<Fault>>()
-  var known = Circuit { gates: circuit.gates, goals: [] }
-  var candidates = known.candidates(limit, promise)
-  loop {
-    expect search.unproposed_suspects() == left_to_run(suspects, tried)
-    if running.is_empty() or rng.below(3) > 0 {
-      proposal = search.propose()
-      if known.due(suspects, tried, limit, promise).first() is some(suspect) {
-        expect proposal is some(faults) and Set.of(faults) == Set.of(suspect)
-      } else if proposal is some(faults) {
-        expect model.includes(candidates, faults) and not model.includes(tried, faults)
-      }
+  var tried = List<List<Fault>>(), known = Known(circuit.gates, limit, promise)
+  expect search.unproposed_suspects() == left_to_run(suspects, tried)
+  circuit.search_out_of_order(edit search, edit rng, (event, so_far) => {
+    match event {
+      :proposed(proposal) => {
+        if known.circuit.due(suspects, tried, limit, promise).first() is some(suspect) {
+          expect proposal is some(faults) and Set.of(faults) == Set.of(suspect)
+        } else if proposal is some(faults) {
+          expect model.includes(known.candidates, faults) and not model.includes(tried, faults)
+        }
 
-      if proposal is some(faults) {
-        tried.push(faults)
-        running.push(faults)
-        continue
+        if proposal is some(faults) { tried.push(faults) }
       }
+      :reported(faults) => known.learn(circuit.goal_reached(faults))
     }
 
-    if running.is_empty() { break }
-    finished = running.remove(rng.below(running.size))
-    search.report(finished, circuit.run(finished))
-    if circuit.goal_reached(finished) is some(goal) and not known.goals.has(goal) {
-      known.goals.push(goal)
-      candidates = known.candidates(limit, promise)
-    }
-  }
+    expect so_far.unproposed_suspects() == left_to_run(suspects, tried)
+  })
 
   found = search.weaknesses()
   expect found == tried.filter(faults => circuit.goal_reached(faults) is none)
-  expect candidates.all(faults => model.includes(found, faults))
-  expect (search.verdict() == :survived) == candidates.is_empty()
+  expect known.candidates.all(faults => model.includes(found, faults))
+  expect (search.verdict() == :survived) == known.candidates.is_empty()
 }
 
 test "in the search that stops, a suspect only waits for smaller candidates" (seed: u64) {
@@ -441,8 +457,9 @@ test "in the search that stops, a suspect only waits for smaller candidates" (se
   }
 }
 
-// The hash was recorded before a search could be given suspects.
-test "with no suspects, the proposals and their order are as they always were" {
+// The hash is of every proposal, in order, from both kinds of search of 1,000 systems. They have no
+// scope and no suspects. tests/proposals.tests has the order for a machine with more steps.
+test "the search's own proposals and their order are pinned, for machines of up to three steps" {
   is_list_given = each(true, false)
   var proposals = ""
   for seed in 0..1000 {
@@ -455,18 +472,9 @@ test "with no suspects, the proposals and their order are as they always were" {
     })
 
     var search = if is_list_given { Search(limit, suspects: []) } else { Search(limit) }
-    var running = List<List<Fault>>()
-    loop {
-      if (running.is_empty() or rng.below(8) > 0) and search.propose() is some(faults) {
-        proposals.add("{faults}")
-        running.push(faults)
-        continue
-      }
-
-      if running.is_empty() { break }
-      finished = running.remove(rng.below(running.size))
-      search.report(finished, circuit.run(finished))
-    }
+    circuit.search_out_of_order(edit search, edit rng, turns_per_report: 8, (event, _) => {
+      if event is :proposed(some(faults)) { proposals.add("{faults}") }
+    })
   }
 
   expect fnv.hash_64(proposals) == 9949382205339735123
