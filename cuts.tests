@@ -1,10 +1,9 @@
 import random
-import ./bench/live_logs { LiveLog }
+import ./bench/replicated_logs { Linking, ReplicatedLog }
 import ./formula_routes { learn_formula, routes_from }
 import ./lineage { Fact, Lineage }
 import ./model { Formula, Route }
 import ./scope { Scope }
-import ./tests/logs { Linking, ReplicatedLog }
 
 fn Cuts.drain(edit self, routes: Routes) -> List<List<Fault>> {
   var found = List<List<Fault>>()
@@ -152,7 +151,7 @@ fn Routes.learn_log(edit self, log: ReplicatedLog) {
   @learn(run, outcome)
 }
 
-fn random_log(machines: Size, edit rng: random.Rng) -> ReplicatedLog {
+fn random_linked_log(machines: Size, edit rng: random.Rng) -> ReplicatedLog {
   ReplicatedLog {
     machines,
     entries: 1 + rng.below(20),
@@ -165,7 +164,7 @@ test "quorums that the limit can't cut aren't searched, though they share machin
   var rng = random.new(seed)
   limit = 1 + rng.below(10)
   var routes = Routes(), cuts = Cuts(limit)
-  for _ in 0..1 + rng.below(3) { routes.learn_log(random_log(2 * limit + 1, edit rng)) }
+  for _ in 0..1 + rng.below(3) { routes.learn_log(random_linked_log(2 * limit + 1, edit rng)) }
 
   // Each sweep stops at the empty set. That of size 0 is made twice, since it began with no routes.
   expect cuts.ends_within(limit + 2, routes)
@@ -174,7 +173,7 @@ test "quorums that the limit can't cut aren't searched, though they share machin
 test "one weak quorum doesn't lead to a search of the others" (seed: u64) {
   var rng = random.new(seed)
   limit = 1 + rng.below(4)
-  var log = random_log(2 * limit + 1, edit rng)
+  var log = random_linked_log(2 * limit + 1, edit rng)
   weak_entry = rng.below(log.entries)
   for machine in 0..log.machines { log.missing.push((weak_entry, machine)) }
   rng.shuffle(edit log.missing)
@@ -191,14 +190,14 @@ test "quorums that the caps and the limit can't cut together aren't searched" (s
   var rng = random.new(seed)
   needed = 2 + rng.below(4)
   log = ReplicatedLog {
-    ..random_log(2 * needed - 1, edit rng),
+    ..random_linked_log(2 * needed - 1, edit rng),
     has_acks: false,
-    tries: 1 + rng.below(3),
+    sends: 1 + rng.below(3),
   }
 
   // With every crash that's allowed, this many losses would cut an entry.
   crashes = rng.below(needed)
-  losses = (needed - crashes) * log.tries
+  losses = (needed - crashes) * log.sends
   (limit, cap) = each<(Size, Size)>((1 << 56, losses - 1), (crashes + losses - 1, losses))
   var routes = Routes(Scope(max_crashes: crashes, max_losses: cap)), cuts = Cuts(limit)
   routes.learn_log(log)
@@ -257,7 +256,7 @@ test "a mesh isn't searched if it has more routes than the one cap that matters"
 
 // Searches a log up to its first weakness, and returns the size of that. It may only look at so
 // many sets of faults, and make so many runs.
-fn search_within(log: LiveLog, limit: Size, scope: Scope, sets: Int, runs: Int) -> Size? {
+fn search_within(log: ReplicatedLog, limit: Size, scope: Scope, sets: Int, runs: Int) -> Size? {
   var routes = Routes(scope), cuts = Cuts(limit), sets_left = sets, runs_left = runs
   loop {
     found = cuts.next_within(edit sets_left, routes)
@@ -270,8 +269,8 @@ fn search_within(log: LiveLog, limit: Size, scope: Scope, sets: Int, runs: Int) 
   }
 }
 
-fn random_live_log(machines: Size, edit rng: random.Rng) -> LiveLog {
-  LiveLog {
+fn random_unlinked_log(machines: Size, edit rng: random.Rng) -> ReplicatedLog {
+  ReplicatedLog {
     machines,
     entries: 4 + rng.below(40),
     has_acks: rng.below(2) == 0,
@@ -281,7 +280,7 @@ fn random_live_log(machines: Size, edit rng: random.Rng) -> LiveLog {
 }
 
 test "logs that share nothing aren't searched unless the limit covers them all" {
-  log = LiveLog { machines: 3, entries: 20, clusters: 2 }
+  log = ReplicatedLog { machines: 3, entries: 20, clusters: 2 }
   var routes = Routes(), cuts = Cuts(3)
   for faults in [List<Fault>(), [:crash("0.0", 0), :crash("0.1", 0)]] {
     :succeeded(run, outcome) = log.run(faults) else panic("the standby is intact")
@@ -294,7 +293,7 @@ test "logs that share nothing aren't searched unless the limit covers them all" 
 test "the work on a log with standbys doesn't grow with its entries" (seed: u64) {
   var rng = random.new(seed)
   (majority, clusters) = (1 + rng.below(3), 2 + rng.below(2))
-  log = LiveLog { ..random_live_log(2 * majority - 1, edit rng), clusters }
+  log = ReplicatedLog { ..random_unlinked_log(2 * majority - 1, edit rng), clusters }
   needed = clusters * majority
   limit = needed - rng.below(2)
   found = search_within(log, limit, Scope.unrestricted(), 70 * clusters * limit, clusters + 1)
@@ -303,12 +302,12 @@ test "the work on a log with standbys doesn't grow with its entries" (seed: u64)
 
 test "the work on a log doesn't grow with its entries, however it shares machines" (seed: u64) {
   var rng = random.new(seed)
-  log = LiveLog {
-    ..random_live_log(3, edit rng),
+  log = ReplicatedLog {
+    ..random_unlinked_log(3, edit rng),
     stops_at_majority: rng.below(2) == 0,
     has_leader: rng.below(2) == 0,
     sends: 1 + rng.below(3),
-    has_step_per_send: rng.below(2) == 0,
+    receiving: if rng.below(2) == 0 { :at_own_steps } else { :in_each_send },
   }
 
   // It takes two crashes, or else one crash and all the sends of another copy.

@@ -2,7 +2,7 @@
 // crashes and on losses, `quorum 21 11 5 5`.
 
 import faultline { Fact, Fault, Lineage, Outcome, Scope }
-import ./live_logs { LiveLog }
+import ./replicated_logs { Receiving, ReplicatedLog }
 
 // A whole search goes on past the first weakness.
 table Shape      | is_whole_search: Bool {
@@ -87,30 +87,33 @@ fn run(shape: Shape, size: Size, faults: [Fault]) -> Outcome {
     :gossip => gossip(size, edit lineage)
     :chain => doubled_chain(size, edit lineage)
     :reversed_chain => reversed_chain(size, edit lineage)
-    :log => replicated_log(5, size, edit lineage)
-    :log7 => replicated_log(7, size, edit lineage)
-    :log9 => replicated_log(9, size, edit lineage)
-    :weak_log => replicated_log(5, size, edit lineage, weak_entry: size * 3 / 4)
-    :retried_log => replicated_log(5, size, edit lineage, is_retried: true)
-    :standby => return LiveLog { machines: 3, entries: size, clusters: 2 }.run(faults)
-    :standby5 => return LiveLog { machines: 5, entries: size, clusters: 2 }.run(faults)
+    :log => return ReplicatedLog { machines: 5, entries: size }.run(faults)
+    :log7 => return ReplicatedLog { machines: 7, entries: size }.run(faults)
+    :log9 => return ReplicatedLog { machines: 9, entries: size }.run(faults)
+    :weak_log => {
+      missing: List<(Int, Int)> = [(size * 3 / 4, 3), (size * 3 / 4, 4)]
+      return ReplicatedLog { machines: 5, entries: size, missing }.run(faults)
+    }
+    :retried_log => return ReplicatedLog { machines: 5, entries: size, sends: 3 }.run(faults)
+    :standby => return ReplicatedLog { machines: 3, entries: size, clusters: 2 }.run(faults)
+    :standby5 => return ReplicatedLog { machines: 5, entries: size, clusters: 2 }.run(faults)
     :majority => return majority_log(5, size).run(faults)
     :majority7 => return majority_log(7, size).run(faults)
     :majority9 => return majority_log(9, size).run(faults)
-    :leader => return LiveLog { machines: 5, entries: size, has_leader: true }.run(faults)
-    :leader7 => return LiveLog { machines: 7, entries: size, has_leader: true }.run(faults)
-    :leader9 => return LiveLog { machines: 9, entries: size, has_leader: true }.run(faults)
+    :leader => return ReplicatedLog { machines: 5, entries: size, has_leader: true }.run(faults)
+    :leader7 => return ReplicatedLog { machines: 7, entries: size, has_leader: true }.run(faults)
+    :leader9 => return ReplicatedLog { machines: 9, entries: size, has_leader: true }.run(faults)
     :sends | :stepped_sends => {
-      has_step_per_send = shape is :stepped_sends
-      return LiveLog { machines: 5, entries: size, sends: 3, has_step_per_send }.run(faults)
+      receiving: Receiving = if shape is :stepped_sends { :at_own_steps } else { :in_each_send }
+      return ReplicatedLog { machines: 5, entries: size, sends: 3, receiving }.run(faults)
     }
   }
 
   if lineage.survives(outcome, faults) { :succeeded(lineage, outcome) } else { :failed }
 }
 
-fn majority_log(machines: Size, entries: Size) -> LiveLog {
-  LiveLog { machines, entries, stops_at_majority: true }
+fn majority_log(machines: Size, entries: Size) -> ReplicatedLog {
+  ReplicatedLog { machines, entries, stops_at_majority: true }
 }
 
 // Each hop is retried until it gets through, so every set of losses reveals a new route.
@@ -198,36 +201,4 @@ fn reversed_chain(links: Size, edit lineage: Lineage) -> Fact {
   }
 
   doubled_chain(links, edit lineage)
-}
-
-// Each entry has to reach a majority of the same machines, at a step of its own. A weak entry is
-// sent to no more of them than that. In a retried log, each copy is sent three times.
-fn replicated_log(
-  machines: Size,
-  entries: Size,
-  edit lineage: Lineage,
-  weak_entry: Int? = none,
-  is_retried: Bool = false,
-) -> Fact {
-  needed = machines / 2 + 1
-  var commits = List<Fact>()
-  for entry in 0..entries {
-    var copies = List<Fact>()
-    receivers = if weak_entry == entry { needed } else { machines }
-    for to in 0..receivers {
-      name = "{entry}>{to}"
-      sent = if is_retried { sent_three_times(name, edit lineage) } else { lineage.message(name) }
-      copies.push(lineage.all_of([sent, lineage.machine("{to}", entry)]))
-    }
-
-    commits.push(lineage.at_least(needed, copies))
-  }
-
-  lineage.all_of(commits)
-}
-
-fn sent_three_times(name: Str, edit lineage: Lineage) -> Fact {
-  var tries = List<Fact>()
-  for attempt in 0..3 { tries.push(lineage.message("{name}#{attempt}")) }
-  lineage.any_of(tries)
 }

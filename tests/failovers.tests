@@ -1,19 +1,19 @@
 import faultline { Scope }
-import ../bench/live_logs { LiveLog }
+import ../bench/replicated_logs { ReplicatedLog }
 import ./searches { first_weakness }
 
 test "a log with a standby survives unless both clusters lose a majority" {
   (machines, entries) = each((3, 1000), (5, 100))
-  log = LiveLog { machines, entries, clusters: 2, has_scrambled_names: each(false, true) }
+  log = ReplicatedLog { machines, entries, clusters: 2, has_scrambled_names: each(false, true) }
   expect first_weakness(machines, faults => log.run(faults)).summary() == ("survived", 2)
   found = first_weakness(machines + 1, faults => log.run(faults))
   expect found.verdict is :weakness(faults) and faults.size == machines + 1 and found.runs.size == 3
 }
 
 // Either a run reports only the majority that it waited for, or the log has a leader.
-fn each_changing_log(machines: Size, entries: Size) -> LiveLog {
+fn each_changing_log(machines: Size, entries: Size) -> ReplicatedLog {
   has_leader = each(false, true)
-  LiveLog { machines, entries, stops_at_majority: not has_leader, has_leader }
+  ReplicatedLog { machines, entries, stops_at_majority: not has_leader, has_leader }
 }
 
 test "a log whose majority or leader changes survives the loss of any minority" {
@@ -30,7 +30,7 @@ test "three faults break a log of five machines whose majority or leader changes
 }
 
 test "a log takes one run for each majority or leader, whatever its names and order of entries" {
-  log = LiveLog {
+  log = ReplicatedLog {
     ..each_changing_log(5, 30),
     lists_newest_first: each(false, true),
     has_scrambled_names: each(false, true),
@@ -40,8 +40,13 @@ test "a log takes one run for each majority or leader, whatever its names and or
   expect first_weakness(2, faults => log.run(faults)).summary() == ("survived", runs)
 }
 
-fn each_retried_log() -> LiveLog {
-  LiveLog { machines: 5, entries: 100, sends: 3, has_step_per_send: each(false, true) }
+fn each_retried_log() -> ReplicatedLog {
+  ReplicatedLog {
+    machines: 5,
+    entries: 100,
+    sends: 3,
+    receiving: each(:in_each_send, :at_own_steps),
+  }
 }
 
 test "a log whose retries each name their receiver survives two crashes and two losses" {

@@ -1,61 +1,6 @@
-import faultline { Fact, Fault, Lineage, Outcome, Scope, Search }
+import faultline { Lineage, Scope, Search }
+import ../bench/replicated_logs { Linking, ReplicatedLog }
 import ./searches { first_weakness, outcome_of, whole_search }
-
-// What rests on what came before: nothing, each entry on the last entry, each copy on the last
-// entry, or each copy on the same machine's last copy.
-pub type Linking = unlinked | entry_on_entry | copy_on_entry | copy_on_copy
-
-// Each entry needs a majority of the same machines, at a step of its own.
-pub data ReplicatedLog {
-  machines: Size,
-  entries: Size,
-  has_acks: Bool = false,
-  // How many times each copy is sent.
-  tries: Size = 1,
-  linking: Linking = :unlinked,
-  // The entry and the machine of each copy that doesn't count toward a majority.
-  missing: List<(Int, Int)> = [],
-}
-
-pub fn ReplicatedLog.record(self, edit lineage: Lineage) -> Fact {
-  var commits = List<Fact>(), last_commit = lineage.all_of([])
-  var last_copies = List.filled(@machines, last_commit)
-  for entry in 0..@entries {
-    var copies = List<Fact>()
-    for to in 0..@machines {
-      var needs: List<Fact> = [@send("{entry}>{to}", edit lineage), lineage.machine("{to}", entry)]
-      if @has_acks { needs.push(lineage.message("{entry}<{to}")) }
-      if @linking is :copy_on_entry { needs.push(last_commit) }
-      if @linking is :copy_on_copy { needs.push(last_copies[to]) }
-      last_copies[to] = lineage.all_of(needs)
-      if not @missing.has((entry, to)) { copies.push(last_copies[to]) }
-    }
-
-    majority = lineage.at_least(@machines / 2 + 1, copies)
-    last_commit = if @linking is :entry_on_entry {
-      lineage.all_of([majority, last_commit])
-    } else {
-      majority
-    }
-
-    commits.push(last_commit)
-  }
-
-  if @linking is :entry_on_entry | :copy_on_entry { last_commit } else { lineage.all_of(commits) }
-}
-
-fn ReplicatedLog.send(self, name: Str, edit lineage: Lineage) -> Fact {
-  if @tries == 1 { return lineage.message(name) }
-  var sent = List<Fact>()
-  for attempt in 0..@tries { sent.push(lineage.message("{name}#{attempt}")) }
-  lineage.any_of(sent)
-}
-
-fn ReplicatedLog.run(self, faults: [Fault]) -> Outcome {
-  var lineage = Lineage()
-  saved = @record(edit lineage)
-  outcome_of(lineage, saved, faults)
-}
 
 test "a log survives the loss of any minority, after one run" {
   (machines, entries) = each((5, 200), (5, 1000), (7, 50), (9, 10))
@@ -77,8 +22,8 @@ test "a whole search of a log finds each way to lose an entry that has no copy t
   found = search.weaknesses()
   expect search.trials.size == 457 and found.size == 456
   for machine in 0..3 {
-    expect found.has([:lose("150>{machine}")])
-    for step in 0..=150 { expect found.has([:crash("{machine}", step)]) }
+    expect found.has([:lose("150:>0.{machine}#0")])
+    for step in 0..=150 { expect found.has([:crash("0.{machine}", step)]) }
   }
 }
 
@@ -86,13 +31,13 @@ test "a log survives any caps that are too low to cut an entry, after one run" {
   (limit, crashes, losses) =
     each<(Size, Size?, Size?)>((4, 2, 2), (4, 2, 3), (4, 2, none), (6, 1, 5), (1 << 56, 2, 2))
 
-  log = ReplicatedLog { machines: 5, entries: 100, tries: 3, linking: each(Linking.all) }
+  log = ReplicatedLog { machines: 5, entries: 100, sends: 3, linking: each(Linking.all) }
   scope = Scope(max_crashes: crashes, max_losses: losses)
   expect first_weakness(limit, faults => log.run(faults), scope).summary() == ("survived", 1)
 }
 
 test "two crashes and three losses break a log whose copies are sent three times" {
-  log = ReplicatedLog { machines: 5, entries: 100, tries: 3 }
+  log = ReplicatedLog { machines: 5, entries: 100, sends: 3 }
   found = first_weakness(5, faults => log.run(faults), Scope(max_crashes: 2, max_losses: 3))
   expect found.runs.size == 2
   :weakness([:lose(first), :lose(second), :lose(third), :crash(one, _), :crash(other, _)]) =
