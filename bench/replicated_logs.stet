@@ -32,6 +32,36 @@ pub type Receiving = once | in_each_send | at_own_steps
 // entry, or each copy on the same machine's last copy.
 pub type Linking = unlinked | entry_on_entry | copy_on_entry | copy_on_copy
 
+// The logs whose times NOTES.md promises. test/speed.sh and the tests ask for them by these names.
+pub type LogKind =
+  | plain
+  // One entry has no copy to spare.
+  | weak_entry
+  | standby
+  | majority
+  | leader
+  | resent
+  | resent_to_receiver
+  | resent_at_own_steps
+
+pub fn ReplicatedLog.new(kind: LogKind, machines: Size, entries: Size) -> ReplicatedLog {
+  log = ReplicatedLog { machines, entries }
+  match kind {
+    :plain => log
+    :weak_entry => {
+      var missing = List<(Int, Int)>()
+      for machine in log.majority()..machines { missing.push((entries * 3 / 4, machine)) }
+      ReplicatedLog { ..log, missing }
+    }
+    :standby => ReplicatedLog { ..log, clusters: 2 }
+    :majority => ReplicatedLog { ..log, stops_at_majority: true }
+    :leader => ReplicatedLog { ..log, has_leader: true }
+    :resent => ReplicatedLog { ..log, sends: 3 }
+    :resent_to_receiver => ReplicatedLog { ..log, sends: 3, receiving: :in_each_send }
+    :resent_at_own_steps => ReplicatedLog { ..log, sends: 3, receiving: :at_own_steps }
+  }
+}
+
 pub fn ReplicatedLog.run(self, faults: [Fault]) -> Outcome {
   for cluster in 0..@clusters {
     var lineage = Lineage()

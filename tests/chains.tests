@@ -1,19 +1,7 @@
-import faultline { Fact, Fault, Lineage, Search }
+import faultline { Fault, Lineage, Search }
 import random
+import ../bench/shapes { doubled_chain }
 import ./searches { outcome_of, whole_search }
-
-// Each link is sent twice, and rests on the one before. The messages are named first.
-fn doubled_chain(links: Size, names: [Text], edit lineage: Lineage) -> Fact {
-  for name in names { _ = lineage.message(name) }
-  var reached = lineage.all_of([])
-  for link in 0..links {
-    first = lineage.all_of([reached, lineage.message("{link}.first")])
-    second = lineage.all_of([reached, lineage.message("{link}.second")])
-    reached = lineage.any_of([first, second])
-  }
-
-  reached
-}
 
 type Order = forward | backward | shuffled
 
@@ -26,7 +14,8 @@ test "a whole search of a chain finds each link and ends, however its messages a
     :shuffled => rng.shuffle(edit names)
   }
 
-  reached = doubled_chain(30, names, edit lineage)
+  for name in names { _ = lineage.message(name) }
+  reached = doubled_chain(30, edit lineage)
   search = whole_search(Search(each(8, 12)), faults => outcome_of(lineage, reached, faults))
   expect search.trials.size == 31 and search.weaknesses().size == 30
   for link in 0..30 {
