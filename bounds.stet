@@ -1,5 +1,5 @@
 // Lower bounds on how many more faults a cut needs, so that hopeless choices can be dropped early.
-// `standing` says which nodes still hold, and `is_allowed` says which leaves may be chosen as
+// `standing` says which nodes still hold, and `is_choosable` says which leaves may be chosen as
 // faults.
 
 part proofs/shared_cost
@@ -8,7 +8,7 @@ import ./lineage { Fault, Node, holds, is_ordered, removes }
 import ./narrow_routes { ways_to_cut_a_route }
 import ./routes { Routes }
 import ./threats {
-  count_threats, cut_is_a_threat, has_route, is_allowed_cut, is_leaf_of, is_marked, is_supported,
+  count_threats, cut_is_a_threat, has_route, is_choosable_cut, is_leaf_of, is_marked, is_supported,
   is_threat, is_within,
 }
 
@@ -20,23 +20,28 @@ const fault_price = 1 << 30
 
 // Gives each fault one price, and splits the price of each node among its uses, so that nothing is
 // paid for twice. This is exact if no fact is used twice, as in a plain quorum. It counts no
-// further than one past the budget, and only returns none if no cut of any size is possible.
-pub fn by_shared_cost(routes: Routes, standing: [Bool], is_allowed: [Bool], budget: Int) -> Int? {
+// further than one past `max_faults`, and only returns none if no cut of any size is possible.
+pub fn by_shared_cost(
+  routes: Routes,
+  standing: [Bool],
+  is_choosable: [Bool],
+  max_faults: Int,
+) -> Int? {
   proved require has_route(routes, standing)
   claim every cut: List<Fault> {
-    if is_allowed_cut(cut, routes, standing, is_allowed) {
+    if is_choosable_cut(cut, routes, standing, is_choosable) {
       result is some(fewest) and fewest <= count_threats(cut, routes.graph.nodes, standing)
     }
   }
 
   nodes = routes.graph.nodes
   uses = count_uses(routes, standing)
-  var shares = leaf_shares(nodes, is_allowed, uses)
-  is_any_too_dear = add_derived_shares(nodes, standing, uses, budget, edit shares)
+  var shares = leaf_shares(nodes, is_choosable, uses)
+  is_any_too_dear = add_derived_shares(nodes, standing, uses, max_faults, edit shares)
 
   prove every cut: List<Fault> {
-    if is_allowed_cut(cut, routes, standing, is_allowed)
-        and (count_threats(cut, nodes, standing) <= budget or not is_any_too_dear) {
+    if is_choosable_cut(cut, routes, standing, is_choosable)
+        and (count_threats(cut, nodes, standing) <= max_faults or not is_any_too_dear) {
       (every outcome in routes.outcomes {
         if is_marked(standing, outcome) { has_share(shares, outcome) }
       })
@@ -44,7 +49,7 @@ pub fn by_shared_cost(routes: Routes, standing: [Bool], is_allowed: [Bool], budg
           <= fault_price * count_threats(cut, nodes, standing)
     }
   } by {
-    cut_pays_for_outcomes(routes, standing, is_allowed, uses, shares, cut)
+    cut_pays_for_outcomes(routes, standing, is_choosable, uses, shares, cut)
   }
 
   var cost = 0
@@ -52,17 +57,17 @@ pub fn by_shared_cost(routes: Routes, standing: [Bool], is_allowed: [Bool], budg
     invariant cost == routes.outcomes[..at].sum(done => share_at(shares, done))
 
     if not standing[outcome] { continue }
-    cost += shares[outcome] else return if is_any_too_dear { budget + 1 } else { none }
+    cost += shares[outcome] else return if is_any_too_dear { max_faults + 1 } else { none }
   }
 
-  min(cost.ceil_div(fault_price), budget + 1)
+  min(cost.ceil_div(fault_price), max_faults + 1)
 }
 
-// What one use of each leaf pays for cutting it. It's none if no allowed fault would.
-fn leaf_shares(nodes: [Node], is_allowed: [Bool], uses: [Int]) -> List<Price?> {
+// What one use of each leaf pays for cutting it. It's none if no choosable fault would.
+fn leaf_shares(nodes: [Node], is_choosable: [Bool], uses: [Int]) -> List<Price?> {
   proved require nodes.all_distinct(node => node) and every count in uses { count >= 0 }
   claim result.size == nodes.size
-  claim every index in 0..nodes.size { is_priced_leaf(nodes, is_allowed, uses, result, index) }
+  claim every index in 0..nodes.size { is_priced_leaf(nodes, is_choosable, uses, result, index) }
   claim every index in 0..nodes.size {
     if has_share(result, index) {
       uses_at(uses, index) > 0 and nodes[index] is not :derived(_, _)
@@ -70,11 +75,11 @@ fn leaf_shares(nodes: [Node], is_allowed: [Bool], uses: [Int]) -> List<Price?> {
   }
 
   machine_uses = count_machine_uses(nodes, uses)
-  first_crashes = earliest_crashes(nodes, is_allowed)
+  first_crashes = earliest_crashes(nodes, is_choosable)
   var shares = List<Price?>.filled(nodes.size, none)
   for index, node in nodes {
     invariant shares.size == nodes.size
-    invariant every at in 0..index { is_priced_leaf(nodes, is_allowed, uses, shares, at) }
+    invariant every at in 0..index { is_priced_leaf(nodes, is_choosable, uses, shares, at) }
     invariant every at in 0..nodes.size {
       if has_share(shares, at) {
         at < index and uses_at(uses, at) > 0 and nodes[at] is not :derived(_, _)
@@ -83,7 +88,7 @@ fn leaf_shares(nodes: [Node], is_allowed: [Bool], uses: [Int]) -> List<Price?> {
 
     if uses[index] == 0 { continue }
     match node {
-      :message(_) => if is_allowed[index] {
+      :message(_) => if is_choosable[index] {
         proof message_share_is_fair(nodes, uses, index)
         shares[index] = fault_price / uses[index]
       }
@@ -100,13 +105,13 @@ fn leaf_shares(nodes: [Node], is_allowed: [Bool], uses: [Int]) -> List<Price?> {
 }
 
 // Prices each derived node at the cheapest of its parts that would be enough to cut it. One
-// that's over the budget gets no share, since it would look cheap to each of many uses. Returns
+// that's over `max_faults` gets no share, since it would look cheap to each of many uses. Returns
 // whether there was such a node.
 fn add_derived_shares(
   nodes: [Node],
   standing: [Bool],
   uses: [Int],
-  budget: Int,
+  max_faults: Int,
   edit shares: List<Price?>,
 ) -> Bool {
   proved require is_ordered(nodes) and is_supported(nodes, standing) and shares.size == nodes.size
@@ -127,7 +132,7 @@ fn add_derived_shares(
 
   claim every index in 0..nodes.size {
     is_priced_derived(nodes, standing, uses, shares, index)
-      or (result and is_too_dear(nodes, standing, shares, index, budget))
+      or (result and is_too_dear(nodes, standing, shares, index, max_faults))
   }
 
   var scratch = List<Price>(), is_any_too_dear = false
@@ -135,13 +140,13 @@ fn add_derived_shares(
     // A node's parts come before it, so a later share doesn't change its price.
     invariant every at in 0..index {
       is_priced_derived(nodes, standing, uses, shares, at)
-        or (is_any_too_dear and is_too_dear(nodes, standing, shares, at, budget))
+        or (is_any_too_dear and is_too_dear(nodes, standing, shares, at, max_faults))
     }
 
     if uses[index] > 0 and node is :derived(needed, parts) {
       to_cut = parts.count(part => standing[part]) - needed + 1
       price = price_of_cheapest(parts, to_cut, shares, edit scratch) else continue
-      if price.ceil_div(fault_price) > budget {
+      if price.ceil_div(fault_price) > max_faults {
         is_any_too_dear = true
       } else {
         spec before = shares
@@ -154,8 +159,8 @@ fn add_derived_shares(
         }
 
         prove every at in 0..index {
-          if is_too_dear(nodes, standing, before, at, budget) {
-            is_too_dear(nodes, standing, shares, at, budget)
+          if is_too_dear(nodes, standing, before, at, max_faults) {
+            is_too_dear(nodes, standing, shares, at, max_faults)
           }
         }
       }
@@ -195,12 +200,12 @@ pub fn price_of_cheapest(
 pub fn has_more_separate_routes(
   routes: Routes,
   standing: [Bool],
-  is_allowed: [Bool],
+  is_choosable: [Bool],
   count: Int,
 ) -> Bool {
   proved require has_route(routes, standing)
   claim every cut: List<Fault> {
-    if result and is_allowed_cut(cut, routes, standing, is_allowed) {
+    if result and is_choosable_cut(cut, routes, standing, is_choosable) {
       count_threats(cut, routes.graph.nodes, standing) > count
     }
   }
@@ -210,15 +215,15 @@ pub fn has_more_separate_routes(
   for found in 0..count {
     invariant has_route(routes, untouched) and is_within(untouched, standing)
     invariant every cut: List<Fault> {
-      if is_allowed_cut(cut, routes, standing, is_allowed) {
+      if is_choosable_cut(cut, routes, standing, is_choosable) {
         count_threats(cut, nodes, untouched) + found <= count_threats(cut, nodes, standing)
       }
     }
 
     spec before = untouched
-    knock_out(nodes, ways_to_cut_a_route(routes, untouched, is_allowed), edit untouched)
+    knock_out(nodes, ways_to_cut_a_route(routes, untouched, is_choosable), edit untouched)
     prove every cut: List<Fault> {
-      if is_allowed_cut(cut, routes, standing, is_allowed) {
+      if is_choosable_cut(cut, routes, standing, is_choosable) {
         count_threats(cut, nodes, untouched) < count_threats(cut, nodes, before)
       }
     }

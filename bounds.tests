@@ -4,8 +4,8 @@ import ./model { Formula }
 
 fn Routes.leaves(self) -> List<Bool> { @graph.nodes.map(node => node is not :derived(_, _)) }
 
-fn Routes.shared_cost(self, budget: Int = 1 << 56) -> Int? {
-  by_shared_cost(self, @graph.standing([]), @leaves(), budget)
+fn Routes.shared_cost(self, max_faults: Int = 1 << 56) -> Int? {
+  by_shared_cost(self, @graph.standing([]), @leaves(), max_faults)
 }
 
 fn Routes.has_more_than(self, count: Int) -> Bool {
@@ -43,8 +43,8 @@ test "no cut has fewer faults than either bound" (seed: u64) {
   cuts = model.minimal_cuts(formulas.flat_map(formula => model.routes_of(formula)), 10)
   smallest = cuts.map(cut => cut.size).min() else panic("every route has a leaf")
   expect routes.shared_cost() is some(fewest) and 1 <= fewest <= smallest
-  for budget in 0..=smallest {
-    expect routes.shared_cost(budget) is some(fewest) and 1 <= fewest <= smallest
+  for max_faults in 0..=smallest {
+    expect routes.shared_cost(max_faults) is some(fewest) and 1 <= fewest <= smallest
   }
 
   expect not routes.has_more_than(smallest)

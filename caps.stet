@@ -14,40 +14,40 @@ import ./overlaps { Overlaps }
 import ./routes { Routes }
 import ./scope { Kind, is_of_kind }
 import ./threats {
-  count_threats, count_threats_of, has_room_for, has_route, is_allowed_cut, is_marked, is_threat,
+  count_threats, count_threats_of, has_room_for, has_route, is_choosable_cut, is_marked, is_threat,
 }
 import ./useful_faults {
   can_ignore_settled, has_chosen_faults, helper_is_a_threat, helps, helps_one_part_at_most,
   leaves_alone, mark_faults_that_matter, short_walk_per_part,
 }
 
-// Says which of the allowed faults a candidate can have, if it only adds the budget to those
+// Says which of the choosable faults a candidate can have, if it only adds the budget to those
 // chosen. Unless the budget turns out too small, a larger total would leave out the same ones.
 pub fn mark_faults_within_caps(
   routes: Routes,
   standing: [Bool],
-  is_allowed: [Bool],
+  is_choosable: [Bool],
   edit budget: Budget,
 ) -> List<Bool> {
   proved require has_route(routes, standing)
   claim budget.follows(old budget)
   claim every leaf, is_useful in result {
-    if is_useful { is_marked(is_allowed, leaf) }
+    if is_useful { is_marked(is_choosable, leaf) }
   }
 
   claim every cut: List<Fault> {
-    if is_allowed_cut(cut, routes, standing, is_allowed)
+    if is_choosable_cut(cut, routes, standing, is_choosable)
         and fits(cut, routes.graph.nodes, standing, budget)
         and routes.need_each_of(cut)
         and has_chosen_faults(cut, routes.graph.nodes, standing) {
-      is_allowed_cut(cut, routes, standing, result)
+      is_choosable_cut(cut, routes, standing, result)
     }
   }
 
-  is_settled = settled_within_caps(routes, standing, is_allowed, edit budget)
+  is_settled = settled_within_caps(routes, standing, is_choosable, edit budget)
     else return List.filled(standing.size, false)
 
-  mark_faults_that_matter(routes, standing, is_settled, is_allowed)
+  mark_faults_that_matter(routes, standing, is_settled, is_choosable)
 }
 
 // Marks the nodes that have fallen already, or that no faults within the budget would cut. It
@@ -55,13 +55,13 @@ pub fn mark_faults_within_caps(
 pub fn settled_within_caps(
   routes: Routes,
   standing: [Bool],
-  is_allowed: [Bool],
+  is_choosable: [Bool],
   edit budget: Budget,
 ) -> List<Bool>? {
   proved require has_route(routes, standing)
   claim budget.follows(old budget)
   claim every cut: List<Fault> {
-    if is_allowed_cut(cut, routes, standing, is_allowed)
+    if is_choosable_cut(cut, routes, standing, is_choosable)
         and fits(cut, routes.graph.nodes, standing, budget) {
       result is some(is_settled)
         and leaves_alone(cut, routes.graph.nodes, standing, is_settled, standing.size)
@@ -69,7 +69,7 @@ pub fn settled_within_caps(
   }
 
   nodes = routes.graph.nodes
-  first_crashes = earliest_crashes(nodes, is_allowed)
+  first_crashes = earliest_crashes(nodes, is_choosable)
   var costs = List<Costs>(), is_settled = List.filled(nodes.size, true)
   var overlaps = Overlaps(nodes)
   for index, node in nodes {
@@ -78,14 +78,15 @@ pub fn settled_within_caps(
       and are_settled(is_settled, costs)
     invariant overlaps.is_for(nodes) and budget.follows(old budget)
     invariant every cut: List<Fault> {
-      if is_allowed_cut(cut, routes, standing, is_allowed) and fits(cut, nodes, standing, budget) {
+      if is_choosable_cut(cut, routes, standing, is_choosable)
+          and fits(cut, nodes, standing, budget) {
         meets_costs(cut, nodes, standing, costs)
       }
     }
 
     node_costs = match node {
       _ if not standing[index] => Costs()
-      :message(_) => if is_allowed[index] { Costs.of(0, 1) } else { Costs() }
+      :message(_) => if is_choosable[index] { Costs.of(0, 1) } else { Costs() }
       :machine(name, step) => if first_crashes.get(name) is some(first) and first <= step {
         Costs.of(1, 0)
       } else {
@@ -104,7 +105,7 @@ pub fn settled_within_caps(
     }
 
     prove every cut: List<Fault> {
-      if is_allowed_cut(cut, routes, standing, is_allowed)
+      if is_choosable_cut(cut, routes, standing, is_choosable)
           and fits(cut, nodes, standing, budget)
           and is_taken_down(nodes, standing, cut, index) {
         helpers_meet(node_costs, cut, nodes, standing, index)

@@ -16,7 +16,7 @@ pub data Budget {
   is_too_small: Bool = false,
 }
 
-// A kind that has no room isn't allowed at all, and one with room for the whole total is free.
+// A kind that has no room can't be chosen at all, and one with room for the whole total is free.
 pub fn Budget.is_capped(self) -> Bool { 0 < @room.crashes < @total or 0 < @room.losses < @total }
 
 pub fn Budget.room_for(self, kind: Kind) -> Int {

@@ -25,7 +25,7 @@ import ./small_cuts { SmallCuts }
 import ./spare_faults { has_spare_fault }
 import ./threats {
   are_standing, count_threats, count_threats_of, has_room_for, cut_is_a_threat, has_route,
-  is_allowed_cut, is_leaf_of, is_threat,
+  is_choosable_cut, is_leaf_of, is_threat,
 }
 import ./useful_faults { mark_useful_faults }
 
@@ -234,26 +234,26 @@ fn Cuts.look_below(self, routes: Routes) -> Finding {
     threats_of_kind_come_on_top(:loss, nodes, faults, standing, cut)
   }
 
-  is_allowed = @allowed_faults(routes, faults, room)
+  is_choosable = @choosable_faults(routes, faults, room)
   prove every cut: List<Fault> {
-    if @is_above(cut, routes) { is_allowed_cut(cut, routes, standing, is_allowed) }
+    if @is_above(cut, routes) { is_choosable_cut(cut, routes, standing, is_choosable) }
   } by {
-    rest_is_allowed(routes, @path, faults, room, standing, is_allowed, cut)
+    rest_is_choosable(routes, @path, faults, room, standing, is_choosable, cut)
   }
 
-  spare = @size - faults.size
-  var budget = Budget { room, total: spare }
+  max_faults = @size - faults.size
+  var budget = Budget { room, total: max_faults }
   is_capped = budget.is_capped()
   is_useful = if is_capped {
-    mark_faults_within_caps(routes, standing, is_allowed, edit budget)
+    mark_faults_within_caps(routes, standing, is_choosable, edit budget)
   } else {
-    mark_useful_faults(routes, standing, is_allowed, spare)
+    mark_useful_faults(routes, standing, is_choosable, max_faults)
   }
 
-  is_any_left_out = is_useful != is_allowed and (budget.is_too_small or not is_capped)
+  is_any_left_out = is_useful != is_choosable and (budget.is_too_small or not is_capped)
   prove every cut: List<Fault> {
     if @is_above(cut, routes) and (cut.size <= @size or not is_any_left_out) {
-      is_allowed_cut(cut, routes, standing, is_useful)
+      is_choosable_cut(cut, routes, standing, is_useful)
     }
   }
 
@@ -266,8 +266,9 @@ fn Cuts.look_below(self, routes: Routes) -> Finding {
   }
 
   if is_capped and is_over_a_cap(routes, standing, is_useful, budget) { return dead_end }
-  fewest = bounds.by_shared_cost(routes, standing, is_useful, spare) else return dead_end
-  if fewest > spare or bounds.has_more_separate_routes(routes, standing, is_useful, spare) {
+  fewest = bounds.by_shared_cost(routes, standing, is_useful, max_faults) else return dead_end
+  if fewest > max_faults
+      or bounds.has_more_separate_routes(routes, standing, is_useful, max_faults) {
     return :needs_more_faults
   }
 
@@ -330,29 +331,29 @@ fn Cuts.is_dead_end_without(self, tried: [Size], routes: Routes, max_splits: Siz
   if not routes.outcomes.any(outcome => standing[outcome]) { return false }
 
   budget = Budget { room: routes.scope.room_after(faults), total: @size - faults.size }
-  var is_allowed = @allowed_faults(routes, faults, budget.room)
+  var is_choosable = @choosable_faults(routes, faults, budget.room)
   prove every cut: List<Fault> {
     if @is_above(cut, routes) and cut.size <= @size {
-      is_fitting_cut(cut, routes, standing, is_allowed, budget)
+      is_fitting_cut(cut, routes, standing, is_choosable, budget)
     }
   } by {
     threats_come_on_top(routes, faults, standing, cut)
     threats_of_kind_come_on_top(:crash, nodes, faults, standing, cut)
     threats_of_kind_come_on_top(:loss, nodes, faults, standing, cut)
-    rest_is_allowed(routes, @path, faults, budget.room, standing, is_allowed, cut)
+    rest_is_choosable(routes, @path, faults, budget.room, standing, is_choosable, cut)
   }
 
-  spec before = is_allowed
+  spec before = is_choosable
   for at, leaf in tried {
     invariant every other in 0..before.size {
-      is_allowed[other] == (before[other] and not tried[..at].has(other))
+      is_choosable[other] == (before[other] and not tried[..at].has(other))
     }
 
-    is_allowed[leaf] = false
+    is_choosable[leaf] = false
   }
 
   var splits_left = max_splits
-  is_dead_end(routes, standing, is_allowed, budget, edit splits_left)
+  is_dead_end(routes, standing, is_choosable, budget, edit splits_left)
 }
 
 fn Cuts.move_on(edit self) {
@@ -378,11 +379,11 @@ fn Cuts.move_on(edit self) {
 }
 
 // Says for each node whether it's a fault that may still join the chosen ones.
-fn Cuts.allowed_faults(self, routes: Routes, chosen: [Fault], room: Tally) -> List<Bool> {
-  claim are_allowed(result, @path, routes, chosen, room)
+fn Cuts.choosable_faults(self, routes: Routes, chosen: [Fault], room: Tally) -> List<Bool> {
+  claim are_choosable(result, @path, routes, chosen, room)
 
   nodes = routes.graph.nodes
-  var is_allowed = List.filled_by(
+  var is_choosable = List.filled_by(
     nodes.size,
     leaf => routes.is_in_scope[leaf] and match nodes[leaf] {
       :message(_) => room.losses > 0
@@ -394,18 +395,18 @@ fn Cuts.allowed_faults(self, routes: Routes, chosen: [Fault], room: Tally) -> Li
   )
 
   for choice in @path {
-    spec before = is_allowed
+    spec before = is_choosable
     for at, leaf in choice.options[..choice.at + 1] {
       invariant every other in 0..before.size {
-        is_allowed[other]
+        is_choosable[other]
           == (before[other] and every done in 0..at { choice.options[done] != other })
       }
 
-      is_allowed[leaf] = false
+      is_choosable[leaf] = false
     }
   }
 
-  is_allowed
+  is_choosable
 }
 
 fn fault_at(leaf: Node) -> Fault {

@@ -108,10 +108,10 @@ test "the work follows the candidates, and not the sets that contain one" (seed:
     learn_formula(:at_least(parts.size, parts), edit routes)
 
     // This lets each sweep return every candidate, and once more with each node to spare.
-    var budget = candidates * (limit + routes.size()), minimal = Set<List<Fault>>()
+    var cuts_left = candidates * (limit + routes.size()), minimal = Set<List<Fault>>()
     while cuts.next(routes) is some(cut) {
-      budget -= 1
-      expect budget >= 0
+      cuts_left -= 1
+      expect cuts_left >= 0
       if routes.is_minimal_cut(cut) { minimal.add(cut) }
     }
 

@@ -16,7 +16,7 @@ import ./routes { Routes }
 import ./scope { Kind, is_of_kind }
 import ./spare_faults { marked_nodes }
 import ./threats {
-  count_threats, count_threats_of, cut_is_a_threat, has_room_for, has_route, is_allowed_cut,
+  count_threats, count_threats_of, cut_is_a_threat, has_room_for, has_route, is_choosable_cut,
   is_leaf_of, is_marked, is_supported, is_threat, is_within,
 }
 import ./useful_faults { settled_nodes }
@@ -25,14 +25,14 @@ import ./useful_faults { settled_nodes }
 pub fn is_dead_end(
   routes: Routes,
   standing: [Bool],
-  is_allowed: [Bool],
+  is_choosable: [Bool],
   budget: Budget,
   edit splits_left: Size,
 ) -> Bool {
   proved require is_supported(routes.graph.nodes, standing)
   claim every cut: List<Fault> {
     if result {
-      not is_fitting_cut(cut, routes, standing, is_allowed, budget)
+      not is_fitting_cut(cut, routes, standing, is_choosable, budget)
     }
   }
 
@@ -48,10 +48,10 @@ pub fn is_dead_end(
 
   if budget.total <= 0 { return true }
 
-  var is_open = open_faults(routes, standing, is_allowed, budget)
+  var is_open = open_faults(routes, standing, is_choosable, budget)
   loop {
     invariant is_open.size == nodes.size and every cut: List<Fault> {
-      if is_fitting_cut(cut, routes, standing, is_allowed, budget) {
+      if is_fitting_cut(cut, routes, standing, is_choosable, budget) {
         is_fitting_cut(cut, routes, standing, is_open, budget)
       }
     }
@@ -73,7 +73,7 @@ pub fn is_dead_end(
     is_open = still_open(is_open, kind, nodes, left, budget)
     prove every cut: List<Fault> {
       if is_fitting_cut(cut, routes, standing, before, budget) {
-        is_allowed_cut(cut, routes, standing, is_open)
+        is_choosable_cut(cut, routes, standing, is_open)
       }
     } by {
       split_loses_no_cut(cut, routes, standing, left, before, is_open, kind, budget)
@@ -82,36 +82,41 @@ pub fn is_dead_end(
 }
 
 // Whether the bounds alone show that no cut fits.
-fn is_over_budget(routes: Routes, standing: [Bool], is_allowed: [Bool], budget: Budget) -> Bool {
+fn is_over_budget(routes: Routes, standing: [Bool], is_choosable: [Bool], budget: Budget) -> Bool {
   proved require has_route(routes, standing)
   claim every cut: List<Fault> {
     if result {
-      not is_fitting_cut(cut, routes, standing, is_allowed, budget)
+      not is_fitting_cut(cut, routes, standing, is_choosable, budget)
     }
   }
 
   if budget.is_capped() {
     var caps_budget = budget
-    if settled_within_caps(routes, standing, is_allowed, edit caps_budget) is none { return true }
-  } else if settled_nodes(routes, standing, is_allowed, budget.total) is some(is_settled) {
+    if settled_within_caps(routes, standing, is_choosable, edit caps_budget) is none { return true }
+  } else if settled_nodes(routes, standing, is_choosable, budget.total) is some(is_settled) {
     if routes.outcomes.any(outcome => standing[outcome] and is_settled[outcome]) { return true }
   }
 
-  fewest = by_shared_cost(routes, standing, is_allowed, budget.total) else return true
+  fewest = by_shared_cost(routes, standing, is_choosable, budget.total) else return true
   fewest > budget.total
 }
 
-// The allowed faults that would still do something, and that the caps have room for.
-fn open_faults(routes: Routes, standing: [Bool], is_allowed: [Bool], budget: Budget) -> List<Bool> {
+// The choosable faults that would still do something, and that the caps have room for.
+fn open_faults(
+  routes: Routes,
+  standing: [Bool],
+  is_choosable: [Bool],
+  budget: Budget,
+) -> List<Bool> {
   claim result.size == routes.graph.nodes.size
   claim every cut: List<Fault> {
-    if is_fitting_cut(cut, routes, standing, is_allowed, budget) {
-      is_allowed_cut(cut, routes, standing, result)
+    if is_fitting_cut(cut, routes, standing, is_choosable, budget) {
+      is_choosable_cut(cut, routes, standing, result)
     }
   }
 
   nodes = routes.graph.nodes
-  threatens = mark_threats(nodes, standing, is_allowed)
+  threatens = mark_threats(nodes, standing, is_choosable)
   List.filled_by(nodes.size, leaf => threatens[leaf] and budget.room_for(kind_of(nodes[leaf])) > 0)
 }
 

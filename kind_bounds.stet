@@ -7,66 +7,71 @@ import ./lineage { Fault, Node }
 import ./routes { Routes }
 import ./scope { Kind, is_of_kind }
 import ./threats {
-  count_threats, count_threats_of, has_room_for, has_route, is_allowed_cut, is_leaf_of, is_marked,
+  count_threats, count_threats_of, has_room_for, has_route, is_choosable_cut, is_leaf_of, is_marked,
   is_threat,
 }
 
 // Whether it finds that every cut needs more crashes, or more losses, than the caps have room for.
-pub fn is_over_a_cap(routes: Routes, standing: [Bool], is_allowed: [Bool], budget: Budget) -> Bool {
+pub fn is_over_a_cap(
+  routes: Routes,
+  standing: [Bool],
+  is_choosable: [Bool],
+  budget: Budget,
+) -> Bool {
   proved require has_route(routes, standing)
   claim every cut: List<Fault> {
-    if result and is_allowed_cut(cut, routes, standing, is_allowed) {
+    if result and is_choosable_cut(cut, routes, standing, is_choosable) {
       not has_room_for(budget.room, cut, routes.graph.nodes, standing)
     }
   }
 
   // The bounds on the total already cover a kind that has room for all of it.
   (crashes, losses) = (budget.room.crashes, budget.room.losses)
-  (crashes < budget.total and needs_more_than(crashes, :crash, routes, standing, is_allowed))
-    or (losses < budget.total and needs_more_than(losses, :loss, routes, standing, is_allowed))
+  (crashes < budget.total and needs_more_than(crashes, :crash, routes, standing, is_choosable))
+    or (losses < budget.total and needs_more_than(losses, :loss, routes, standing, is_choosable))
 }
 
-// Whether a cut needs more than `room` faults of this kind, even with all the allowed faults of the
-// other.
+// Whether a cut needs more than `room` faults of this kind, even with all the choosable faults of
+// the other.
 fn needs_more_than(
   room: Int,
   kind: Kind,
   routes: Routes,
   standing: [Bool],
-  is_allowed: [Bool],
+  is_choosable: [Bool],
 ) -> Bool {
   proved require has_route(routes, standing)
   claim every cut: List<Fault> {
-    if result and is_allowed_cut(cut, routes, standing, is_allowed) {
+    if result and is_choosable_cut(cut, routes, standing, is_choosable) {
       count_threats_of(kind, cut, routes.graph.nodes, standing) > room
     }
   }
 
   nodes = routes.graph.nodes
   var left = copy standing
-  knock_out(nodes, leaves_of_other_kind(kind, nodes, is_allowed), edit left)
+  knock_out(nodes, leaves_of_other_kind(kind, nodes, is_choosable), edit left)
   prove every cut: List<Fault> {
-    if is_allowed_cut(cut, routes, standing, is_allowed) {
-      is_allowed_cut(cut, routes, left, is_allowed)
+    if is_choosable_cut(cut, routes, standing, is_choosable) {
+      is_choosable_cut(cut, routes, left, is_choosable)
         and count_threats(cut, nodes, left) <= count_threats_of(kind, cut, nodes, standing)
     }
   }
 
   if not routes.outcomes.any(outcome => left[outcome]) { return false }
-  fewest = by_shared_cost(routes, left, is_allowed, room) else return true
-  fewest > room or has_more_separate_routes(routes, left, is_allowed, room)
+  fewest = by_shared_cost(routes, left, is_choosable, room) else return true
+  fewest > room or has_more_separate_routes(routes, left, is_choosable, room)
 }
 
-fn leaves_of_other_kind(kind: Kind, nodes: [Node], is_allowed: [Bool]) -> List<Size> {
+fn leaves_of_other_kind(kind: Kind, nodes: [Node], is_choosable: [Bool]) -> List<Size> {
   claim every index, node in nodes {
-    if is_marked(is_allowed, index) and (node is :message(_)) != (kind is :loss) {
+    if is_marked(is_choosable, index) and (node is :message(_)) != (kind is :loss) {
       result.has(index)
     }
   }
 
   var leaves = List<Size>()
   for index, node in nodes {
-    if is_allowed[index] and (node is :message(_)) != (kind is :loss) { leaves.push(index) }
+    if is_choosable[index] and (node is :message(_)) != (kind is :loss) { leaves.push(index) }
   }
 
   leaves

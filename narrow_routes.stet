@@ -5,20 +5,20 @@ part proofs/narrow_routes
 import ./lineage { Fault, Node, is_ordered }
 import ./routes { Routes }
 import ./threats {
-  cut_is_a_threat, has_route, is_allowed_cut, is_leaf_of, is_marked, is_supported, is_threat,
+  cut_is_a_threat, has_route, is_choosable_cut, is_leaf_of, is_marked, is_supported, is_threat,
   is_within,
 }
 
-// Picks a standing route that has few ways to be cut, and returns the allowed faults that cut it.
-pub fn ways_to_cut_a_route(routes: Routes, standing: [Bool], is_allowed: [Bool]) -> List<Size> {
+// Picks a standing route that has few ways to be cut, and returns the choosable faults that cut it.
+pub fn ways_to_cut_a_route(routes: Routes, standing: [Bool], is_choosable: [Bool]) -> List<Size> {
   proved require has_route(routes, standing)
   claim every option in result {
-    option < routes.graph.nodes.size and is_marked(is_allowed, option)
+    option < routes.graph.nodes.size and is_marked(is_choosable, option)
   }
 
   // No cut is lost by trying only these.
   claim every cut: List<Fault> {
-    if is_allowed_cut(cut, routes, standing, is_allowed) {
+    if is_choosable_cut(cut, routes, standing, is_choosable) {
       any fault in cut {
         is_threat(fault, routes.graph.nodes, standing)
           and any option in result { is_leaf_of(fault, routes.graph.nodes, option) }
@@ -26,8 +26,8 @@ pub fn ways_to_cut_a_route(routes: Routes, standing: [Bool], is_allowed: [Bool])
     }
   }
 
-  is_on_route = narrow_route(routes, standing, is_allowed)
-  options = threats_to(routes.graph.nodes, is_on_route, is_allowed)
+  is_on_route = narrow_route(routes, standing, is_choosable)
+  options = threats_to(routes.graph.nodes, is_on_route, is_choosable)
   prove every cut: List<Fault> {
     if routes.are_cut_by(cut) {
       any fault in cut { is_threat(fault, routes.graph.nodes, is_on_route) }
@@ -40,12 +40,12 @@ pub fn ways_to_cut_a_route(routes: Routes, standing: [Bool], is_allowed: [Bool])
 }
 
 // Says for each node whether it's on the route that was picked.
-fn narrow_route(routes: Routes, standing: [Bool], is_allowed: [Bool]) -> List<Bool> {
+fn narrow_route(routes: Routes, standing: [Bool], is_choosable: [Bool]) -> List<Bool> {
   proved require has_route(routes, standing)
   claim has_route(routes, result) and is_within(result, standing)
 
   nodes = routes.graph.nodes
-  widths = route_widths(nodes, standing, is_allowed)
+  widths = route_widths(nodes, standing, is_choosable)
   outcome = routes.outcomes.min_by(outcome => widths[outcome]) else panic("no route is standing")
 
   var is_on_route = List.filled(nodes.size, false)
@@ -76,13 +76,13 @@ fn narrow_route(routes: Routes, standing: [Bool], is_allowed: [Bool]) -> List<Bo
   is_on_route
 }
 
-// The allowed faults that remove a leaf of the route.
-pub fn threats_to(nodes: [Node], is_on_route: [Bool], is_allowed: [Bool]) -> List<Size> {
+// The choosable faults that remove a leaf of the route.
+pub fn threats_to(nodes: [Node], is_on_route: [Bool], is_choosable: [Bool]) -> List<Size> {
   proved require nodes.all_distinct(node => node)
-  claim every option in result { option < nodes.size and is_marked(is_allowed, option) }
+  claim every option in result { option < nodes.size and is_marked(is_choosable, option) }
   claim every fault: Fault {
     every leaf in 0..nodes.size {
-      if is_marked(is_allowed, leaf)
+      if is_marked(is_choosable, leaf)
           and is_leaf_of(fault, nodes, leaf)
           and is_threat(fault, nodes, is_on_route) {
         result.has(leaf)
@@ -107,7 +107,7 @@ pub fn threats_to(nodes: [Node], is_on_route: [Bool], is_allowed: [Bool]) -> Lis
   for index, node in nodes {
     invariant every fault: Fault {
       every leaf in 0..index {
-        if is_marked(is_allowed, leaf)
+        if is_marked(is_choosable, leaf)
             and is_leaf_of(fault, nodes, leaf)
             and is_threat(fault, nodes, is_on_route) {
           options.has(leaf)
@@ -115,7 +115,7 @@ pub fn threats_to(nodes: [Node], is_on_route: [Bool], is_allowed: [Bool]) -> Lis
       }
     }
 
-    if not is_allowed[index] { continue }
+    if not is_choosable[index] { continue }
     cuts_route = if node is :machine(name, step) {
       last_needed.get(name) is some(last) and step <= last
     } else {
@@ -129,15 +129,15 @@ pub fn threats_to(nodes: [Node], is_on_route: [Bool], is_allowed: [Bool]) -> Lis
 }
 
 // Says for each node whether it's one of `threats_to` the route.
-pub fn mark_threats(nodes: [Node], is_on_route: [Bool], is_allowed: [Bool]) -> List<Bool> {
+pub fn mark_threats(nodes: [Node], is_on_route: [Bool], is_choosable: [Bool]) -> List<Bool> {
   proved require nodes.all_distinct(node => node)
   claim result.size == nodes.size and every leaf, threatens in result {
-    if threatens { is_marked(is_allowed, leaf) }
+    if threatens { is_marked(is_choosable, leaf) }
   }
 
   claim every fault: Fault {
     every leaf in 0..nodes.size {
-      if is_marked(is_allowed, leaf)
+      if is_marked(is_choosable, leaf)
           and is_leaf_of(fault, nodes, leaf)
           and is_threat(fault, nodes, is_on_route) {
         result[leaf]
@@ -145,16 +145,16 @@ pub fn mark_threats(nodes: [Node], is_on_route: [Bool], is_allowed: [Bool]) -> L
     }
   }
 
-  leaves = threats_to(nodes, is_on_route, is_allowed)
+  leaves = threats_to(nodes, is_on_route, is_choosable)
   var threatens = List.filled(nodes.size, false)
   for leaf in leaves { threatens[leaf] = true }
   threatens
 }
 
-// Estimates for each node how many allowed faults its narrowest route has. A node that doesn't
+// Estimates for each node how many choosable faults its narrowest route has. A node that doesn't
 // stand is infinitely wide. A shared fact counts once for each use, so a width can be astronomical,
 // and is capped to keep it apart from those.
-fn route_widths(nodes: [Node], standing: [Bool], is_allowed: [Bool]) -> List<F64> {
+fn route_widths(nodes: [Node], standing: [Bool], is_choosable: [Bool]) -> List<F64> {
   proved require is_ordered(nodes)
   claim result.size == nodes.size
   claim every index, width in result {
@@ -169,7 +169,7 @@ fn route_widths(nodes: [Node], standing: [Bool], is_allowed: [Bool]) -> List<F64
       } else if node is :derived(needed, parts) {
         min(narrowest(parts, needed, widths).sum(part => widths[part]), F64.max_value())
       } else {
-        F64(Int(is_allowed[index]))
+        F64(Int(is_choosable[index]))
       }
     )
   }

@@ -6,34 +6,35 @@ import ./bounds { knock_out }
 import ./lineage { Fault, Node, holds, is_ordered, removes }
 import ./routes { Routes }
 import ./threats {
-  has_route, is_allowed_cut, is_marked, is_supported, is_threat, unthreatened_holds,
+  has_route, is_choosable_cut, is_marked, is_supported, is_threat, unthreatened_holds,
 }
 
-// Whether one of the chosen faults only weakens facts that the allowed faults couldn't finish off.
+// Whether one of the chosen faults only weakens facts that the choosable faults couldn't finish
+// off.
 pub fn has_spare_fault(
   routes: Routes,
   chosen: [Fault],
   standing: [Bool],
-  is_allowed: [Bool],
+  is_choosable: [Bool],
 ) -> Bool {
   proved require has_route(routes, standing)
   claim every cut: List<Fault> {
     if result
-        and is_allowed_cut(cut, routes, standing, is_allowed)
+        and is_choosable_cut(cut, routes, standing, is_choosable)
         and every fault in chosen { cut.has(fault) } {
       not routes.need_each_of(cut)
     }
   }
 
-  // A node is safe if it would stand under all the allowed faults at once.
+  // A node is safe if it would stand under all the choosable faults at once.
   nodes = routes.graph.nodes
   var is_safe = copy standing
-  knock_out(nodes, marked_nodes(is_allowed), edit is_safe)
+  knock_out(nodes, marked_nodes(is_choosable), edit is_safe)
   matters = nodes_that_matter(routes, is_safe)
   spare = chosen.first_where(fault => not removes_any(fault, nodes, matters)) else return false
 
   prove every cut: List<Fault> {
-    if is_allowed_cut(cut, routes, standing, is_allowed) and cut.has(spare) {
+    if is_choosable_cut(cut, routes, standing, is_choosable) and cut.has(spare) {
       not routes.need_each_of(cut)
     }
   } by {

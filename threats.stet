@@ -58,16 +58,16 @@ pub spec fn is_leaf_of(fault: Fault, nodes: [Node], index: Int) -> Bool {
 }
 
 // The faults cut every route, and each one that would still do something may be chosen.
-pub spec fn is_allowed_cut(
+pub spec fn is_choosable_cut(
   cut: [Fault],
   routes: Routes,
   standing: [Bool],
-  is_allowed: [Bool],
+  is_choosable: [Bool],
 ) -> Bool {
   routes.are_cut_by(cut) and every fault in cut {
     if is_threat(fault, routes.graph.nodes, standing) {
-      any leaf in 0..is_allowed.size {
-        is_allowed[leaf] and is_leaf_of(fault, routes.graph.nodes, leaf)
+      any leaf in 0..is_choosable.size {
+        is_choosable[leaf] and is_leaf_of(fault, routes.graph.nodes, leaf)
       }
     }
   }

@@ -1,4 +1,4 @@
-// Leaves out the faults that could only weaken facts that the budget is too small to cut.
+// Leaves out the faults that could only weaken facts that would take too many faults to cut.
 //
 // The shared cost splits a machine's price among all its uses, so with many quorums of the same
 // machines, each of them looks cheap. Here each fact is priced by itself, in whole faults.
@@ -16,63 +16,64 @@ import ./overlaps { Overlaps, fault_has_one_owner }
 import ./routes { Routes }
 import ./spare_faults { are_parts_marked, can_be_left_out, fall_alike, nodes_that_matter }
 import ./threats {
-  are_standing, count_threats, has_route, is_allowed_cut, is_marked, is_supported, is_threat,
+  are_standing, count_threats, has_route, is_choosable_cut, is_marked, is_supported, is_threat,
 }
 
 // This many nodes are enough for a small quorum within a larger one. It only affects speed.
 pub const short_walk_per_part = 16
 
-// Says which of the allowed faults a candidate can have, if it only adds `budget` to those chosen.
-// With a large enough budget, it leaves none out.
+// Says which of the choosable faults a candidate can have, if it only adds `max_faults` to those
+// chosen. If that's large enough, it leaves none out.
 pub fn mark_useful_faults(
   routes: Routes,
   standing: [Bool],
-  is_allowed: [Bool],
-  budget: Int,
+  is_choosable: [Bool],
+  max_faults: Int,
 ) -> List<Bool> {
   proved require has_route(routes, standing)
   claim every leaf, is_useful in result {
-    if is_useful { is_marked(is_allowed, leaf) }
+    if is_useful { is_marked(is_choosable, leaf) }
   }
 
   claim every cut: List<Fault> {
-    if is_affordable(cut, routes, standing, is_allowed, budget)
+    if is_affordable(cut, routes, standing, is_choosable, max_faults)
         and routes.need_each_of(cut)
         and has_chosen_faults(cut, routes.graph.nodes, standing) {
-      is_allowed_cut(cut, routes, standing, result)
+      is_choosable_cut(cut, routes, standing, result)
     }
   }
 
   nodes = routes.graph.nodes
-  is_settled = settled_nodes(routes, standing, is_allowed, budget) else return copy is_allowed
+  is_settled =
+    settled_nodes(routes, standing, is_choosable, max_faults) else return copy is_choosable
   if routes.outcomes.any(outcome => standing[outcome] and is_settled[outcome]) {
     return List.filled(nodes.size, false)
   }
 
-  mark_faults_that_matter(routes, standing, is_settled, is_allowed)
+  mark_faults_that_matter(routes, standing, is_settled, is_choosable)
 }
 
-// Leaves out the allowed faults that only weaken settled nodes.
+// Leaves out the choosable faults that only weaken settled nodes.
 pub fn mark_faults_that_matter(
   routes: Routes,
   standing: [Bool],
   is_settled: [Bool],
-  is_allowed: [Bool],
+  is_choosable: [Bool],
 ) -> List<Bool> {
   claim every leaf, is_useful in result {
-    if is_useful { is_marked(is_allowed, leaf) }
+    if is_useful { is_marked(is_choosable, leaf) }
   }
 
   claim every cut: List<Fault> {
-    if can_ignore_settled(cut, routes, standing, is_settled, is_allowed) {
-      is_allowed_cut(cut, routes, standing, result)
+    if can_ignore_settled(cut, routes, standing, is_settled, is_choosable) {
+      is_choosable_cut(cut, routes, standing, result)
     }
   }
 
   nodes = routes.graph.nodes
   matters = nodes_that_matter(routes, is_settled)
   prove every cut: List<Fault> {
-    if can_ignore_settled(cut, routes, standing, is_settled, is_allowed) {
+    if can_ignore_settled(cut, routes, standing, is_settled, is_choosable) {
       every fault in cut {
         if is_threat(fault, nodes, standing) { is_threat(fault, nodes, matters) }
       }
@@ -81,20 +82,21 @@ pub fn mark_faults_that_matter(
     needed_faults_matter(cut, routes, standing, is_settled, matters)
   }
 
-  mark_threats(nodes, matters, is_allowed)
+  mark_threats(nodes, matters, is_choosable)
 }
 
-// Marks the nodes that have fallen already, or that no cut within the budget takes down. It
-// returns none if it finds nothing that's over the budget.
+// Marks the nodes that have fallen already, or that no cut within `max_faults` takes down. It
+// returns none if it finds nothing that would take more.
 pub fn settled_nodes(
   routes: Routes,
   standing: [Bool],
-  is_allowed: [Bool],
-  budget: Int,
+  is_choosable: [Bool],
+  max_faults: Int,
 ) -> List<Bool>? {
   proved require has_route(routes, standing)
   claim every cut: List<Fault> {
-    if result is some(is_settled) and is_affordable(cut, routes, standing, is_allowed, budget) {
+    if result is some(is_settled)
+        and is_affordable(cut, routes, standing, is_choosable, max_faults) {
       leaves_alone(cut, routes.graph.nodes, standing, is_settled, standing.size)
     }
   }
@@ -103,7 +105,7 @@ pub fn settled_nodes(
   nodes = routes.graph.nodes
   if not nodes.any(node => node is :derived(needed, parts) and needed < parts.size) { return none }
 
-  first_crashes = earliest_crashes(nodes, is_allowed)
+  first_crashes = earliest_crashes(nodes, is_choosable)
   var prices = List<Price?>.filled(nodes.size, none), is_settled = List.filled(nodes.size, true)
   var overlaps = Overlaps(nodes), scratch = List<Price>(), is_any_too_dear = false
   for index, node in nodes {
@@ -112,14 +114,14 @@ pub fn settled_nodes(
       and are_unpriced(is_settled, prices)
       and prices.size == nodes.size
     invariant every cut: List<Fault> {
-      if is_affordable(cut, routes, standing, is_allowed, budget) {
+      if is_affordable(cut, routes, standing, is_choosable, max_faults) {
         pays_prices(cut, nodes, standing, prices, index)
       }
     }
 
     if not standing[index] { continue }
     can_be_cut = match node {
-      :message(_) => is_allowed[index]
+      :message(_) => is_choosable[index]
       :machine(name, step) => first_crashes.get(name) is some(first) and first <= step
       :derived(_, _) => true
     }
@@ -133,22 +135,22 @@ pub fn settled_nodes(
         standing,
         prices,
         is_settled,
-        budget,
+        max_faults,
         edit overlaps,
         edit scratch,
       ) else continue
     }
 
     prove every cut: List<Fault> {
-      if is_affordable(cut, routes, standing, is_allowed, budget)
+      if is_affordable(cut, routes, standing, is_choosable, max_faults)
           and is_taken_down(nodes, standing, cut, index) {
-        price <= count_helpers(cut, nodes, standing, index) <= budget
+        price <= count_helpers(cut, nodes, standing, index) <= max_faults
       }
     } by {
       helpers_are_threats(cut, nodes, standing, index)
     }
 
-    if price > budget {
+    if price > max_faults {
       is_any_too_dear = true
     } else {
       prices[index] = price
@@ -156,7 +158,7 @@ pub fn settled_nodes(
     }
   }
 
-  if are_outcomes_too_dear(routes, standing, prices, is_settled, budget, edit overlaps) {
+  if are_outcomes_too_dear(routes, standing, prices, is_settled, max_faults, edit overlaps) {
     return List.filled(nodes.size, true)
   }
 
@@ -169,7 +171,7 @@ fn are_outcomes_too_dear(
   standing: [Bool],
   prices: [Price?],
   is_settled: [Bool],
-  budget: Int,
+  max_faults: Int,
   edit overlaps: Overlaps,
 ) -> Bool {
   proved require overlaps.is_for(routes.graph.nodes) and are_unpriced(is_settled, prices)
@@ -178,13 +180,13 @@ fn are_outcomes_too_dear(
     if result
         and routes.are_cut_by(cut)
         and pays_prices(cut, routes.graph.nodes, standing, prices, prices.size) {
-      count_threats(cut, routes.graph.nodes, standing) > budget
+      count_threats(cut, routes.graph.nodes, standing) > max_faults
     }
   }
 
   nodes = routes.graph.nodes
   outcomes = routes.outcomes.filter(outcome => standing[outcome])
-  if outcomes.sum(outcome => prices[outcome] else 0) <= budget { return false }
+  if outcomes.sum(outcome => prices[outcome] else 0) <= max_faults { return false }
   if overlaps.may_be_among(outcomes, nodes, is_settled, nodes.size) { return false }
 
   prove every cut: List<Fault> {
@@ -206,7 +208,7 @@ fn price_of_derived(
   standing: [Bool],
   prices: [Price?],
   is_settled: [Bool],
-  budget: Int,
+  max_faults: Int,
   edit overlaps: Overlaps,
   edit scratch: List<Price>,
 ) -> Price? {
@@ -232,7 +234,7 @@ fn price_of_derived(
 
   // A long walk at every level of a deep lineage would take quadratic time. So one is only made if
   // it could settle the node.
-  max_nodes = if total > budget { nodes.size } else { short_walk_per_part * parts.size }
+  max_nodes = if total > max_faults { nodes.size } else { short_walk_per_part * parts.size }
   may_overlap = to_cut > 1 and overlaps.may_be_among(parts, nodes, is_settled, max_nodes)
   price = if may_overlap { try price_of_cheapest(parts, 1, prices, edit scratch) } else { total }
 

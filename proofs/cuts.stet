@@ -69,15 +69,15 @@ spec fn is_open(node: Node, chosen: [Fault], room: Tally) -> Bool {
   }
 }
 
-spec fn are_allowed(
-  is_allowed: [Bool],
+spec fn are_choosable(
+  is_choosable: [Bool],
   path: [Choice],
   routes: Routes,
   chosen: [Fault],
   room: Tally,
 ) -> Bool {
-  is_allowed.size == routes.graph.nodes.size and every leaf, node in routes.graph.nodes {
-    is_allowed[leaf]
+  is_choosable.size == routes.graph.nodes.size and every leaf, node in routes.graph.nodes {
+    is_choosable[leaf]
       == (routes.is_in_scope[leaf] and is_open(node, chosen, room) and not is_ruled_out(path, leaf))
   }
 }
@@ -118,21 +118,21 @@ proof fn threats_of_kind_come_on_top(
   )
 }
 
-proof fn rest_is_allowed(
+proof fn rest_is_choosable(
   routes: Routes,
   path: [Choice],
   faults: [Fault],
   room: Tally,
   standing: [Bool],
-  is_allowed: [Bool],
+  is_choosable: [Bool],
   cut: [Fault],
 ) {
   require is_candidate(cut, routes), leads_to(path, path.size, cut, routes.graph.nodes)
   require are_chosen(faults, path, routes.graph.nodes),
     are_standing(standing, routes.graph.nodes, faults)
-  require are_allowed(is_allowed, path, routes, faults, room)
+  require are_choosable(is_choosable, path, routes, faults, room)
   require has_room_for(room, cut, routes.graph.nodes, standing)
-  claim is_allowed_cut(cut, routes, standing, is_allowed)
+  claim is_choosable_cut(cut, routes, standing, is_choosable)
 
   nodes = routes.graph.nodes
   prove every first in 0..cut.size {
@@ -147,7 +147,7 @@ proof fn rest_is_allowed(
 
   prove every fault in cut {
     every leaf in 0..nodes.size {
-      if is_leaf_of(fault, nodes, leaf) and is_threat(fault, nodes, standing) { is_allowed[leaf] }
+      if is_leaf_of(fault, nodes, leaf) and is_threat(fault, nodes, standing) { is_choosable[leaf] }
     }
   }
 }

@@ -9,10 +9,10 @@ pub spec fn is_fitting_cut(
   cut: [Fault],
   routes: Routes,
   standing: [Bool],
-  is_allowed: [Bool],
+  is_choosable: [Bool],
   budget: Budget,
 ) -> Bool {
-  is_allowed_cut(cut, routes, standing, is_allowed)
+  is_choosable_cut(cut, routes, standing, is_choosable)
     and has_room_for(budget.room, cut, routes.graph.nodes, standing)
     and count_threats(cut, routes.graph.nodes, standing) <= budget.total
 }
@@ -53,7 +53,7 @@ proof fn split_loses_no_cut(
   require is_fitting_cut(cut, routes, standing, is_open, budget), is_within(left, standing)
   require keeps_the_rest(is_kept, is_open, kind, routes.graph.nodes, left, budget)
   require not is_fitting_cut(cut, routes, left, is_open, budget.after(kind))
-  claim is_allowed_cut(cut, routes, standing, is_kept)
+  claim is_choosable_cut(cut, routes, standing, is_kept)
 
   nodes = routes.graph.nodes
   prove every fault in cut {

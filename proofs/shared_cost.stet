@@ -107,7 +107,7 @@ spec fn is_fair_share(nodes: [Node], uses: [Int], index: Int, share: Int) -> Boo
 
 spec fn is_priced_leaf(
   nodes: [Node],
-  is_allowed: [Bool],
+  is_choosable: [Bool],
   uses: [Int],
   shares: [Price?],
   index: Int,
@@ -115,8 +115,8 @@ spec fn is_priced_leaf(
   is_fair_share(nodes, uses, index, share_at(shares, index)) and every fault: Fault {
     if uses_at(uses, index) > 0
         and is_removed(nodes, index, fault)
-        and (any leaf in 0..is_allowed.size {
-          is_allowed[leaf] and is_leaf_of(fault, nodes, leaf)
+        and (any leaf in 0..is_choosable.size {
+          is_choosable[leaf] and is_leaf_of(fault, nodes, leaf)
         }) {
       has_share(shares, index)
     }
@@ -187,7 +187,7 @@ spec fn is_too_dear(
   standing: [Bool],
   shares: [Price?],
   index: Int,
-  budget: Int,
+  max_faults: Int,
 ) -> Bool {
   not has_share(shares, index)
     and nodes.get(index) is some(:derived(needed, parts))
@@ -195,7 +195,7 @@ spec fn is_too_dear(
       parts,
       parts.count(part => is_marked(standing, part)) - needed + 1,
       shares,
-      fault_price * budget + 1,
+      fault_price * max_faults + 1,
     )
 }
 
@@ -222,7 +222,7 @@ proof fn all_values(values: [Price], cutoff: Int) {
 spec fn is_priced(
   routes: Routes,
   standing: [Bool],
-  is_allowed: [Bool],
+  is_choosable: [Bool],
   uses: [Int],
   shares: [Price?],
   cut: [Fault],
@@ -239,7 +239,7 @@ spec fn is_priced(
         or is_too_dear(nodes, standing, shares, index, count_threats(cut, nodes, standing))
     })
     and (every index, node in nodes {
-      if node is not :derived(_, _) { is_priced_leaf(nodes, is_allowed, uses, shares, index) }
+      if node is not :derived(_, _) { is_priced_leaf(nodes, is_choosable, uses, shares, index) }
     })
 }
 
@@ -334,7 +334,7 @@ spec fn paid_for_leaves(nodes: [Node], uses: [Int], shares: [Price?], faults: [F
 proof fn fallen_parts_weigh_as_much(
   routes: Routes,
   standing: [Bool],
-  is_allowed: [Bool],
+  is_choosable: [Bool],
   uses: [Int],
   shares: [Price?],
   cut: [Fault],
@@ -343,8 +343,8 @@ proof fn fallen_parts_weigh_as_much(
   index: Int,
   price: Int,
 ) {
-  require is_priced(routes, standing, is_allowed, uses, shares, cut),
-    is_allowed_cut(cut, routes, standing, is_allowed)
+  require is_priced(routes, standing, is_choosable, uses, shares, cut),
+    is_choosable_cut(cut, routes, standing, is_choosable)
   require have_shares(cut, routes.graph.nodes, uses, shares, end),
     are_weights_of(cut, routes.graph.nodes, standing, shares, end, weights)
   require index <= end, uses_at(uses, index) > 0, not holds(routes.graph.nodes, index, cut)
@@ -374,7 +374,7 @@ proof fn fallen_parts_weigh_as_much(
 proof fn node_is_paid_for(
   routes: Routes,
   standing: [Bool],
-  is_allowed: [Bool],
+  is_choosable: [Bool],
   uses: [Int],
   shares: [Price?],
   cut: [Fault],
@@ -382,8 +382,8 @@ proof fn node_is_paid_for(
   weights: Weights,
   index: Int,
 ) {
-  require is_priced(routes, standing, is_allowed, uses, shares, cut),
-    is_allowed_cut(cut, routes, standing, is_allowed)
+  require is_priced(routes, standing, is_choosable, uses, shares, cut),
+    is_choosable_cut(cut, routes, standing, is_choosable)
   require have_shares(cut, routes.graph.nodes, uses, shares, end),
     are_weights_of(cut, routes.graph.nodes, standing, shares, end, weights)
   require 0 <= index < uses.size
@@ -398,7 +398,7 @@ proof fn node_is_paid_for(
       and nodes[index] is :derived(_, _) {
     price = share_at(shares, index) * uses_at(uses, index)
     fallen_parts_weigh_as_much(
-      routes, standing, is_allowed, uses, shares, cut, end, weights, index, price,
+      routes, standing, is_choosable, uses, shares, cut, end, weights, index, price,
     )
   }
 }
@@ -463,15 +463,15 @@ proof fn each_threat_pays_its_price(
 proof fn cut_pays_up_to(
   routes: Routes,
   standing: [Bool],
-  is_allowed: [Bool],
+  is_choosable: [Bool],
   uses: [Int],
   shares: [Price?],
   cut: [Fault],
   end: Int,
   weights: Weights,
 ) {
-  require is_priced(routes, standing, is_allowed, uses, shares, cut),
-    is_allowed_cut(cut, routes, standing, is_allowed)
+  require is_priced(routes, standing, is_choosable, uses, shares, cut),
+    is_choosable_cut(cut, routes, standing, is_choosable)
   require have_shares(cut, routes.graph.nodes, uses, shares, end),
     are_weights_of(cut, routes.graph.nodes, standing, shares, end, weights)
   require every other: Weights {
@@ -491,7 +491,7 @@ proof fn cut_pays_up_to(
       <= (if index == end { 0 } else { weight_of_parts(nodes, uses, weights, index) })
         + paid_for_leaf(nodes, uses, shares, cut, index)
   } by {
-    node_is_paid_for(routes, standing, is_allowed, uses, shares, cut, end, weights, index)
+    node_is_paid_for(routes, standing, is_choosable, uses, shares, cut, end, weights, index)
   }
 
   if end < nodes.size {
@@ -513,14 +513,14 @@ proof fn cut_pays_up_to(
 proof fn fallen_nodes_have_shares(
   routes: Routes,
   standing: [Bool],
-  is_allowed: [Bool],
+  is_choosable: [Bool],
   uses: [Int],
   shares: [Price?],
   cut: [Fault],
   end: Int,
 ) {
-  require is_priced(routes, standing, is_allowed, uses, shares, cut),
-    is_allowed_cut(cut, routes, standing, is_allowed)
+  require is_priced(routes, standing, is_choosable, uses, shares, cut),
+    is_choosable_cut(cut, routes, standing, is_choosable)
   require every other: Weights {
     if is_zero_unless(other, standing) { uses_add_up(routes, uses, 0, other) }
   }
@@ -532,7 +532,7 @@ proof fn fallen_nodes_have_shares(
   nodes = routes.graph.nodes
   last = end - 1
   if last >= 0 {
-    fallen_nodes_have_shares(routes, standing, is_allowed, uses, shares, cut, last)
+    fallen_nodes_have_shares(routes, standing, is_choosable, uses, shares, cut, last)
   }
 
   threats = count_threats(cut, nodes, standing)
@@ -547,9 +547,9 @@ proof fn fallen_nodes_have_shares(
 
     price = fault_price * threats + 1
     fallen_parts_weigh_as_much(
-      routes, standing, is_allowed, uses, shares, cut, last, weights, last, price,
+      routes, standing, is_choosable, uses, shares, cut, last, weights, last, price,
     )
-    cut_pays_up_to(routes, standing, is_allowed, uses, shares, cut, last, weights)
+    cut_pays_up_to(routes, standing, is_choosable, uses, shares, cut, last, weights)
     prove routes.outcomes.sum(outcome => weights.at(outcome)) >= 0
   }
 }
@@ -557,13 +557,13 @@ proof fn fallen_nodes_have_shares(
 proof fn cut_pays_for_outcomes(
   routes: Routes,
   standing: [Bool],
-  is_allowed: [Bool],
+  is_choosable: [Bool],
   uses: [Int],
   shares: [Price?],
   cut: [Fault],
 ) {
-  require is_priced(routes, standing, is_allowed, uses, shares, cut),
-    is_allowed_cut(cut, routes, standing, is_allowed)
+  require is_priced(routes, standing, is_choosable, uses, shares, cut),
+    is_choosable_cut(cut, routes, standing, is_choosable)
   require every other: Weights {
     if is_zero_unless(other, standing) { uses_add_up(routes, uses, 0, other) }
   }
@@ -581,8 +581,8 @@ proof fn cut_pays_for_outcomes(
       .map(index => weight_of(cut, nodes, standing, shares, nodes.size, index)),
   }
 
-  fallen_nodes_have_shares(routes, standing, is_allowed, uses, shares, cut, nodes.size)
-  cut_pays_up_to(routes, standing, is_allowed, uses, shares, cut, nodes.size, weights)
+  fallen_nodes_have_shares(routes, standing, is_choosable, uses, shares, cut, nodes.size)
+  cut_pays_up_to(routes, standing, is_choosable, uses, shares, cut, nodes.size, weights)
   sum_same(routes.outcomes, outcome => weights.at(outcome), outcome => share_at(shares, outcome))
 }
 

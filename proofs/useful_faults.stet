@@ -1,4 +1,4 @@
-// Why a cut within the budget takes down no settled node.
+// Why a cut within `max_faults` takes down no settled node.
 //
 // A fault helps a cut to take a node down if it removes a leaf below it, and the cut takes down
 // each node on the way. A node that falls has at least as many helpers as its price, since parts
@@ -10,11 +10,11 @@ spec fn is_affordable(
   cut: [Fault],
   routes: Routes,
   standing: [Bool],
-  is_allowed: [Bool],
-  budget: Int,
+  is_choosable: [Bool],
+  max_faults: Int,
 ) -> Bool {
-  is_allowed_cut(cut, routes, standing, is_allowed)
-    and count_threats(cut, routes.graph.nodes, standing) <= budget
+  is_choosable_cut(cut, routes, standing, is_choosable)
+    and count_threats(cut, routes.graph.nodes, standing) <= max_faults
 }
 
 // Some of the cut's faults leave just these nodes standing.
@@ -46,9 +46,9 @@ pub spec fn can_ignore_settled(
   routes: Routes,
   standing: [Bool],
   is_settled: [Bool],
-  is_allowed: [Bool],
+  is_choosable: [Bool],
 ) -> Bool {
-  is_allowed_cut(cut, routes, standing, is_allowed)
+  is_choosable_cut(cut, routes, standing, is_choosable)
     and routes.need_each_of(cut)
     and has_chosen_faults(cut, routes.graph.nodes, standing)
     and leaves_alone(cut, routes.graph.nodes, standing, is_settled, standing.size)
