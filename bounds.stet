@@ -228,7 +228,7 @@ pub fn has_more_separate_routes(
       }
     }
 
-    if not routes.outcomes.any(outcome => untouched[outcome]) { return false }
+    if not routes.any_outcome_stands(untouched) { return false }
   }
 
   prove every cut: List<Fault> {

@@ -206,7 +206,7 @@ fn Cuts.look_below(self, routes: Routes) -> Finding {
   nodes = routes.graph.nodes
   faults = @chosen_faults(nodes)
   standing = routes.graph.standing(faults)
-  if not routes.outcomes.any(outcome => standing[outcome]) {
+  if not routes.any_outcome_stands(standing) {
     prove every cut: List<Fault> {
       if @is_above(cut, routes) { are_same_set(faults, cut) }
     } by {
@@ -328,7 +328,7 @@ fn Cuts.is_dead_end_without(self, tried: [Size], routes: Routes, max_splits: Siz
   nodes = routes.graph.nodes
   faults = @chosen_faults(nodes)
   standing = routes.graph.standing(faults)
-  if not routes.outcomes.any(outcome => standing[outcome]) { return false }
+  if not routes.any_outcome_stands(standing) { return false }
 
   budget = Budget { room: routes.scope.room_after(faults), total: @size - faults.size }
   var is_choosable = @choosable_faults(routes, faults, budget.room)

@@ -39,7 +39,7 @@ pub fn is_dead_end(
   decreases max(budget.total, 0)
 
   nodes = routes.graph.nodes
-  if not routes.outcomes.any(outcome => standing[outcome]) { return false }
+  if not routes.any_outcome_stands(standing) { return false }
   prove every cut: List<Fault> {
     if routes.are_cut_by(cut) { count_threats(cut, nodes, standing) > 0 }
   } by {

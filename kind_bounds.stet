@@ -57,7 +57,7 @@ fn needs_more_than(
     }
   }
 
-  if not routes.outcomes.any(outcome => left[outcome]) { return false }
+  if not routes.any_outcome_stands(left) { return false }
   fewest = by_shared_cost(routes, left, is_choosable, room) else return true
   fewest > room or has_more_separate_routes(routes, left, is_choosable, room)
 }

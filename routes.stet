@@ -70,8 +70,12 @@ pub fn Routes.is_minimal_cut(self, faults: [Fault]) -> Bool {
 pub fn Routes.is_cut(self, faults: [Fault]) -> Bool {
   claim result == @are_cut_by(faults)
 
-  standing = @graph.standing(faults)
-  not @outcomes.any(outcome => standing[outcome])
+  not @any_outcome_stands(@graph.standing(faults))
+}
+
+// `standing` says for each node whether it holds.
+pub fn Routes.any_outcome_stands(self, standing: [Bool]) -> Bool {
+  @outcomes.any(outcome => standing[outcome])
 }
 
 // Copies a fact and all that supports it, and returns the index of the copy.
