@@ -1,15 +1,14 @@
 // Lower bounds on how many more faults a cut needs, so that hopeless choices can be dropped early.
-// `standing` says which nodes still hold, and `is_choosable` says which leaves may be chosen as
-// faults.
 
 part proofs/shared_cost
 
 import ./lineage { Fault, Node, holds, is_ordered, removes }
+import ./marks { earliest_crashes, knock_out }
 import ./narrow_routes { ways_to_cut_a_route }
 import ./routes { Routes }
 import ./threats {
   count_threats, cut_is_a_threat, has_route, is_choosable_cut, is_leaf_of, is_marked, is_supported,
-  is_threat, is_within,
+  is_taken_down, is_within,
 }
 
 // Prices are whole numbers, and every split rounds down, so rounding can only lower the bound. No
@@ -240,42 +239,6 @@ pub fn has_more_separate_routes(
   true
 }
 
-// Applies all of these leaves as faults.
-pub fn knock_out(nodes: [Node], leaves: [Size], edit standing: List<Bool>) {
-  proved require is_ordered(nodes)
-    and nodes.all_distinct(node => node)
-    and standing.size == nodes.size
-  claim is_supported(nodes, standing) and is_within(standing, old standing)
-  claim every fault: Fault {
-    every leaf in leaves {
-      if is_leaf_of(fault, nodes, leaf) { not is_threat(fault, nodes, standing) }
-    }
-  }
-
-  var is_fault = List.filled(nodes.size, false)
-  for leaf in leaves { is_fault[leaf] = true }
-  prove every leaf in leaves { is_marked(is_fault, leaf) }
-  crashes = earliest_crashes(nodes, is_fault)
-  for index, node in nodes {
-    invariant every at in 0..index {
-      if standing[at] {
-        match nodes[at] {
-          :message(_) => not is_fault[at]
-          :machine(name, step) => not (crashes.get(name) is some(first) and first <= step)
-          :derived(needed, parts) => parts.count(part => is_marked(standing, part)) >= needed
-        }
-      }
-    }
-
-    if not standing[index] { continue }
-    standing[index] = match node {
-      :message(_) => not is_fault[index]
-      :machine(name, step) => not (crashes.get(name) is some(first) and first <= step)
-      :derived(needed, parts) => parts.count(part => standing[part]) >= needed
-    }
-  }
-}
-
 // Counts how often each standing node is used on the way to a standing outcome.
 pub fn count_uses(routes: Routes, standing: [Bool]) -> List<Int> {
   proved require standing.size == routes.graph.nodes.size
@@ -349,24 +312,6 @@ pub fn count_machine_uses(nodes: [Node], uses: [Int]) -> Map<Text, Int> {
   }
 
   machine_uses
-}
-
-// The earliest step of each machine, among the leaves that are marked.
-pub fn earliest_crashes(nodes: [Node], marks: [Bool]) -> Map<Text, Int> {
-  claim every index, node in nodes {
-    if is_marked(marks, index) and node is :machine(name, step) {
-      result.get(name) is some(first) and first <= step
-    }
-  }
-
-  var earliest = Map<Text, Int>()
-  for index, node in nodes {
-    if marks[index] and node is :machine(name, step) {
-      earliest[name] = min(earliest.get(name) else step, step)
-    }
-  }
-
-  earliest
 }
 
 // Nearly every node needs one of its parts or all of them, and then there's no need to sort.

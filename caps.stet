@@ -4,21 +4,21 @@
 
 part proofs/caps
 
-import ./bounds { earliest_crashes, is_taken_down }
 import ./costs {
-  Budget, Costs, Payment, are_enough, are_paid_by, costs_of_any, costs_of_one, crashes_in,
-  losses_in,
+  Budget, Costs, Payment, are_enough, costs_of_any, costs_of_one, crashes_in, losses_in,
 }
-import ./lineage { Fault, Node, holds, is_ordered, removes }
+import ./lineage { Fault, Node, holds, is_ordered }
+import ./marks { earliest_crashes }
 import ./overlaps { Overlaps }
 import ./routes { Routes }
 import ./scope { Kind, is_of_kind }
 import ./threats {
-  count_threats, count_threats_of, has_room_for, has_route, is_choosable_cut, is_marked, is_threat,
+  count_threats, count_threats_of, has_room_for, has_route, is_choosable_cut, is_marked,
+  is_taken_down, is_threat,
 }
 import ./useful_faults {
-  can_ignore_settled, has_chosen_faults, helper_is_a_threat, helps, helps_one_part_at_most,
-  leaves_alone, mark_faults_that_matter, short_walk_per_part,
+  has_chosen_faults, helper_is_a_threat, helps, helps_one_part_at_most, leaves_alone,
+  mark_faults_that_matter, short_walk_per_part,
 }
 
 // Says which of the choosable faults a candidate can have, if it only adds the budget to those

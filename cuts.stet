@@ -9,7 +9,7 @@
 
 part proofs/cuts
 
-import ./bounds
+import ./bounds { by_shared_cost, has_more_separate_routes }
 import ./candidates { candidate_crashes_a_machine_once, candidate_has_no_smaller_cut, is_candidate }
 import ./caps { mark_faults_within_caps }
 import ./costs { Budget }
@@ -17,14 +17,14 @@ import ./dead_ends { is_dead_end, is_fitting_cut }
 import ./fault_sets { are_same_set }
 import ./first_crashes { first_crashes_first }
 import ./kind_bounds { is_over_a_cap }
-import ./lineage { Fault, Node, holds }
+import ./lineage { Fault, Node }
 import ./narrow_routes { ways_to_cut_a_route }
 import ./routes { Routes }
 import ./scope { Kind, Tally, is_of_kind }
 import ./small_cuts { SmallCuts }
 import ./spare_faults { has_spare_fault }
 import ./threats {
-  are_standing, count_threats, count_threats_of, has_room_for, cut_is_a_threat, has_route,
+  are_standing, count_threats, count_threats_of, cut_is_a_threat, has_room_for, has_route,
   is_choosable_cut, is_leaf_of, is_threat,
 }
 import ./useful_faults { mark_useful_faults }
@@ -266,9 +266,8 @@ fn Cuts.look_below(self, routes: Routes) -> Finding {
   }
 
   if is_capped and is_over_a_cap(routes, standing, is_useful, budget) { return dead_end }
-  fewest = bounds.by_shared_cost(routes, standing, is_useful, max_faults) else return dead_end
-  if fewest > max_faults
-      or bounds.has_more_separate_routes(routes, standing, is_useful, max_faults) {
+  fewest = by_shared_cost(routes, standing, is_useful, max_faults) else return dead_end
+  if fewest > max_faults or has_more_separate_routes(routes, standing, is_useful, max_faults) {
     return :needs_more_faults
   }
 

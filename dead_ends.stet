@@ -7,14 +7,13 @@
 
 part proofs/dead_ends
 
-import ./bounds { by_shared_cost, count_machine_uses, count_uses, knock_out }
+import ./bounds { by_shared_cost, count_machine_uses, count_uses }
 import ./caps { settled_within_caps }
 import ./costs { Budget }
 import ./lineage { Fault, Node }
-import ./narrow_routes { mark_threats }
+import ./marks { knock_out, mark_threats, marked_nodes }
 import ./routes { Routes }
 import ./scope { Kind, is_of_kind }
-import ./spare_faults { marked_nodes }
 import ./threats {
   count_threats, count_threats_of, cut_is_a_threat, has_room_for, has_route, is_choosable_cut,
   is_leaf_of, is_marked, is_supported, is_threat, is_within,

@@ -1,14 +1,14 @@
 // Applies the bounds of bounds.stet to one kind of fault at a time. Unlike the costs in caps.stet,
 // these still tell something when routes cross often, as in a mesh.
 
-import ./bounds { by_shared_cost, has_more_separate_routes, knock_out }
+import ./bounds { by_shared_cost, has_more_separate_routes }
 import ./costs { Budget }
 import ./lineage { Fault, Node }
+import ./marks { knock_out }
 import ./routes { Routes }
-import ./scope { Kind, is_of_kind }
+import ./scope { Kind }
 import ./threats {
-  count_threats, count_threats_of, has_room_for, has_route, is_choosable_cut, is_leaf_of, is_marked,
-  is_threat,
+  count_threats, count_threats_of, has_room_for, has_route, is_choosable_cut, is_marked,
 }
 
 // Whether it finds that every cut needs more crashes, or more losses, than the caps have room for.

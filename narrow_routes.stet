@@ -3,10 +3,10 @@
 part proofs/narrow_routes
 
 import ./lineage { Fault, Node, is_ordered }
+import ./marks { threats_to }
 import ./routes { Routes }
 import ./threats {
-  cut_is_a_threat, has_route, is_choosable_cut, is_leaf_of, is_marked, is_supported, is_threat,
-  is_within,
+  cut_is_a_threat, has_route, is_choosable_cut, is_leaf_of, is_marked, is_threat, is_within,
 }
 
 // Picks a standing route that has few ways to be cut, and returns the choosable faults that cut it.
@@ -74,81 +74,6 @@ fn narrow_route(routes: Routes, standing: [Bool], is_choosable: [Bool]) -> List<
   }
 
   is_on_route
-}
-
-// The choosable faults that remove a leaf of the route.
-pub fn threats_to(nodes: [Node], is_on_route: [Bool], is_choosable: [Bool]) -> List<Size> {
-  proved require nodes.all_distinct(node => node)
-  claim every option in result { option < nodes.size and is_marked(is_choosable, option) }
-  claim every fault: Fault {
-    every leaf in 0..nodes.size {
-      if is_marked(is_choosable, leaf)
-          and is_leaf_of(fault, nodes, leaf)
-          and is_threat(fault, nodes, is_on_route) {
-        result.has(leaf)
-      }
-    }
-  }
-
-  var last_needed = Map<Text, Int>()
-  for index, node in nodes {
-    invariant every at in 0..index {
-      if is_marked(is_on_route, at) and nodes[at] is :machine(name, step) {
-        last_needed.get(name) is some(last) and step <= last
-      }
-    }
-
-    if is_on_route[index] and node is :machine(name, step) {
-      last_needed[name] = max(last_needed.get(name) else step, step)
-    }
-  }
-
-  var options = List<Size>()
-  for index, node in nodes {
-    invariant every fault: Fault {
-      every leaf in 0..index {
-        if is_marked(is_choosable, leaf)
-            and is_leaf_of(fault, nodes, leaf)
-            and is_threat(fault, nodes, is_on_route) {
-          options.has(leaf)
-        }
-      }
-    }
-
-    if not is_choosable[index] { continue }
-    cuts_route = if node is :machine(name, step) {
-      last_needed.get(name) is some(last) and step <= last
-    } else {
-      is_on_route[index]
-    }
-
-    if cuts_route { options.push(index) }
-  }
-
-  options
-}
-
-// Says for each node whether it's one of `threats_to` the route.
-pub fn mark_threats(nodes: [Node], is_on_route: [Bool], is_choosable: [Bool]) -> List<Bool> {
-  proved require nodes.all_distinct(node => node)
-  claim result.size == nodes.size and every leaf, threatens in result {
-    if threatens { is_marked(is_choosable, leaf) }
-  }
-
-  claim every fault: Fault {
-    every leaf in 0..nodes.size {
-      if is_marked(is_choosable, leaf)
-          and is_leaf_of(fault, nodes, leaf)
-          and is_threat(fault, nodes, is_on_route) {
-        result[leaf]
-      }
-    }
-  }
-
-  leaves = threats_to(nodes, is_on_route, is_choosable)
-  var threatens = List.filled(nodes.size, false)
-  for leaf in leaves { threatens[leaf] = true }
-  threatens
 }
 
 // Estimates for each node how many choosable faults its narrowest route has. A node that doesn't

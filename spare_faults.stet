@@ -2,12 +2,10 @@
 
 part proofs/spare_faults
 
-import ./bounds { knock_out }
 import ./lineage { Fault, Node, holds, is_ordered, removes }
+import ./marks { are_parts_marked, knock_out, marked_nodes, nodes_that_matter }
 import ./routes { Routes }
-import ./threats {
-  has_route, is_choosable_cut, is_marked, is_supported, is_threat, unthreatened_holds,
-}
+import ./threats { has_route, is_choosable_cut, is_marked, is_threat, unthreatened_holds }
 
 // Whether one of the chosen faults only weakens facts that the choosable faults couldn't finish
 // off.
@@ -48,37 +46,6 @@ pub fn has_spare_fault(
   }
 
   true
-}
-
-pub fn marked_nodes(marks: [Bool]) -> List<Size> {
-  claim every index, is_on in marks {
-    if is_on { result.has(index) }
-  }
-
-  var marked = List<Size>()
-  for index, is_on in marks {
-    if is_on { marked.push(index) }
-  }
-
-  marked
-}
-
-// Marks the outcomes, and the parts of each marked node that isn't safe.
-pub fn nodes_that_matter(routes: Routes, is_safe: [Bool]) -> List<Bool> {
-  claim every outcome in routes.outcomes { is_marked(result, outcome) }
-  claim are_parts_marked(routes.graph.nodes, is_safe, result, 0)
-
-  var matters = List.filled(routes.graph.nodes.size, false)
-  for outcome in routes.outcomes { matters[outcome] = true }
-  for index, node in reverse routes.graph.nodes {
-    invariant are_parts_marked(routes.graph.nodes, is_safe, matters, index)
-
-    if matters[index] and not is_safe[index] and node is :derived(_, parts) {
-      for part in parts { matters[part] = true }
-    }
-  }
-
-  matters
 }
 
 fn removes_any(fault: Fault, nodes: [Node], marks: [Bool]) -> Bool {

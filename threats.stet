@@ -22,6 +22,11 @@ pub spec fn are_standing(standing: [Bool], nodes: [Node], faults: [Fault]) -> Bo
     and every index, stands in standing { stands == holds(nodes, index, faults) }
 }
 
+// The node still stands, but wouldn't under the whole cut.
+pub spec fn is_taken_down(nodes: [Node], standing: [Bool], cut: [Fault], index: Int) -> Bool {
+  is_marked(standing, index) and not holds(nodes, index, cut)
+}
+
 // Each marked node has as many marked parts as it needs.
 pub spec fn is_supported(nodes: [Node], marks: [Bool]) -> Bool {
   marks.size == nodes.size and every index, node in nodes {

@@ -6,17 +6,17 @@
 part proofs/useful_faults
 
 import ./bounds {
-  Price, Weights, any_parts_cost_as_much, earliest_crashes, has_share, is_cheapest, is_taken_down,
-  price_of_cheapest, share_at,
+  Price, Weights, any_parts_cost_as_much, has_share, is_cheapest, price_of_cheapest, share_at,
 }
 import ./candidates { worse_faults_help_nothing }
 import ./lineage { Fault, Node, holds, is_ordered, removes }
-import ./narrow_routes { mark_threats }
+import ./marks { are_parts_marked, earliest_crashes, mark_threats, nodes_that_matter }
 import ./overlaps { Overlaps, fault_has_one_owner }
 import ./routes { Routes }
-import ./spare_faults { are_parts_marked, can_be_left_out, fall_alike, nodes_that_matter }
+import ./spare_faults { can_be_left_out, fall_alike }
 import ./threats {
-  are_standing, count_threats, has_route, is_choosable_cut, is_marked, is_supported, is_threat,
+  are_standing, count_threats, has_route, is_choosable_cut, is_marked, is_supported, is_taken_down,
+  is_threat,
 }
 
 // This many nodes are enough for a small quorum within a larger one. It only affects speed.

@@ -243,10 +243,6 @@ spec fn is_priced(
     })
 }
 
-pub spec fn is_taken_down(nodes: [Node], standing: [Bool], cut: [Fault], index: Int) -> Bool {
-  is_marked(standing, index) and not holds(nodes, index, cut)
-}
-
 // Each node before `end` that's used, and that the cut takes down, has a share.
 spec fn have_shares(cut: [Fault], nodes: [Node], uses: [Int], shares: [Price?], end: Int) -> Bool {
   every index in 0..end {

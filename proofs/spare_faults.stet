@@ -2,17 +2,6 @@
 
 part of spare_faults
 
-pub spec fn are_parts_marked(nodes: [Node], is_safe: [Bool], matters: [Bool], start: Int) -> Bool {
-  matters.size == nodes.size and every index, node in nodes {
-    if index >= start
-        and matters[index]
-        and not is_marked(is_safe, index)
-        and node is :derived(_, parts) {
-      every part in parts { is_marked(matters, part) }
-    }
-  }
-}
-
 // Leaving out the spare fault wouldn't save any of these nodes.
 pub spec fn is_no_help_with(spare: Fault, cut: [Fault], nodes: [Node], is_safe: [Bool]) -> Bool {
   every at, fault in cut {
