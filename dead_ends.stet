@@ -7,7 +7,7 @@
 
 part proofs/dead_ends
 
-import ./bounds { by_shared_cost, count_machine_uses, count_uses }
+import ./bounds { by_shared_cost }
 import ./caps { settled_within_caps }
 import ./costs { Budget }
 import ./lineage { Fault, Node }
@@ -18,6 +18,7 @@ import ./threats {
   count_threats, count_threats_of, cut_is_a_threat, has_room_for, has_route, is_choosable_cut,
   is_leaf_of, is_marked, is_supported, is_threat, is_within,
 }
+import ./use_counts { count_machine_uses, count_uses }
 import ./useful_faults { settled_nodes }
 
 // Whether it finds that no cut fits the budget, before it runs out of splits.

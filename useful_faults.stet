@@ -6,7 +6,7 @@
 part proofs/useful_faults
 
 import ./bounds {
-  Price, Weights, any_parts_cost_as_much, has_share, is_cheapest, price_of_cheapest, share_at,
+  Price, any_parts_cost_as_much, has_share, is_cheapest, price_of_cheapest, share_at,
 }
 import ./candidates { worse_faults_help_nothing }
 import ./lineage { Fault, Node, holds, is_ordered, removes }
@@ -18,6 +18,7 @@ import ./threats {
   are_standing, count_threats, has_route, is_choosable_cut, is_marked, is_supported, is_taken_down,
   is_threat,
 }
+import ./use_counts { Weights }
 
 // This many nodes are enough for a small quorum within a larger one. It only affects speed.
 pub const short_walk_per_part = 16
