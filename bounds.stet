@@ -2,6 +2,9 @@
 
 part proofs/shared_cost
 
+import ./cheapest_parts {
+  Amount, amount_at, any_parts_cost_as_much, has_amount, is_cheapest, sum_of_cheapest,
+}
 import ./lineage { Fault, Node, holds, is_ordered, removes }
 import ./marks { earliest_crashes, knock_out }
 import ./narrow_routes { ways_to_cut_a_route }
@@ -15,9 +18,10 @@ import ./use_counts {
   uses_of_machine, weight_of_parts,
 }
 
-// Prices are whole numbers, and every split rounds down, so rounding can only lower the bound. No
-// total is more than the price of all the leaves, which fits since there are fewer than 2^32.
-pub type Price = Int where it >= 0
+// A price counts fractions of a fault, and a whole one is `fault_price`. Every split rounds down,
+// so rounding can only lower the bound. No total is more than the price of all the leaves, which
+// fits since there are fewer than 2^32.
+type Price = Amount
 
 const fault_price = 1 << 30
 
@@ -46,9 +50,9 @@ pub fn by_shared_cost(
     if is_choosable_cut(cut, routes, standing, is_choosable)
         and (count_threats(cut, nodes, standing) <= max_faults or not is_any_too_dear) {
       (every outcome in routes.outcomes {
-        if is_marked(standing, outcome) { has_share(shares, outcome) }
+        if is_marked(standing, outcome) { has_amount(shares, outcome) }
       })
-        and routes.outcomes.sum(outcome => share_at(shares, outcome))
+        and routes.outcomes.sum(outcome => amount_at(shares, outcome))
           <= fault_price * count_threats(cut, nodes, standing)
     }
   } by {
@@ -57,7 +61,7 @@ pub fn by_shared_cost(
 
   var cost = 0
   for at, outcome in routes.outcomes {
-    invariant cost == routes.outcomes[..at].sum(done => share_at(shares, done))
+    invariant cost == routes.outcomes[..at].sum(done => amount_at(shares, done))
 
     if not standing[outcome] { continue }
     cost += shares[outcome] else return if is_any_too_dear { max_faults + 1 } else { none }
@@ -72,7 +76,7 @@ fn leaf_shares(nodes: [Node], is_choosable: [Bool], uses: [Int]) -> List<Price?>
   claim result.size == nodes.size
   claim every index in 0..nodes.size { is_priced_leaf(nodes, is_choosable, uses, result, index) }
   claim every index in 0..nodes.size {
-    if has_share(result, index) {
+    if has_amount(result, index) {
       uses_at(uses, index) > 0 and nodes[index] is not :derived(_, _)
     }
   }
@@ -84,7 +88,7 @@ fn leaf_shares(nodes: [Node], is_choosable: [Bool], uses: [Int]) -> List<Price?>
     invariant shares.size == nodes.size
     invariant every at in 0..index { is_priced_leaf(nodes, is_choosable, uses, shares, at) }
     invariant every at in 0..nodes.size {
-      if has_share(shares, at) {
+      if has_amount(shares, at) {
         at < index and uses_at(uses, at) > 0 and nodes[at] is not :derived(_, _)
       }
     }
@@ -148,7 +152,7 @@ fn add_derived_shares(
 
     if uses[index] > 0 and node is :derived(needed, parts) {
       to_cut = parts.count(part => standing[part]) - needed + 1
-      price = price_of_cheapest(parts, to_cut, shares, edit scratch) else continue
+      price = sum_of_cheapest(parts, to_cut, shares, edit scratch) else continue
       if price.ceil_div(fault_price) > max_faults {
         is_any_too_dear = true
       } else {
@@ -171,31 +175,6 @@ fn add_derived_shares(
   }
 
   is_any_too_dear
-}
-
-// It's none if fewer than `count` of the parts can be cut.
-pub fn price_of_cheapest(
-  parts: [Size],
-  count: Int,
-  shares: [Price?],
-  edit scratch: List<Price>,
-) -> Price? {
-  proved require count >= 1
-  claim (result is none) == (parts.count(part => has_share(shares, part)) < count)
-  claim if result is some(price) { is_cheapest(parts, count, shares, price) }
-
-  scratch.clear()
-  for at, part in parts {
-    invariant every cutoff: Price {
-      scratch.sum(value => max(cutoff - value, 0))
-        == parts[..at].sum(done => shortfall(shares, done, cutoff))
-    }
-
-    if shares[part] is some(share) { scratch.push(share) }
-  }
-
-  if scratch.size < count { return none }
-  sum_of_least(edit scratch, count)
 }
 
 // Whether it finds more than `count` routes of which no fault cuts two, so that each needs its own.
@@ -241,19 +220,4 @@ pub fn has_more_separate_routes(
   }
 
   true
-}
-
-// Nearly every node needs one of its parts or all of them, and then there's no need to sort.
-pub fn sum_of_least(edit values: List<Price>, count: Int) -> Price {
-  proved require 1 <= count <= values.size
-  claim any cutoff: Price {
-    result + (old values).sum(value => max(cutoff - value, 0)) <= count * cutoff
-  }
-
-  if count == 1 and values.min() is some(least) { return least }
-  if count < values.size { values.sort() }
-  spec cutoff: Price = if count < values.size { values[count - 1] } else { Int.max_value() }
-  proof if count < values.size { least_values(values, count) } else { all_values(values, cutoff) }
-  prove values[..count].sum() + (old values).sum(value => max(cutoff - value, 0)) <= count * cutoff
-  values[..count].sum()
 }

@@ -1,6 +1,6 @@
 // Leaves out the faults that could only weaken facts that the scope's caps are too low to cut.
 //
-// It prices each fact by itself, as useful_faults.stet does, but counts crashes and losses apart.
+// It takes each fact by itself, as useful_faults.stet does, but counts crashes and losses apart.
 
 part proofs/caps
 

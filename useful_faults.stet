@@ -1,14 +1,14 @@
 // Leaves out the faults that could only weaken facts that would take too many faults to cut.
 //
 // The shared cost splits a machine's price among all its uses, so with many quorums of the same
-// machines, each of them looks cheap. Here each fact is priced by itself, in whole faults.
+// machines, each of them looks cheap. Here each fact gets its own count of whole faults.
 
 part proofs/useful_faults
 
-import ./bounds {
-  Price, any_parts_cost_as_much, has_share, is_cheapest, price_of_cheapest, share_at,
-}
 import ./candidates { worse_faults_help_nothing }
+import ./cheapest_parts {
+  Amount, amount_at, any_parts_cost_as_much, has_amount, is_cheapest, sum_of_cheapest,
+}
 import ./lineage { Fault, Node, holds, is_ordered, removes }
 import ./marks { are_parts_marked, earliest_crashes, mark_threats, nodes_that_matter }
 import ./overlaps { Overlaps, fault_has_one_owner }
@@ -19,6 +19,9 @@ import ./threats {
   is_threat,
 }
 import ./use_counts { Weights }
+
+// No fewer whole faults than this can cut a node.
+type FaultCount = Amount
 
 // This many nodes are enough for a small quorum within a larger one. It only affects speed.
 pub const short_walk_per_part = 16
@@ -107,16 +110,17 @@ pub fn settled_nodes(
   if not nodes.any(node => node is :derived(needed, parts) and needed < parts.size) { return none }
 
   first_crashes = earliest_crashes(nodes, is_choosable)
-  var prices = List<Price?>.filled(nodes.size, none), is_settled = List.filled(nodes.size, true)
-  var overlaps = Overlaps(nodes), scratch = List<Price>(), is_any_too_dear = false
+  var counts = List<FaultCount?>.filled(nodes.size, none)
+  var is_settled = List.filled(nodes.size, true)
+  var overlaps = Overlaps(nodes), scratch = List<FaultCount>(), is_any_too_dear = false
   for index, node in nodes {
-    // The settled nodes are just those that have no price.
+    // The settled nodes are just those that have no count.
     invariant overlaps.is_for(nodes)
-      and are_unpriced(is_settled, prices)
-      and prices.size == nodes.size
+      and are_uncounted(is_settled, counts)
+      and counts.size == nodes.size
     invariant every cut: List<Fault> {
       if is_affordable(cut, routes, standing, is_choosable, max_faults) {
-        pays_prices(cut, nodes, standing, prices, index)
+        meets_counts(cut, nodes, standing, counts, index)
       }
     }
 
@@ -128,13 +132,13 @@ pub fn settled_nodes(
     }
 
     if not can_be_cut { continue }
-    var price: Price = 1
+    var fewest: FaultCount = 1
     if node is :derived(_, _) {
-      price = price_of_derived(
+      fewest = fewest_to_cut(
         index,
         nodes,
         standing,
-        prices,
+        counts,
         is_settled,
         max_faults,
         edit overlaps,
@@ -145,81 +149,81 @@ pub fn settled_nodes(
     prove every cut: List<Fault> {
       if is_affordable(cut, routes, standing, is_choosable, max_faults)
           and is_taken_down(nodes, standing, cut, index) {
-        price <= count_helpers(cut, nodes, standing, index) <= max_faults
+        fewest <= count_helpers(cut, nodes, standing, index) <= max_faults
       }
     } by {
       helpers_are_threats(cut, nodes, standing, index)
     }
 
-    if price > max_faults {
+    if fewest > max_faults {
       is_any_too_dear = true
     } else {
-      prices[index] = price
+      counts[index] = fewest
       is_settled[index] = false
     }
   }
 
-  if are_outcomes_too_dear(routes, standing, prices, is_settled, max_faults, edit overlaps) {
+  if are_outcomes_too_dear(routes, standing, counts, is_settled, max_faults, edit overlaps) {
     return List.filled(nodes.size, true)
   }
 
   if is_any_too_dear { is_settled } else { none }
 }
 
-// A cut has to take down the outcomes of all the runs, so their prices can add up too.
+// A cut has to take down the outcomes of all the runs, so their counts can add up too.
 fn are_outcomes_too_dear(
   routes: Routes,
   standing: [Bool],
-  prices: [Price?],
+  counts: [FaultCount?],
   is_settled: [Bool],
   max_faults: Int,
   edit overlaps: Overlaps,
 ) -> Bool {
-  proved require overlaps.is_for(routes.graph.nodes) and are_unpriced(is_settled, prices)
-  proved require prices.size == routes.graph.nodes.size
+  proved require overlaps.is_for(routes.graph.nodes) and are_uncounted(is_settled, counts)
+  proved require counts.size == routes.graph.nodes.size
   claim every cut: List<Fault> {
     if result
         and routes.are_cut_by(cut)
-        and pays_prices(cut, routes.graph.nodes, standing, prices, prices.size) {
+        and meets_counts(cut, routes.graph.nodes, standing, counts, counts.size) {
       count_threats(cut, routes.graph.nodes, standing) > max_faults
     }
   }
 
   nodes = routes.graph.nodes
   outcomes = routes.outcomes.filter(outcome => standing[outcome])
-  if outcomes.sum(outcome => prices[outcome] else 0) <= max_faults { return false }
+  if outcomes.sum(outcome => counts[outcome] else 0) <= max_faults { return false }
   if overlaps.may_be_among(outcomes, nodes, is_settled, nodes.size) { return false }
 
   prove every cut: List<Fault> {
-    if routes.are_cut_by(cut) and pays_prices(cut, nodes, standing, prices, prices.size) {
-      outcomes.sum(outcome => share_at(prices, outcome)) <= count_threats(cut, nodes, standing)
+    if routes.are_cut_by(cut) and meets_counts(cut, nodes, standing, counts, counts.size) {
+      outcomes.sum(outcome => amount_at(counts, outcome)) <= count_threats(cut, nodes, standing)
     }
   } by {
-    threats_pay_for_all(cut, nodes, standing, prices, is_settled, overlaps, outcomes)
+    threats_pay_for_all(cut, nodes, standing, counts, is_settled, overlaps, outcomes)
   }
 
   true
 }
 
-// The prices of a node's parts only add up if no fault could help to cut two of them. It's none if
+// The counts of a node's parts only add up if no fault could help to cut two of them. It's none if
 // too few of the parts can be cut.
-fn price_of_derived(
+fn fewest_to_cut(
   index: Size,
   nodes: [Node],
   standing: [Bool],
-  prices: [Price?],
+  counts: [FaultCount?],
   is_settled: [Bool],
   max_faults: Int,
   edit overlaps: Overlaps,
-  edit scratch: List<Price>,
-) -> Price? {
+  edit scratch: List<FaultCount>,
+) -> FaultCount? {
   proved require is_ordered(nodes) and is_supported(nodes, standing) and is_marked(standing, index)
-  proved require overlaps.is_for(nodes) and are_unpriced(is_settled, prices)
+  proved require overlaps.is_for(nodes) and are_uncounted(is_settled, counts)
   claim overlaps.is_for(nodes)
   claim every cut: List<Fault> {
-    if pays_prices(cut, nodes, standing, prices, index)
+    if meets_counts(cut, nodes, standing, counts, index)
         and is_taken_down(nodes, standing, cut, index) {
-      result is some(price) and price <= count_helpers(cut, nodes, standing, index)
+      result is some(fewest) and fewest <= count_helpers(cut, nodes, standing, index)
     }
   }
 
@@ -231,27 +235,27 @@ fn price_of_derived(
     }
   }
 
-  total = try price_of_cheapest(parts, to_cut, prices, edit scratch)
+  total = try sum_of_cheapest(parts, to_cut, counts, edit scratch)
 
   // A long walk at every level of a deep lineage would take quadratic time. So one is only made if
   // it could settle the node.
   max_nodes = if total > max_faults { nodes.size } else { short_walk_per_part * parts.size }
   may_overlap = to_cut > 1 and overlaps.may_be_among(parts, nodes, is_settled, max_nodes)
-  price = if may_overlap { try price_of_cheapest(parts, 1, prices, edit scratch) } else { total }
+  fewest = if may_overlap { try sum_of_cheapest(parts, 1, counts, edit scratch) } else { total }
 
   prove every cut: List<Fault> {
-    if pays_prices(cut, nodes, standing, prices, index)
+    if meets_counts(cut, nodes, standing, counts, index)
         and is_taken_down(nodes, standing, cut, index) {
-      price <= count_helpers(cut, nodes, standing, index)
+      fewest <= count_helpers(cut, nodes, standing, index)
     }
   } by {
     if may_overlap or to_cut == 1 {
-      pays_for_one_part(cut, nodes, standing, prices, index, parts, price)
+      pays_for_one_part(cut, nodes, standing, counts, index, parts, fewest)
     } else {
       helpers_add_up(cut, nodes, standing, is_settled, overlaps, index, parts)
-      pays_for_parts(cut, nodes, standing, prices, index, parts, to_cut, price)
+      pays_for_parts(cut, nodes, standing, counts, index, parts, to_cut, fewest)
     }
   }
 
-  price
+  fewest
 }

@@ -9,16 +9,6 @@
 
 part of bounds
 
-pub spec fn has_share(shares: [Price?], index: Int) -> Bool {
-  0 <= index < shares.size and shares[index] is not none
-}
-
-pub spec fn share_at(shares: [Price?], index: Int) -> Int {
-  claim result >= 0
-
-  if 0 <= index < shares.size and shares[index] is some(share) { share } else { 0 }
-}
-
 // Leaves
 
 spec fn is_removed(nodes: [Node], index: Int, fault: Fault) -> Bool {
@@ -44,13 +34,13 @@ spec fn is_priced_leaf(
   shares: [Price?],
   index: Int,
 ) -> Bool {
-  is_fair_share(nodes, uses, index, share_at(shares, index)) and every fault: Fault {
+  is_fair_share(nodes, uses, index, amount_at(shares, index)) and every fault: Fault {
     if uses_at(uses, index) > 0
         and is_removed(nodes, index, fault)
         and (any leaf in 0..is_choosable.size {
           is_choosable[leaf] and is_leaf_of(fault, nodes, leaf)
         }) {
-      has_share(shares, index)
+      has_amount(shares, index)
     }
   }
 }
@@ -82,18 +72,6 @@ proof fn machine_share_is_fair(nodes: [Node], uses: [Int], index: Int, machine: 
 
 // Derived nodes
 
-spec fn shortfall(shares: [Price?], index: Int, cutoff: Int) -> Int {
-  if has_share(shares, index) { max(cutoff - share_at(shares, index), 0) } else { 0 }
-}
-
-// If `count` of the parts cost `cutoff` each, less what any part falls short of that, they'd still
-// cost the price. So any `count` of them cost at least as much.
-pub spec fn is_cheapest(parts: [Size], count: Int, shares: [Price?], price: Int) -> Bool {
-  any cutoff: Price {
-    price + parts.sum(part => shortfall(shares, part, cutoff)) <= count * cutoff
-  }
-}
-
 spec fn is_priced_derived(
   nodes: [Node],
   standing: [Bool],
@@ -103,10 +81,10 @@ spec fn is_priced_derived(
 ) -> Bool {
   if uses_at(uses, index) > 0 and nodes.get(index) is some(:derived(needed, parts)) {
     to_cut = parts.count(part => is_marked(standing, part)) - needed + 1
-    if has_share(shares, index) {
-      is_cheapest(parts, to_cut, shares, share_at(shares, index) * uses_at(uses, index))
+    if has_amount(shares, index) {
+      is_cheapest(parts, to_cut, shares, amount_at(shares, index) * uses_at(uses, index))
     } else {
-      parts.count(part => has_share(shares, part)) < to_cut
+      parts.count(part => has_amount(shares, part)) < to_cut
     }
   } else {
     true
@@ -121,7 +99,7 @@ spec fn is_too_dear(
   index: Int,
   max_faults: Int,
 ) -> Bool {
-  not has_share(shares, index)
+  not has_amount(shares, index)
     and nodes.get(index) is some(:derived(needed, parts))
     and is_cheapest(
       parts,
@@ -129,24 +107,6 @@ spec fn is_too_dear(
       shares,
       fault_price * max_faults + 1,
     )
-}
-
-proof fn least_values(values: [Price], count: Int) {
-  require 1 <= count <= values.size
-  require every j in 0..values.size {
-    every i in 0..j { values[i] <= values[j] }
-  }
-
-  claim values[..count].sum() + values.sum(value => max(values[count - 1] - value, 0))
-    == count * values[count - 1]
-
-  cutoff = values[count - 1]
-  all_values(values[..count], cutoff)
-}
-
-proof fn all_values(values: [Price], cutoff: Int) {
-  require every value in values { value <= cutoff }
-  claim values.sum() + values.sum(value => max(cutoff - value, 0)) == values.size * cutoff
 }
 
 // The whole bound
@@ -164,7 +124,7 @@ spec fn is_priced(
     and are_uses_from(routes, standing, uses, 0)
     and shares.size == nodes.size
     and (every index in 0..nodes.size {
-      if has_share(shares, index) { uses_at(uses, index) > 0 }
+      if has_amount(shares, index) { uses_at(uses, index) > 0 }
     })
     and (every index in 0..nodes.size {
       is_priced_derived(nodes, standing, uses, shares, index)
@@ -178,7 +138,7 @@ spec fn is_priced(
 // Each node before `end` that's used, and that the cut takes down, has a share.
 spec fn have_shares(cut: [Fault], nodes: [Node], uses: [Int], shares: [Price?], end: Int) -> Bool {
   every index in 0..end {
-    if uses_at(uses, index) > 0 and not holds(nodes, index, cut) { has_share(shares, index) }
+    if uses_at(uses, index) > 0 and not holds(nodes, index, cut) { has_amount(shares, index) }
   }
 }
 
@@ -192,7 +152,7 @@ spec fn weight_of(
   index: Int,
 ) -> Int {
   if index < end and is_taken_down(nodes, standing, cut, index) {
-    share_at(shares, index)
+    amount_at(shares, index)
   } else {
     0
   }
@@ -211,35 +171,6 @@ spec fn are_weights_of(
   }
 }
 
-pub proof fn any_parts_cost_as_much(
-  parts: [Size],
-  count: Int,
-  shares: [Price?],
-  price: Int,
-  weights: Weights,
-  is_paid: fn(Size) -> Bool,
-) {
-  require is_cheapest(parts, count, shares, price), parts.count(is_paid) >= count
-  require every part in parts {
-    weights.at(part) >= 0
-      and (not is_paid(part)
-        or has_share(shares, part) and weights.at(part) == share_at(shares, part))
-  }
-
-  claim price <= parts.sum(part => weights.at(part))
-
-  prove every cutoff: Price {
-    count * cutoff
-      <= parts.sum(part => weights.at(part)) + parts.sum(part => shortfall(shares, part, cutoff))
-  } by {
-    sum_le(
-      parts,
-      part => if is_paid(part) { cutoff } else { 0 },
-      part => weights.at(part) + shortfall(shares, part, cutoff),
-    )
-  }
-}
-
 // What all the uses of a leaf pay, if one of the faults removes it.
 spec fn paid_for_leaf(
   nodes: [Node],
@@ -249,7 +180,7 @@ spec fn paid_for_leaf(
   index: Int,
 ) -> Int {
   if any fault in faults { is_removed(nodes, index, fault) } {
-    uses_at(uses, index) * share_at(shares, index)
+    uses_at(uses, index) * amount_at(shares, index)
   } else {
     0
   }
@@ -324,7 +255,7 @@ proof fn node_is_paid_for(
       and uses_at(uses, index) > 0
       and not holds(nodes, index, cut)
       and nodes[index] is :derived(_, _) {
-    price = share_at(shares, index) * uses_at(uses, index)
+    price = amount_at(shares, index) * uses_at(uses, index)
     fallen_parts_weigh_as_much(
       routes, standing, is_choosable, uses, shares, cut, end, weights, index, price,
     )
@@ -335,7 +266,7 @@ proof fn one_fault_pays_its_price(nodes: [Node], uses: [Int], shares: [Price?], 
   require every count in uses { count >= 0 }
   require every index in 0..nodes.size {
     if is_removed(nodes, index, fault) {
-      is_fair_share(nodes, uses, index, share_at(shares, index))
+      is_fair_share(nodes, uses, index, amount_at(shares, index))
     }
   }
 
@@ -367,7 +298,7 @@ proof fn each_threat_pays_its_price(
 ) {
   require every index, count in uses { count >= 0 and (count == 0 or is_marked(standing, index)) }
   require every index, node in nodes {
-    if node is not :derived(_, _) { is_fair_share(nodes, uses, index, share_at(shares, index)) }
+    if node is not :derived(_, _) { is_fair_share(nodes, uses, index, amount_at(shares, index)) }
   }
 
   claim paid_for_leaves(nodes, uses, shares, faults)
@@ -497,10 +428,10 @@ proof fn cut_pays_for_outcomes(
   }
 
   claim every outcome in routes.outcomes {
-    if is_marked(standing, outcome) { has_share(shares, outcome) }
+    if is_marked(standing, outcome) { has_amount(shares, outcome) }
   }
 
-  claim routes.outcomes.sum(outcome => share_at(shares, outcome))
+  claim routes.outcomes.sum(outcome => amount_at(shares, outcome))
     <= fault_price * count_threats(cut, routes.graph.nodes, standing)
 
   nodes = routes.graph.nodes
@@ -511,5 +442,5 @@ proof fn cut_pays_for_outcomes(
 
   fallen_nodes_have_shares(routes, standing, is_choosable, uses, shares, cut, nodes.size)
   cut_pays_up_to(routes, standing, is_choosable, uses, shares, cut, nodes.size, weights)
-  sum_same(routes.outcomes, outcome => weights.at(outcome), outcome => share_at(shares, outcome))
+  sum_same(routes.outcomes, outcome => weights.at(outcome), outcome => amount_at(shares, outcome))
 }

@@ -1,7 +1,7 @@
 // Why a cut within `max_faults` takes down no settled node.
 //
 // A fault helps a cut to take a node down if it removes a leaf below it, and the cut takes down
-// each node on the way. A node that falls has at least as many helpers as its price, since parts
+// each node on the way. A node that falls has at least as many helpers as its count, since parts
 // that don't overlap have no helper in common.
 
 part of useful_faults
@@ -24,9 +24,9 @@ pub spec fn has_chosen_faults(cut: [Fault], nodes: [Node], standing: [Bool]) -> 
   }
 }
 
-spec fn are_unpriced(is_settled: [Bool], prices: [Price?]) -> Bool {
-  is_settled.size == prices.size
-    and every index in 0..prices.size { is_settled[index] == not has_share(prices, index) }
+spec fn are_uncounted(is_settled: [Bool], counts: [FaultCount?]) -> Bool {
+  is_settled.size == counts.size
+    and every index in 0..counts.size { is_settled[index] == not has_amount(counts, index) }
 }
 
 pub spec fn leaves_alone(
@@ -69,17 +69,17 @@ spec fn count_helpers(cut: [Fault], nodes: [Node], standing: [Bool], index: Int)
   cut.count(fault => helps(fault, cut, nodes, standing, index))
 }
 
-spec fn pays_prices(
+spec fn meets_counts(
   cut: [Fault],
   nodes: [Node],
   standing: [Bool],
-  prices: [Price?],
+  counts: [FaultCount?],
   end: Int,
 ) -> Bool {
   every index in 0..end {
     if is_taken_down(nodes, standing, cut, index) {
-      has_share(prices, index)
-        and share_at(prices, index) <= count_helpers(cut, nodes, standing, index)
+      has_amount(counts, index)
+        and amount_at(counts, index) <= count_helpers(cut, nodes, standing, index)
     }
   }
 }
@@ -204,24 +204,24 @@ proof fn threats_pay_for_all(
   cut: [Fault],
   nodes: [Node],
   standing: [Bool],
-  prices: [Price?],
+  counts: [FaultCount?],
   is_settled: [Bool],
   overlaps: Overlaps,
   parts: [Size],
 ) {
   require overlaps.is_for(nodes), overlaps.separates(parts, nodes, is_settled)
-  require are_unpriced(is_settled, prices), pays_prices(cut, nodes, standing, prices, prices.size)
+  require are_uncounted(is_settled, counts), meets_counts(cut, nodes, standing, counts, counts.size)
   require every part in parts {
-    part < prices.size and is_taken_down(nodes, standing, cut, part)
+    part < counts.size and is_taken_down(nodes, standing, cut, part)
   }
 
-  claim parts.sum(part => share_at(prices, part)) <= count_threats(cut, nodes, standing)
+  claim parts.sum(part => amount_at(counts, part)) <= count_threats(cut, nodes, standing)
 
   prove every fault in cut {
     parts.count(part => helps(fault, cut, nodes, standing, part))
       <= Int(is_threat(fault, nodes, standing))
   } by {
-    helps_one_part_at_most(fault, cut, nodes, standing, is_settled, overlaps, prices.size, parts)
+    helps_one_part_at_most(fault, cut, nodes, standing, is_settled, overlaps, counts.size, parts)
     if parts.first_where(part => helps(fault, cut, nodes, standing, part)) is some(helped) {
       helper_is_a_threat(fault, cut, nodes, standing, helped)
     }
@@ -240,27 +240,27 @@ proof fn pays_for_parts(
   cut: [Fault],
   nodes: [Node],
   standing: [Bool],
-  prices: [Price?],
+  counts: [FaultCount?],
   index: Int,
   parts: [Size],
   count: Int,
-  price: Int,
+  fewest: Int,
 ) {
-  require pays_prices(cut, nodes, standing, prices, index), every part in parts { part < index }
-  require is_cheapest(parts, count, prices, price),
+  require meets_counts(cut, nodes, standing, counts, index), every part in parts { part < index }
+  require is_cheapest(parts, count, counts, fewest),
     parts.count(part => is_taken_down(nodes, standing, cut, part)) >= count
-  claim price <= parts.sum(part => count_helpers(cut, nodes, standing, part))
+  claim fewest <= parts.sum(part => count_helpers(cut, nodes, standing, part))
 
   weights = Weights {
     of: range_list(0, index)
-      .map(at => if is_taken_down(nodes, standing, cut, at) { share_at(prices, at) } else { 0 }),
+      .map(at => if is_taken_down(nodes, standing, cut, at) { amount_at(counts, at) } else { 0 }),
   }
 
   any_parts_cost_as_much(
     parts,
     count,
-    prices,
-    price,
+    counts,
+    fewest,
     weights,
     part => is_taken_down(nodes, standing, cut, part),
   )
@@ -270,20 +270,20 @@ proof fn pays_for_one_part(
   cut: [Fault],
   nodes: [Node],
   standing: [Bool],
-  prices: [Price?],
+  counts: [FaultCount?],
   index: Int,
   parts: [Size],
-  price: Int,
+  fewest: Int,
 ) {
   require is_ordered(nodes), nodes.get(index) is some(:derived(_, listed)) and listed == parts
-  require pays_prices(cut, nodes, standing, prices, index),
+  require meets_counts(cut, nodes, standing, counts, index),
     is_taken_down(nodes, standing, cut, index)
-  require is_cheapest(parts, 1, prices, price),
+  require is_cheapest(parts, 1, counts, fewest),
     parts.count(part => is_taken_down(nodes, standing, cut, part)) >= 1
-  claim price <= count_helpers(cut, nodes, standing, index)
+  claim fewest <= count_helpers(cut, nodes, standing, index)
 
   if parts.first_where(part => is_taken_down(nodes, standing, cut, part)) is some(fallen) {
-    prove price <= share_at(prices, fallen)
+    prove fewest <= amount_at(counts, fallen)
   }
 }
 
