@@ -4,9 +4,8 @@
 
 part proofs/caps
 
-import ./costs {
-  Budget, Costs, Payment, are_enough, costs_of_any, costs_of_one, crashes_in, losses_in,
-}
+import ./budgets { Budget }
+import ./costs { Costs, Payment, are_enough, costs_of_any, costs_of_one, crashes_in, losses_in }
 import ./lineage { Fault, Node, holds, is_ordered }
 import ./marks { earliest_crashes }
 import ./overlaps { Overlaps }
@@ -22,48 +21,46 @@ import ./useful_faults {
 }
 
 // Says which of the choosable faults a candidate can have, if it only adds the budget to those
-// chosen. Unless the budget turns out too small, a larger total would leave out the same ones.
+// chosen. It also returns whether a larger total might leave out fewer.
 pub fn mark_faults_within_caps(
   routes: Routes,
   standing: [Bool],
   is_choosable: [Bool],
-  edit budget: Budget,
-) -> List<Bool> {
+  budget: Budget,
+) -> (List<Bool>, Bool) {
   proved require has_route(routes, standing)
-  claim budget.follows(old budget)
-  claim every leaf, is_useful in result {
+  claim every leaf, is_useful in result.0 {
     if is_useful { is_marked(is_choosable, leaf) }
   }
 
   claim every cut: List<Fault> {
     if is_choosable_cut(cut, routes, standing, is_choosable)
-        and fits(cut, routes.graph.nodes, standing, budget)
+        and fits(cut, routes.graph.nodes, standing, budget, result.1)
         and routes.need_each_of(cut)
         and has_chosen_faults(cut, routes.graph.nodes, standing) {
-      is_choosable_cut(cut, routes, standing, result)
+      is_choosable_cut(cut, routes, standing, result.0)
     }
   }
 
-  is_settled = settled_within_caps(routes, standing, is_choosable, edit budget)
-    else return List.filled(standing.size, false)
-
-  mark_faults_that_matter(routes, standing, is_settled, is_choosable)
+  (settled, is_total_too_small) = settled_within_caps(routes, standing, is_choosable, budget)
+  is_settled = settled else return (List.filled(standing.size, false), is_total_too_small)
+  (mark_faults_that_matter(routes, standing, is_settled, is_choosable), is_total_too_small)
 }
 
 // Marks the nodes that have fallen already, or that no faults within the budget would cut. It
-// returns none if no such faults would cut every route.
+// returns none if no such faults would cut every route. With that comes whether a larger total
+// might settle less.
 pub fn settled_within_caps(
   routes: Routes,
   standing: [Bool],
   is_choosable: [Bool],
-  edit budget: Budget,
-) -> List<Bool>? {
+  budget: Budget,
+) -> (List<Bool>?, Bool) {
   proved require has_route(routes, standing)
-  claim budget.follows(old budget)
   claim every cut: List<Fault> {
     if is_choosable_cut(cut, routes, standing, is_choosable)
-        and fits(cut, routes.graph.nodes, standing, budget) {
-      result is some(is_settled)
+        and fits(cut, routes.graph.nodes, standing, budget, result.1) {
+      result.0 is some(is_settled)
         and leaves_alone(cut, routes.graph.nodes, standing, is_settled, standing.size)
     }
   }
@@ -71,15 +68,15 @@ pub fn settled_within_caps(
   nodes = routes.graph.nodes
   first_crashes = earliest_crashes(nodes, is_choosable)
   var costs = List<Costs>(), is_settled = List.filled(nodes.size, true)
-  var overlaps = Overlaps(nodes)
+  var overlaps = Overlaps(nodes), is_total_too_small = false
   for index, node in nodes {
     invariant costs.size == index
       and is_settled.size == nodes.size
       and are_settled(is_settled, costs)
-    invariant overlaps.is_for(nodes) and budget.follows(old budget)
+    invariant overlaps.is_for(nodes)
     invariant every cut: List<Fault> {
       if is_choosable_cut(cut, routes, standing, is_choosable)
-          and fits(cut, nodes, standing, budget) {
+          and fits(cut, nodes, standing, budget, is_total_too_small) {
         meets_costs(cut, nodes, standing, costs)
       }
     }
@@ -92,21 +89,17 @@ pub fn settled_within_caps(
       } else {
         Costs()
       }
-      :derived(needed, parts) => costs_of_derived(
-        needed,
-        parts,
-        nodes,
-        standing,
-        costs,
-        is_settled,
-        edit overlaps,
-        edit budget,
-      )
+      :derived(needed, parts) => {
+        (of_parts, is_any_over_total) =
+          costs_of_derived(needed, parts, nodes, standing, costs, is_settled, budget, edit overlaps)
+        if is_any_over_total { is_total_too_small = true }
+        of_parts
+      }
     }
 
     prove every cut: List<Fault> {
       if is_choosable_cut(cut, routes, standing, is_choosable)
-          and fits(cut, nodes, standing, budget)
+          and fits(cut, nodes, standing, budget, is_total_too_small)
           and is_taken_down(nodes, standing, cut, index) {
         helpers_meet(node_costs, cut, nodes, standing, index)
       }
@@ -119,20 +112,13 @@ pub fn settled_within_caps(
   }
 
   // Any one of the outcomes is enough for the system, so the caps have to cover them all at once.
-  whole = costs_of_derived(
-    1,
-    routes.outcomes,
-    nodes,
-    standing,
-    costs,
-    is_settled,
-    edit overlaps,
-    edit budget,
-  )
-  if whole.is_empty() { none } else { is_settled }
+  (whole, is_any_over_total) =
+    costs_of_derived(1, routes.outcomes, nodes, standing, costs, is_settled, budget, edit overlaps)
+  (if whole.is_empty() { none } else { is_settled }, is_total_too_small or is_any_over_total)
 }
 
-// The costs of the parts only add up if no fault could help to cut two of them.
+// The costs of the parts only add up if no fault could help to cut two of them. It also returns
+// whether it left out a cost that was only over the budget's total.
 fn costs_of_derived(
   needed: Size,
   parts: [Size],
@@ -140,18 +126,18 @@ fn costs_of_derived(
   standing: [Bool],
   costs: [Costs],
   is_settled: [Bool],
+  budget: Budget,
   edit overlaps: Overlaps,
-  edit budget: Budget,
-) -> Costs {
+) -> (Costs, Bool) {
   proved require overlaps.is_for(nodes) and are_settled(is_settled, costs)
   proved require every part in parts { part < costs.size }
   proved require parts.count(part => is_marked(standing, part)) >= needed
-  claim overlaps.is_for(nodes) and budget.follows(old budget)
+  claim overlaps.is_for(nodes)
   claim every cut: List<Fault> {
-    if fits(cut, nodes, standing, budget)
+    if fits(cut, nodes, standing, budget, result.1)
         and meets_costs(cut, nodes, standing, costs)
         and parts.count(part => holds(nodes, part, cut)) < needed {
-      helpers_of_parts_meet(result, cut, nodes, standing, parts)
+      helpers_of_parts_meet(result.0, cut, nodes, standing, parts)
     }
   }
 
@@ -162,26 +148,29 @@ fn costs_of_derived(
     }
   }
 
-  if parts.count(part => not is_settled[part]) < to_cut { return Costs() }
+  if parts.count(part => not is_settled[part]) < to_cut { return (Costs(), false) }
+  var is_total_too_small = false
   if to_cut > 1 {
-    total = costs_of_any(parts, to_cut, costs, edit budget)
+    (sums, is_any_over_total) = costs_of_any(parts, to_cut, costs, budget)
+    is_total_too_small = is_any_over_total
 
     // A long walk is only made if it could settle the node.
-    max_nodes = if total.is_empty() { nodes.size } else { short_walk_per_part * parts.size }
+    max_nodes = if sums.is_empty() { nodes.size } else { short_walk_per_part * parts.size }
     if not overlaps.may_be_among(parts, nodes, is_settled, max_nodes) {
       prove every cut: List<Fault> {
-        if fits(cut, nodes, standing, budget)
+        if fits(cut, nodes, standing, budget, is_total_too_small)
             and meets_costs(cut, nodes, standing, costs)
             and parts.count(part => is_taken_down(nodes, standing, cut, part)) >= to_cut {
-          helpers_of_parts_meet(total, cut, nodes, standing, parts)
+          helpers_of_parts_meet(sums, cut, nodes, standing, parts)
         }
       } by {
         helpers_pay_for_parts(
           cut, nodes, standing, costs, is_settled, overlaps, parts, to_cut, budget,
+          is_total_too_small,
         )
       }
 
-      return total
+      return (sums, is_total_too_small)
     }
   }
 
@@ -195,5 +184,5 @@ fn costs_of_derived(
     one_part_is_met(cheapest, cut, nodes, standing, costs, parts)
   }
 
-  cheapest
+  (cheapest, is_total_too_small)
 }

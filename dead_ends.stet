@@ -8,8 +8,8 @@
 part proofs/dead_ends
 
 import ./bounds { by_shared_cost }
+import ./budgets { Budget }
 import ./caps { settled_within_caps }
-import ./costs { Budget }
 import ./lineage { Fault, Node }
 import ./marks { knock_out, mark_threats, marked_nodes }
 import ./routes { Routes }
@@ -91,8 +91,7 @@ fn is_over_budget(routes: Routes, standing: [Bool], is_choosable: [Bool], budget
   }
 
   if budget.is_capped() {
-    var caps_budget = budget
-    if settled_within_caps(routes, standing, is_choosable, edit caps_budget) is none { return true }
+    if settled_within_caps(routes, standing, is_choosable, budget).0 is none { return true }
   } else if settled_nodes(routes, standing, is_choosable, budget.total) is some(is_settled) {
     if routes.outcomes.any(outcome => standing[outcome] and is_settled[outcome]) { return true }
   }

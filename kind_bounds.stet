@@ -2,7 +2,7 @@
 // these still tell something when routes cross often, as in a mesh.
 
 import ./bounds { by_shared_cost, has_more_separate_routes }
-import ./costs { Budget }
+import ./budgets { Budget }
 import ./lineage { Fault, Node }
 import ./marks { knock_out }
 import ./routes { Routes }

@@ -5,9 +5,15 @@
 
 part of caps
 
-spec fn fits(cut: [Fault], nodes: [Node], standing: [Bool], budget: Budget) -> Bool {
+spec fn fits(
+  cut: [Fault],
+  nodes: [Node],
+  standing: [Bool],
+  budget: Budget,
+  is_total_too_small: Bool,
+) -> Bool {
   has_room_for(budget.room, cut, nodes, standing)
-    and (count_threats(cut, nodes, standing) <= budget.total or not budget.is_too_small)
+    and (count_threats(cut, nodes, standing) <= budget.total or not is_total_too_small)
 }
 
 spec fn are_settled(is_settled: [Bool], costs: [Costs]) -> Bool {
@@ -172,14 +178,22 @@ proof fn helpers_pay_for_parts(
   parts: [Size],
   count: Int,
   budget: Budget,
+  is_total_too_small: Bool,
 ) {
-  require fits(cut, nodes, standing, budget),
+  require fits(cut, nodes, standing, budget, is_total_too_small),
     meets_costs(cut, nodes, standing, costs),
     are_settled(is_settled, costs)
   require overlaps.is_for(nodes), overlaps.separates(parts, nodes, is_settled)
   require every part in parts { part < costs.size }
   require parts.count(part => is_taken_down(nodes, standing, cut, part)) >= count
-  claim are_enough(payments_of(cut, nodes, standing, parts), parts, count, costs, budget)
+  claim are_enough(
+    payments_of(cut, nodes, standing, parts),
+    parts,
+    count,
+    costs,
+    budget,
+    is_total_too_small,
+  )
   claim crashes_in(payments_of(cut, nodes, standing, parts))
     <= count_helpers_among(:crash, cut, nodes, standing, parts)
   claim losses_in(payments_of(cut, nodes, standing, parts))

@@ -28,14 +28,10 @@ pub spec fn Costs.includes(self, other: Costs) -> Bool {
 }
 
 // Whether no cost has been left out that so many faults could meet.
-pub spec fn Budget.covers(self, crashes: Int, losses: Int) -> Bool {
-  crashes <= @room.crashes
-    and losses <= @room.losses
-    and (crashes + losses <= @total or not @is_too_small)
-}
-
-pub spec fn Budget.follows(self, earlier: Budget) -> Bool {
-  @room == earlier.room and @total == earlier.total and (@is_too_small or not earlier.is_too_small)
+spec fn is_covered(crashes: Int, losses: Int, budget: Budget, is_total_too_small: Bool) -> Bool {
+  crashes <= budget.room.crashes
+    and losses <= budget.room.losses
+    and (crashes + losses <= budget.total or not is_total_too_small)
 }
 
 spec fn Costs.has_sum(
@@ -45,19 +41,28 @@ spec fn Costs.has_sum(
   second: Costs,
   other: Int,
   budget: Budget,
+  is_total_too_small: Bool,
 ) -> Bool {
   if first.losses_with(at) is some(some_losses)
       and second.losses_with(other) is some(more_losses)
-      and budget.covers(at + other, some_losses + more_losses) {
+      and is_covered(at + other, some_losses + more_losses, budget, is_total_too_small) {
     @has(at + other, some_losses + more_losses)
   } else {
     true
   }
 }
 
-spec fn Costs.has_sums(self, first: Costs, second: Costs, budget: Budget) -> Bool {
+spec fn Costs.has_sums(
+  self,
+  first: Costs,
+  second: Costs,
+  budget: Budget,
+  is_total_too_small: Bool,
+) -> Bool {
   every other in 0..second.fewest_losses.size {
-    every at in 0..first.fewest_losses.size { @has_sum(first, at, second, other, budget) }
+    every at in 0..first.fewest_losses.size {
+      @has_sum(first, at, second, other, budget, is_total_too_small)
+    }
   }
 }
 
@@ -78,10 +83,11 @@ pub spec fn are_enough(
   count: Int,
   costs: [Costs],
   budget: Budget,
+  is_total_too_small: Bool,
 ) -> Bool {
   payments.size == parts.size
     and payments.count(payment => payment.is_full) >= count
-    and budget.covers(crashes_in(payments), losses_in(payments))
+    and is_covered(crashes_in(payments), losses_in(payments), budget, is_total_too_small)
     and every at, payment in payments {
       payment.crashes >= 0
         and payment.losses >= 0
@@ -104,13 +110,15 @@ spec fn have_part_added(
   part: Costs,
   count: Int,
   budget: Budget,
+  is_total_too_small: Bool,
 ) -> Bool {
   ways.size >= before.size and every cut, costs in before {
     ways[cut].includes(costs)
       and (cut >= count
         or costs.is_empty()
         or part.is_empty()
-        or (cut + 1 < ways.size and ways[cut + 1].has_sums(costs, part, budget)))
+        or (cut + 1 < ways.size
+          and ways[cut + 1].has_sums(costs, part, budget, is_total_too_small)))
   }
 }
 
@@ -135,9 +143,10 @@ proof fn sum_is_met(
   second: Costs,
   payment: Payment,
   budget: Budget,
+  is_total_too_small: Bool,
 ) {
-  require sums.has_sums(first, second, budget),
-    budget.covers(crashes + payment.crashes, losses + payment.losses)
+  require sums.has_sums(first, second, budget, is_total_too_small),
+    is_covered(crashes + payment.crashes, losses + payment.losses, budget, is_total_too_small)
   require first.are_met_by(crashes, losses), second.are_met_by(payment.crashes, payment.losses)
   claim sums.are_met_by(crashes + payment.crashes, losses + payment.losses)
 }
@@ -148,13 +157,15 @@ proof fn one_more_part(
   count: Int,
   costs: [Costs],
   budget: Budget,
+  is_total_too_small: Bool,
   at: Int,
   before: [Costs],
   ways: [Costs],
 ) {
-  require are_enough(payments, parts, count, costs, budget), 0 <= at < parts.size
+  require are_enough(payments, parts, count, costs, budget, is_total_too_small),
+    0 <= at < parts.size
   require have_ways(before, payments, at, count),
-    have_part_added(ways, before, costs[parts[at]], count, budget)
+    have_part_added(ways, before, costs[parts[at]], count, budget, is_total_too_small)
   claim have_ways(ways, payments, at + 1, count)
 
   (earlier, payment, so_far) = (payments[..at], payments[at], payments[..at + 1])
@@ -174,7 +185,16 @@ proof fn one_more_part(
         losses_in(so_far),
       )
     } else {
-      sum_is_met(ways[cut], before[cut - 1], crashes, losses, costs[parts[at]], payment, budget)
+      sum_is_met(
+        ways[cut],
+        before[cut - 1],
+        crashes,
+        losses,
+        costs[parts[at]],
+        payment,
+        budget,
+        is_total_too_small,
+      )
     }
   }
 }
