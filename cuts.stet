@@ -10,13 +10,12 @@
 part proofs/cuts
 
 import ./bounds { by_shared_cost, has_more_separate_routes }
+import ./bounds_by_kind { is_over_a_cap }
 import ./budgets { Budget }
 import ./candidates { candidate_crashes_a_machine_once, candidate_has_no_smaller_cut, is_candidate }
-import ./caps { mark_faults_within_caps }
 import ./dead_ends { is_dead_end, is_fitting_cut }
 import ./fault_sets { are_same_set }
 import ./first_crashes { first_crashes_first }
-import ./kind_bounds { is_over_a_cap }
 import ./lineage { Fault, Node }
 import ./narrow_routes { ways_to_cut_a_route }
 import ./routes { Routes }
@@ -244,13 +243,7 @@ fn Cuts.look_below(self, routes: Routes) -> Finding {
   max_faults = @size - faults.size
   budget = Budget { room, total: max_faults }
   is_capped = budget.is_capped()
-  (is_useful, is_total_too_small) = if is_capped {
-    mark_faults_within_caps(routes, standing, is_choosable, budget)
-  } else {
-    (mark_useful_faults(routes, standing, is_choosable, max_faults), true)
-  }
-
-  is_any_left_out = is_useful != is_choosable and is_total_too_small
+  (is_useful, is_any_left_out) = mark_useful_faults(routes, standing, is_choosable, budget)
   prove every cut: List<Fault> {
     if @is_above(cut, routes) and (cut.size <= @size or not is_any_left_out) {
       is_choosable_cut(cut, routes, standing, is_useful)

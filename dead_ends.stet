@@ -9,17 +9,16 @@ part proofs/dead_ends
 
 import ./bounds { by_shared_cost }
 import ./budgets { Budget }
-import ./caps { settled_within_caps }
 import ./lineage { Fault, Node }
 import ./marks { knock_out, mark_threats, marked_nodes }
 import ./routes { Routes }
 import ./scope { Kind, is_of_kind }
+import ./settled { find_settled }
 import ./threats {
   count_threats, count_threats_of, cut_is_a_threat, has_room_for, has_route, is_choosable_cut,
   is_leaf_of, is_marked, is_supported, is_threat, is_within,
 }
 import ./use_counts { count_machine_uses, count_uses }
-import ./useful_faults { settled_nodes }
 
 // Whether it finds that no cut fits the budget, before it runs out of splits.
 pub fn is_dead_end(
@@ -90,12 +89,7 @@ fn is_over_budget(routes: Routes, standing: [Bool], is_choosable: [Bool], budget
     }
   }
 
-  if budget.is_capped() {
-    if settled_within_caps(routes, standing, is_choosable, budget).0 is none { return true }
-  } else if settled_nodes(routes, standing, is_choosable, budget.total) is some(is_settled) {
-    if routes.outcomes.any(outcome => standing[outcome] and is_settled[outcome]) { return true }
-  }
-
+  if find_settled(routes, standing, is_choosable, budget).0 is :everything { return true }
   fewest = by_shared_cost(routes, standing, is_choosable, budget.total) else return true
   fewest > budget.total
 }

@@ -1,20 +1,9 @@
 // Why a cut within the caps takes down no node that has no costs.
 //
 // The faults that help to take a node down meet one of its costs, since parts that don't overlap
-// have no helper in common. proofs/useful_faults.stet says what a helper is.
+// have no helper in common. proofs/settled_by_total.stet says what a helper is.
 
-part of caps
-
-spec fn fits(
-  cut: [Fault],
-  nodes: [Node],
-  standing: [Bool],
-  budget: Budget,
-  is_total_too_small: Bool,
-) -> Bool {
-  has_room_for(budget.room, cut, nodes, standing)
-    and (count_threats(cut, nodes, standing) <= budget.total or not is_total_too_small)
-}
+part of settled
 
 spec fn are_settled(is_settled: [Bool], costs: [Costs]) -> Bool {
   costs.size <= is_settled.size

@@ -1,67 +1,19 @@
-// Leaves out the faults that could only weaken facts that the scope's caps are too low to cut.
-//
-// It takes each fact by itself, as useful_faults.stet does, but counts crashes and losses apart.
+// Settles the nodes that the scope's caps are too low to cut, by counting crashes and losses apart.
 
-part proofs/caps
+part of settled
 
-import ./budgets { Budget }
-import ./costs { Costs, Payment, are_enough, costs_of_any, costs_of_one, crashes_in, losses_in }
-import ./lineage { Fault, Node, holds, is_ordered }
-import ./marks { earliest_crashes }
-import ./overlaps { Overlaps }
-import ./routes { Routes }
-import ./scope { Kind, is_of_kind }
-import ./threats {
-  count_threats, count_threats_of, has_room_for, has_route, is_choosable_cut, is_marked,
-  is_taken_down, is_threat,
-}
-import ./useful_faults {
-  has_chosen_faults, helper_is_a_threat, helps, helps_one_part_at_most, leaves_alone,
-  mark_faults_that_matter, short_walk_per_part,
-}
-
-// Says which of the choosable faults a candidate can have, if it only adds the budget to those
-// chosen. It also returns whether a larger total might leave out fewer.
-pub fn mark_faults_within_caps(
+// Also returns whether it left out a cost that was only over the budget's total.
+fn settled_by_kind(
   routes: Routes,
   standing: [Bool],
   is_choosable: [Bool],
   budget: Budget,
-) -> (List<Bool>, Bool) {
-  proved require has_route(routes, standing)
-  claim every leaf, is_useful in result.0 {
-    if is_useful { is_marked(is_choosable, leaf) }
-  }
-
-  claim every cut: List<Fault> {
-    if is_choosable_cut(cut, routes, standing, is_choosable)
-        and fits(cut, routes.graph.nodes, standing, budget, result.1)
-        and routes.need_each_of(cut)
-        and has_chosen_faults(cut, routes.graph.nodes, standing) {
-      is_choosable_cut(cut, routes, standing, result.0)
-    }
-  }
-
-  (settled, is_total_too_small) = settled_within_caps(routes, standing, is_choosable, budget)
-  is_settled = settled else return (List.filled(standing.size, false), is_total_too_small)
-  (mark_faults_that_matter(routes, standing, is_settled, is_choosable), is_total_too_small)
-}
-
-// Marks the nodes that have fallen already, or that no faults within the budget would cut. It
-// returns none if no such faults would cut every route. With that comes whether a larger total
-// might settle less.
-pub fn settled_within_caps(
-  routes: Routes,
-  standing: [Bool],
-  is_choosable: [Bool],
-  budget: Budget,
-) -> (List<Bool>?, Bool) {
+) -> (Settled, Bool) {
   proved require has_route(routes, standing)
   claim every cut: List<Fault> {
     if is_choosable_cut(cut, routes, standing, is_choosable)
         and fits(cut, routes.graph.nodes, standing, budget, result.1) {
-      result.0 is some(is_settled)
-        and leaves_alone(cut, routes.graph.nodes, standing, is_settled, standing.size)
+      result.0.is_true_of(cut, routes.graph.nodes, standing)
     }
   }
 
@@ -114,7 +66,8 @@ pub fn settled_within_caps(
   // Any one of the outcomes is enough for the system, so the caps have to cover them all at once.
   (whole, is_any_over_total) =
     costs_of_derived(1, routes.outcomes, nodes, standing, costs, is_settled, budget, edit overlaps)
-  (if whole.is_empty() { none } else { is_settled }, is_total_too_small or is_any_over_total)
+  settled: Settled = if whole.is_empty() { :everything } else { :these(is_settled) }
+  (settled, is_total_too_small or is_any_over_total)
 }
 
 // The costs of the parts only add up if no fault could help to cut two of them. It also returns

@@ -1,4 +1,4 @@
-// Applies the bounds of bounds.stet to one kind of fault at a time. Unlike the costs in caps.stet,
+// Applies the bounds of bounds.stet to one kind of fault at a time. Unlike settled_by_kind.stet,
 // these still tell something when routes cross often, as in a mesh.
 
 import ./bounds { by_shared_cost, has_more_separate_routes }
