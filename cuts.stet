@@ -9,24 +9,20 @@
 
 part proofs/cuts
 
-import ./bounds { by_shared_cost, has_more_separate_routes }
-import ./bounds_by_kind { is_over_a_cap }
 import ./budgets { Budget }
 import ./candidates { candidate_crashes_a_machine_once, candidate_has_no_smaller_cut, is_candidate }
-import ./dead_ends { is_dead_end, is_fitting_cut }
+import ./dead_ends { is_dead_end }
 import ./fault_sets { are_same_set }
 import ./first_crashes { first_crashes_first }
+import ./forks { Fork }
 import ./lineage { Fault, Node }
-import ./narrow_routes { ways_to_cut_a_route }
 import ./routes { Routes }
 import ./scope { Kind, Tally, is_of_kind }
 import ./small_cuts { SmallCuts }
-import ./spare_faults { has_spare_fault }
 import ./threats {
-  are_standing, count_threats, count_threats_of, cut_is_a_threat, has_room_for, has_route,
-  is_choosable_cut, is_leaf_of, is_threat,
+  are_standing, count_threats, count_threats_of, cut_is_a_threat, has_room_for, has_route, is_among,
+  is_choosable_cut, is_leaf_of, is_marked, is_threat,
 }
-import ./useful_faults { mark_useful_faults }
 
 // A check for a dead end takes as long as a few points of a sweep do, and so does each split in it.
 // Allowing one for this many points keeps those that fail cheap. It only affects speed.
@@ -53,9 +49,9 @@ pub type Cuts {
 // Whether the point that `path` leads to has been looked at, or the whole sweep has.
 type Progress = arrived | visited | swept
 
-// What's at a point of the sweep: a cut, or the reason to go no deeper, or the faults to try next.
-// With those comes whether any were left out as being of no use to a sweep of this size.
-type Finding = cut(List<Fault>) | no_cut | needs_more_faults | options(List<Size>, Bool)
+// At a point of the sweep, the chosen faults are a cut, or else they're as many as the sweep puts
+// together, or else another can join them.
+type Point = cut(List<Fault>) | full | fork(Fork)
 
 // The options before `at` are ruled out further down, so a sweep reaches no set twice.
 type Choice {
@@ -153,18 +149,20 @@ fn Cuts.visit(edit self, routes: Routes) -> List<Fault>? {
 
   @progress = :visited
   @points += 1
-  match @look_below(routes) {
+  match @point(routes) {
     :cut(faults) => {
       @small_cuts.add(@chosen_leaves())
       return faults
     }
-    :no_cut => {}
-    :needs_more_faults => @needs_more_faults = true
-    :options(options, is_any_left_out) => {
-      if is_any_left_out { @needs_more_faults = true }
-      ordered = @in_order(options, routes.graph.nodes)
-      @path.push(Choice { options: ordered, first_point: @points })
-      @progress = :arrived
+    :full => @needs_more_faults = true
+    :fork(fork) => {
+      options = fork.options(routes, @small_cuts.has_one_below(@size))
+      if options.needs_more_faults { @needs_more_faults = true }
+      if not options.leaves.is_empty() {
+        ordered = @in_order(options.leaves, routes.graph.nodes)
+        @path.push(Choice { options: ordered, first_point: @points })
+        @progress = :arrived
+      }
     }
   }
 
@@ -182,89 +180,65 @@ fn Cuts.in_order(self, options: [Size], nodes: [Node]) -> List<Size> {
   @small_cuts.in_order(first_crashes_first(options, nodes), latest)
 }
 
-// Says what there is at the point that the path leads to.
-fn Cuts.look_below(self, routes: Routes) -> Finding {
-  claim if result is :options(options, _) {
-    every option in options {
-      every choice in @path { option != choice.leaf() }
-    }
+// Works out the point that the path leads to.
+fn Cuts.point(self, routes: Routes) -> Point {
+  claim if result is :fork(fork) {
+    has_route(routes, fork.standing)
+      and are_standing(fork.standing, routes.graph.nodes, fork.chosen)
+      and every choice in @path { not is_marked(fork.is_choosable, choice.leaf()) }
   }
 
   claim every cut: List<Fault> {
     if @is_above(cut, routes) {
       match result {
         :cut(faults) => are_same_set(faults, cut)
-        :no_cut => false
-        :needs_more_faults => cut.size > @size
-        :options(options, is_any_left_out) => (is_any_left_out and cut.size > @size)
-          or any leaf in options { is_among(cut, routes.graph.nodes, leaf) }
+        :full => cut.size > @size
+        :fork(fork) =>
+          fork.leads_to(cut, routes) and (fork.can_afford(cut, routes) or cut.size > @size)
       }
     }
   }
 
   nodes = routes.graph.nodes
-  faults = @chosen_faults(nodes)
-  standing = routes.graph.standing(faults)
+  chosen = @chosen_faults(nodes)
+  standing = routes.graph.standing(chosen)
   if not routes.any_outcome_stands(standing) {
     prove every cut: List<Fault> {
-      if @is_above(cut, routes) { are_same_set(faults, cut) }
+      if @is_above(cut, routes) { are_same_set(chosen, cut) }
     } by {
-      candidate_has_no_smaller_cut(cut, faults, routes)
+      candidate_has_no_smaller_cut(cut, chosen, routes)
     }
 
-    return :cut(faults)
+    return :cut(chosen)
   }
 
   prove every cut: List<Fault> {
     if @is_above(cut, routes) {
-      1 <= count_threats(cut, nodes, standing) <= cut.size - faults.size
+      1 <= count_threats(cut, nodes, standing) <= cut.size - chosen.size
     }
   } by {
-    threats_come_on_top(routes, faults, standing, cut)
+    threats_come_on_top(routes, chosen, standing, cut)
   }
 
-  if faults.size == @size { return :needs_more_faults }
+  if chosen.size == @size { return :full }
 
-  room = routes.scope.room_after(faults)
+  room = routes.scope.room_after(chosen)
   prove every cut: List<Fault> {
     if @is_above(cut, routes) { has_room_for(room, cut, nodes, standing) }
   } by {
-    threats_of_kind_come_on_top(:crash, nodes, faults, standing, cut)
-    threats_of_kind_come_on_top(:loss, nodes, faults, standing, cut)
+    threats_of_kind_come_on_top(:crash, nodes, chosen, standing, cut)
+    threats_of_kind_come_on_top(:loss, nodes, chosen, standing, cut)
   }
 
-  is_choosable = @choosable_faults(routes, faults, room)
+  is_choosable = @choosable_faults(routes, chosen, room)
   prove every cut: List<Fault> {
     if @is_above(cut, routes) { is_choosable_cut(cut, routes, standing, is_choosable) }
   } by {
-    rest_is_choosable(routes, @path, faults, room, standing, is_choosable, cut)
+    rest_is_choosable(routes, @path, chosen, room, standing, is_choosable, cut)
   }
 
-  max_faults = @size - faults.size
-  budget = Budget { room, total: max_faults }
-  is_capped = budget.is_capped()
-  (is_useful, is_any_left_out) = mark_useful_faults(routes, standing, is_choosable, budget)
-  prove every cut: List<Fault> {
-    if @is_above(cut, routes) and (cut.size <= @size or not is_any_left_out) {
-      is_choosable_cut(cut, routes, standing, is_useful)
-    }
-  }
-
-  // A larger sweep may have a use for the faults that were left out.
-  dead_end: Finding = if is_any_left_out { :needs_more_faults } else { :no_cut }
-
-  // This is only worth its time once there are smaller cuts for a set to contain.
-  if @small_cuts.has_one_below(@size) and has_spare_fault(routes, faults, standing, is_useful) {
-    return dead_end
-  }
-
-  if is_capped and is_over_a_cap(routes, standing, is_useful, budget) { return dead_end }
-  fewest = by_shared_cost(routes, standing, is_useful, max_faults) else return dead_end
-  if fewest > max_faults or has_more_separate_routes(routes, standing, is_useful, max_faults) {
-    return :needs_more_faults
-  }
-
-  :options(ways_to_cut_a_route(routes, standing, is_useful), is_any_left_out)
+  budget = Budget { room, total: @size - chosen.size }
+  :fork(Fork { chosen, standing, is_choosable, budget })
 }
 
 spec fn Cuts.is_above(self, cut: [Fault], routes: Routes) -> Bool {
@@ -317,35 +291,18 @@ fn Cuts.is_dead_end_without(self, tried: [Size], routes: Routes, max_splits: Siz
     }
   }
 
-  nodes = routes.graph.nodes
-  faults = @chosen_faults(nodes)
-  standing = routes.graph.standing(faults)
-  if not routes.any_outcome_stands(standing) { return false }
-
-  budget = Budget { room: routes.scope.room_after(faults), total: @size - faults.size }
-  var is_choosable = @choosable_faults(routes, faults, budget.room)
-  prove every cut: List<Fault> {
-    if @is_above(cut, routes) and cut.size <= @size {
-      is_fitting_cut(cut, routes, standing, is_choosable, budget)
-    }
-  } by {
-    threats_come_on_top(routes, faults, standing, cut)
-    threats_of_kind_come_on_top(:crash, nodes, faults, standing, cut)
-    threats_of_kind_come_on_top(:loss, nodes, faults, standing, cut)
-    rest_is_choosable(routes, @path, faults, budget.room, standing, is_choosable, cut)
-  }
-
-  spec before = is_choosable
+  :fork(fork) = @point(routes) else return false
+  var is_choosable = copy fork.is_choosable
   for at, leaf in tried {
-    invariant every other in 0..before.size {
-      is_choosable[other] == (before[other] and not tried[..at].has(other))
+    invariant every other in 0..fork.is_choosable.size {
+      is_choosable[other] == (fork.is_choosable[other] and not tried[..at].has(other))
     }
 
     is_choosable[leaf] = false
   }
 
   var splits_left = max_splits
-  is_dead_end(routes, standing, is_choosable, budget, edit splits_left)
+  is_dead_end(routes, fork.standing, is_choosable, fork.budget, edit splits_left)
 }
 
 fn Cuts.move_on(edit self) {

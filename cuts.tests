@@ -77,7 +77,8 @@ test "a quorum that the limit can't cut isn't searched, however it's shared" (se
   rng.shuffle(edit ways)
   if rng.below(2) == 0 { ways = [:at_least(1, ways)] }
   routes = routes_from(ways)
-  expect Cuts { limit, size: limit }.look_below(routes) is :needs_more_faults
+  expect Cuts { limit, size: limit }.point(routes) is :fork(fork)
+    and fork.options(routes, has_smaller_cuts: false) == forks.Options { needs_more_faults: true }
 }
 
 // Up to three replicas of something, of which some number are needed.

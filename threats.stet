@@ -62,6 +62,10 @@ pub spec fn is_leaf_of(fault: Fault, nodes: [Node], index: Int) -> Bool {
   }
 }
 
+pub spec fn is_among(faults: [Fault], nodes: [Node], leaf: Int) -> Bool {
+  any fault in faults { is_leaf_of(fault, nodes, leaf) }
+}
+
 // The faults cut every route, and each one that would still do something may be chosen.
 pub spec fn is_choosable_cut(
   cut: [Fault],

@@ -5,10 +5,6 @@
 
 part of cuts
 
-spec fn is_among(faults: [Fault], nodes: [Node], leaf: Int) -> Bool {
-  any fault in faults { is_leaf_of(fault, nodes, leaf) }
-}
-
 spec fn Choice.leaf(self) -> Int { @options.get(@at) else -1 }
 
 spec fn Choice.has_none_before(self, end: Int, cut: [Fault], nodes: [Node]) -> Bool {
@@ -60,7 +56,7 @@ spec fn is_ruled_out(path: [Choice], leaf: Int) -> Bool {
   }
 }
 
-spec fn is_open(node: Node, chosen: [Fault], room: Tally) -> Bool {
+spec fn can_join(node: Node, chosen: [Fault], room: Tally) -> Bool {
   match node {
     :message(_) => room.losses > 0
     :machine(name, _) => room.crashes > 0
@@ -78,7 +74,9 @@ spec fn are_choosable(
 ) -> Bool {
   is_choosable.size == routes.graph.nodes.size and every leaf, node in routes.graph.nodes {
     is_choosable[leaf]
-      == (routes.is_in_scope[leaf] and is_open(node, chosen, room) and not is_ruled_out(path, leaf))
+      == (routes.is_in_scope[leaf]
+        and can_join(node, chosen, room)
+        and not is_ruled_out(path, leaf))
   }
 }
 
