@@ -49,6 +49,9 @@ pub type Cuts {
 // Whether the point that `path` leads to has been looked at, or the whole sweep has.
 type Progress = arrived | visited | swept
 
+// What has come of one move.
+type Advance = found(List<Fault>) | searching | finished
+
 // At a point of the sweep, the chosen faults are a cut, or else they're as many as the sweep puts
 // together, or else another can join them.
 type Point = cut(List<Fault>) | full | fork(Fork)
@@ -101,15 +104,26 @@ pub fn Cuts.next(edit self, routes: Routes) -> List<Fault>? {
       if (old self).owes(cut, routes) { @owes(cut, routes) }
     }
 
-    match @progress {
-      :arrived => if @visit(routes) is some(cut) { return cut }
-      :visited => {
-        @drop_dead_end(routes)
-        @move_on()
-      }
-      :swept => if not @begin_sweep(routes) { return none }
+    match @advance(routes) {
+      :found(cut) => return cut
+      :searching => {}
+      :finished => return none
     }
   }
+}
+
+// Makes one move: it visits a point, or leaves one, or begins a sweep.
+fn Cuts.advance(edit self, routes: Routes) -> Advance {
+  match @progress {
+    :arrived => if @visit(routes) is some(cut) { return :found(cut) }
+    :visited => {
+      @drop_dead_end(routes)
+      @move_on()
+    }
+    :swept => if not @begin_sweep(routes) { return :finished }
+  }
+
+  :searching
 }
 
 // Returns false if another sweep would find nothing new.

@@ -120,19 +120,15 @@ test "the work follows the candidates, and not the sets that contain one" (seed:
   }
 }
 
-// Does what `next` does, but counts off each set of faults that it looks at, and gives up below 0.
+// Advances to the next cut, but counts off each set of faults that it looks at, and gives up
+// below 0.
 fn Cuts.next_within(edit self, edit sets_left: Int, routes: Routes) -> List<Fault>? {
   while sets_left >= 0 {
-    match @progress {
-      :arrived => {
-        sets_left -= 1
-        if @visit(routes) is some(cut) { return cut }
-      }
-      :visited => {
-        @drop_dead_end(routes)
-        @move_on()
-      }
-      :swept => if not @begin_sweep(routes) { return none }
+    if @progress is :arrived { sets_left -= 1 }
+    match @advance(routes) {
+      :found(cut) => return cut
+      :searching => {}
+      :finished => break
     }
   }
 
