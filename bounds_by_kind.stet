@@ -50,6 +50,8 @@ fn needs_more_than(
   nodes = routes.graph.nodes
   var left = copy standing
   knock_out(nodes, leaves_of_other_kind(kind, nodes, is_choosable), edit left)
+
+  // Only the cut's faults of this kind can threaten what's left.
   prove every cut: List<Fault> {
     if is_choosable_cut(cut, routes, standing, is_choosable) {
       is_choosable_cut(cut, routes, left, is_choosable)

@@ -50,6 +50,8 @@ pub fn Fork.options(self, routes: Routes, has_smaller_cuts: Bool) -> Options {
   }
 
   (is_useful, needs_more_faults) = mark_useful_faults(routes, @standing, @is_choosable, @budget)
+
+  // Only a candidate that's left to a larger sweep can have a fault that isn't useful.
   prove every cut: List<Fault> {
     if @leads_to(cut, routes) and (@can_afford(cut, routes) or not needs_more_faults) {
       is_choosable_cut(cut, routes, @standing, is_useful)
