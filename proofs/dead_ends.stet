@@ -5,7 +5,7 @@
 
 part of dead_ends
 
-pub spec fn is_fitting_cut(
+spec fn is_fitting_cut(
   cut: [Fault],
   routes: Routes,
   standing: [Bool],

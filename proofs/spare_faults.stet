@@ -3,7 +3,7 @@
 part of spare_faults
 
 // Leaving out the spare fault wouldn't save any of these nodes.
-pub spec fn is_no_help_with(spare: Fault, cut: [Fault], nodes: [Node], is_safe: [Bool]) -> Bool {
+spec fn is_no_help_with(spare: Fault, cut: [Fault], nodes: [Node], is_safe: [Bool]) -> Bool {
   every at, fault in cut {
     if fault == spare { fall_alike(cut, cut.without(at), nodes, is_safe) }
   }
